@@ -1,0 +1,17 @@
+// Why something was refused, and where.
+
+// A place in a file. Both numbers begin at 1, and a column counts characters.
+pub data Location { line: Int, column: Int }
+
+pub type ProblemKind =
+  // The text isn't CIF.
+  | bad_syntax
+  // The text uses a part of CIF that this library doesn't read.
+  | unsupported
+
+// The location is none if the fault is in an argument, and not in the file.
+pub data Problem { kind: ProblemKind, location: Location?, message: Text }
+
+pub fn Problem.at(location: Location, kind: ProblemKind, message: Str) -> Problem {
+  Problem { kind, location, message }
+}
