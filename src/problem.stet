@@ -8,6 +8,10 @@ pub type ProblemKind =
   | bad_syntax
   // The text uses a part of CIF that this library doesn't read.
   | unsupported
+  // A table's values don't fill its last row. The location is that row's first value.
+  | short_row
+  // A data block has the same tag twice.
+  | repeated_tag
 
 // The location is none if the fault is in an argument, and not in the file.
 pub data Problem { kind: ProblemKind, location: Location?, message: Text }

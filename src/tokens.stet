@@ -19,6 +19,13 @@ pub type Token =
   | tag(Text, Location)
   | value(Value)
 
+pub fn Token.location(self) -> Location {
+  match self {
+    :block_start(_, location) | :table_start(location) | :tag(_, location) => location
+    :value(value) => value.location
+  }
+}
+
 pub const whitespace = ascii_set(" \t\n\u{b}\u{c}")
 
 // Returns a file's text, with each line ending in LF. CIF 1.1 is meant to be ASCII, but real files

@@ -1,0 +1,122 @@
+// Reads a CIF file into data blocks, each with its tagged values and looped tables.
+
+import ./problem { Location, Problem }
+import ./tokens { Token, Tokens, Value, decode }
+
+// All the values of one tag. `table` is where its `loop_` is, and is none if the tag stands alone
+// with one value.
+pub data Column { tag: Text, table: Location?, values: List<Value> }
+
+pub type Block {
+  pub readonly name: Text,
+  pub readonly location: Location,
+  // The keys are in lower case.
+  columns: Map<Text, Column> = Map(),
+}
+
+pub fn Block.column(self, tag: Str) -> read Column? { @columns.get(tag.lower_ascii()) }
+
+fn Block.add(edit self, take column: Column, location: Location) {
+  key = column.tag.lower_ascii()
+  if @columns.has(key) {
+    fail Problem.at(location, :repeated_tag, "{column.tag} is already in this data block")
+  }
+
+  @columns[key] = column
+}
+
+// Deals a table's values out to its columns. `table` is where its `loop_` is.
+fn split_columns(values: [Value], width: Int, table: Location) -> List<List<Value>> fails Problem {
+  require width >= 1
+
+  // **No short rows.**
+  claim fails == (values.size % width != 0)
+  claim if fails Problem(problem) {
+    problem.kind == :short_row and problem.location == values[values.size / width * width].location
+  }
+
+  claim if succeeds { result.size == width }
+  claim if succeeds {
+    every column, column_values in result {
+      column_values.size * width == values.size
+        and every row, value in column_values { value == values[row * width + column] }
+    }
+  }
+
+  left_over = values.size % width
+  if left_over != 0 {
+    fail Problem.at(
+      values[values.size - left_over].location,
+      :short_row,
+      "the last row of the table on line {table.line} has {left_over} of its {width} values",
+    )
+  }
+
+  List.filled_by(width, column => {
+    List.filled_by(values.size / width, row => values[row * width + column])
+  })
+}
+
+// `next` is the token that comes before those in `tokens`.
+type Parser { tokens: Tokens, next: Token? = none }
+
+fn Parser.advance(edit self) -> Token? { replace(edit @next, @tokens.next()) }
+
+pub fn read_blocks(file: [u8]) -> List<Block> fails Problem {
+  text = decode(file)
+  var parser = Parser { tokens: Tokens.new(text) }, blocks = List<Block>()
+  _ = parser.advance()
+
+  while parser.advance() is some(token) {
+    :block_start(name, location) = token
+      else fail Problem.at(token.location(), :bad_syntax, "expected data_ to begin a data block")
+    if name.is_empty() {
+      fail Problem.at(location, :bad_syntax, "data_ needs a name after it")
+    }
+
+    var block = Block { name, location }
+    parser.read_contents(edit block)
+    blocks.push(block)
+  }
+
+  blocks
+}
+
+// Reads as far as the next block, or the end of the file.
+fn Parser.read_contents(edit self, edit block: Block) {
+  while @next is not some(:block_start(_, _)) and @advance() is some(token) {
+    match token {
+      :tag(tag, location) => {
+        some(:value(value)) =
+          @advance() else fail Problem.at(location, :bad_syntax, "{tag} has no value")
+        block.add(Column { tag, table: none, values: [value] }, location)
+      }
+      :table_start(location) => @read_table(edit block, location)
+      :value(value) => fail Problem.at(value.location, :bad_syntax, "this value has no tag")
+      :block_start(_, _) => panic("the loop stops before the next block")
+    }
+  }
+}
+
+// Reads what follows the `loop_` at `table`.
+fn Parser.read_table(edit self, edit block: Block, table: Location) {
+  var tags = List<(Text, Location)>(), values = List<Value>()
+  while @next is some(:tag(tag, location)) {
+    tags.push((tag, location))
+    _ = @advance()
+  }
+
+  while @next is some(:value(value)) {
+    values.push(value)
+    _ = @advance()
+  }
+
+  if tags.is_empty() {
+    fail Problem.at(table, :bad_syntax, "loop_ needs tags after it")
+  }
+
+  for index, column_values in take split_columns(values, tags.size, table) {
+    (tag, location) = tags[index]
+    block.add(Column { tag, table, values: column_values }, location)
+  }
+}
