@@ -12,6 +12,8 @@ pub type ProblemKind =
   | short_row
   // A data block has the same tag twice.
   | repeated_tag
+  // A value that has to be a number isn't one.
+  | bad_number
 
 // The location is none if the fault is in an argument, and not in the file.
 pub data Problem { kind: ProblemKind, location: Location?, message: Text }

@@ -1,0 +1,45 @@
+// Exact fractions of any size.
+
+import big { Integer }
+
+// Fractions aren't reduced, since each takes part in only a few sums before it's rounded.
+pub type Fraction { pub readonly numerator: Integer, pub readonly denominator: Integer }
+  claim @denominator.value() > 0
+
+pub spec fn Fraction.top(self) -> Int { @numerator.value() }
+pub spec fn Fraction.bottom(self) -> Int { @denominator.value() }
+
+pub fn Fraction.whole(number: Int) -> Fraction {
+  Fraction { numerator: Integer.from_int(number), denominator: Integer.from_int(1) }
+}
+
+// Returns none unless the denominator is positive.
+pub fn Fraction.of(take numerator: Integer, take denominator: Integer) -> Fraction? {
+  if denominator.sign() > 0 { Fraction { numerator, denominator } } else { none }
+}
+
+pub fn Fraction.plus(self, other: Fraction) -> Fraction {
+  claim result.top() == @top() * other.bottom() + other.top() * @bottom()
+  claim result.bottom() == @bottom() * other.bottom()
+
+  Fraction {
+    numerator: @numerator.mul(other.denominator).add(other.numerator.mul(@denominator)),
+    denominator: @denominator.mul(other.denominator),
+  }
+}
+
+pub fn Fraction.times(self, factor: Int) -> Fraction {
+  claim result.top() == @top() * factor and result.bottom() == @bottom()
+
+  Fraction { numerator: @numerator.mul_int(factor), denominator: @denominator }
+}
+
+pub fn Fraction.is_whole(self) -> Bool { @remainder().is_zero() }
+
+// Returns the numerator of what's left when the fraction is rounded down.
+fn Fraction.remainder(self) -> Integer {
+  claim result.value() == @top().floor_mod(@bottom())
+
+  division = @numerator.div_rem_floor(@denominator) else panic("a denominator is positive")
+  division.remainder
+}
