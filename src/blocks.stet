@@ -16,6 +16,10 @@ pub type Block {
 
 pub fn Block.column(self, tag: Str) -> read Column? { @columns.get(tag.lower_ascii()) }
 
+pub fn Block.missing(self, tag: Str) -> Problem {
+  Problem.at(@location, :missing_tag, "data_{@name} has no {tag}")
+}
+
 fn Block.add(edit self, take column: Column, location: Location) {
   key = column.tag.lower_ascii()
   if @columns.has(key) {

@@ -14,6 +14,10 @@ pub type ProblemKind =
   | repeated_tag
   // A value that has to be a number isn't one.
   | bad_number
+  // A data block lacks a tag that's needed. The location is the block's `data_`.
+  | missing_tag
+  // The document has no block at that index.
+  | no_such_block
 
 // The location is none if the fault is in an argument, and not in the file.
 pub data Problem { kind: ProblemKind, location: Location?, message: Text }

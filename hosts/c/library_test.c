@@ -1,0 +1,59 @@
+// Tests the library as a C program sees it. It frees all that it's given, so a leak is a failure.
+#include <stdio.h>
+#include <stdlib.h>
+#include <string.h>
+
+#include "cif.h"
+
+#define EXPECT(condition) \
+  do { \
+    if (!(condition)) { \
+      fprintf(stderr, "%s:%d: failed: %s\n", __FILE__, __LINE__, #condition); \
+      exit(1); \
+    } \
+  } while (0)
+
+#define TEXT_IS(text, expected) \
+  ((text).size == strlen(expected) && memcmp((text).data, expected, (text).size) == 0)
+
+static cif_DocumentOrProblem read_text(const char *text) {
+  return cif_Document_read((cif_Bytes){(const uint8_t *)text, strlen(text)});
+}
+
+static cif_Str str(const char *text) { return (cif_Str){text, strlen(text)}; }
+
+static void test_values_and_uncertainties(void) {
+  cif_DocumentOrProblem read = read_text("data_a _author Andr\xe9 loop_ _x 0.251(3) ?");
+  EXPECT(read.kind == cif_DocumentOrProblem_ok);
+  EXPECT(cif_Document_block_count(&read.ok) == 1);
+
+  cif_ValueSliceOrProblem author = cif_Document_values(&read.ok, 0, str("_author"));
+  EXPECT(author.kind == cif_ValueSliceOrProblem_ok && TEXT_IS(author.ok.data[0].text, "André"));
+
+  cif_ValueSliceOrProblem x = cif_Document_values(&read.ok, 0, str("_x"));
+  EXPECT(x.kind == cif_ValueSliceOrProblem_ok && x.ok.size == 2);
+  EXPECT(x.ok.data[1].kind == cif_ValueKind_unknown);
+
+  cif_MeasurementOrNoneOrProblem number = cif_measurement(&x.ok.data[0]);
+  EXPECT(number.kind == cif_MeasurementOrNoneOrProblem_ok && number.ok.is_some);
+  EXPECT(number.ok.value.value == 0.251 && number.ok.value.uncertainty.value == 0.003);
+
+  cif_StrOrProblem name = cif_Document_block_name(&read.ok, 1);
+  EXPECT(name.kind == cif_StrOrProblem_failed && name.failed.kind == cif_ProblemKind_no_such_block);
+
+  cif_drop_Problem(&name.failed);
+  cif_drop_Document(&read.ok);
+}
+
+static void test_short_row(void) {
+  cif_DocumentOrProblem read = read_text("data_a\nloop_ _x _y\n1 2\n  3\n");
+  EXPECT(read.kind == cif_DocumentOrProblem_failed);
+  EXPECT(read.failed.kind == cif_ProblemKind_short_row && read.failed.location.is_some);
+  EXPECT(read.failed.location.value.line == 4 && read.failed.location.value.column == 3);
+  cif_drop_Problem(&read.failed);
+}
+
+int main(void) {
+  test_values_and_uncertainties();
+  test_short_row();
+}
