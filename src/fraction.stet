@@ -34,6 +34,11 @@ pub fn Fraction.times(self, factor: Int) -> Fraction {
   Fraction { numerator: @numerator.mul_int(factor), denominator: @denominator }
 }
 
+// Returns none unless the divisor is positive.
+pub fn Fraction.over(self, divisor: Fraction) -> Fraction? {
+  Fraction.of(@numerator.mul(divisor.denominator), @denominator.mul(divisor.numerator))
+}
+
 pub fn Fraction.is_whole(self) -> Bool { @remainder().is_zero() }
 
 // Returns the numerator of what's left when the fraction is rounded down.

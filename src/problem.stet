@@ -14,6 +14,8 @@ pub type ProblemKind =
   | repeated_tag
   // A value that has to be a number isn't one.
   | bad_number
+  // A symmetry formula can't be read, or isn't a symmetry.
+  | bad_formula
   // A data block lacks a tag that's needed. The location is the block's `data_`.
   | missing_tag
   // The document has no block at that index.

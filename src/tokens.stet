@@ -26,7 +26,7 @@ pub fn Token.location(self) -> Location {
   }
 }
 
-pub const whitespace = ascii_set(" \t\n\u{b}\u{c}")
+const whitespace = ascii_set(" \t\n\u{b}\u{c}")
 
 // Returns a file's text, with each line ending in LF. CIF 1.1 is meant to be ASCII, but real files
 // spell their authors' names in UTF-8 or in Latin-1.

@@ -1,0 +1,130 @@
+// Symmetry formulas, such as '-x, y+1/2, z'.
+
+import arrays
+import scan { Scanner }
+
+import ./fraction { Fraction }
+import ./number { parse_number }
+import ./problem { Problem }
+import ./tokens { Value }
+
+// A place in the crystal, in fractions of the cell's edges.
+pub data Point { x: Fraction, y: Fraction, z: Fraction }
+
+// One of a formula's three parts. In `x-y+1/3`, the factors are 1, -1 and 0.
+pub data Part { factors: [i32; 3], shift: Fraction }
+
+pub data Formula { parts: [Part; 3] }
+
+pub fn Part.apply(self, point: Point) -> Fraction {
+  // **Exact formulas.** This is the sum of the four terms, written over their common denominator.
+  spec common = point.x.bottom() * point.y.bottom() * point.z.bottom() * @shift.bottom()
+
+  claim result.bottom() == common
+  claim result.top()
+    == @factors[0] * point.x.top() * point.y.bottom() * point.z.bottom() * @shift.bottom()
+      + @factors[1] * point.y.top() * point.x.bottom() * point.z.bottom() * @shift.bottom()
+      + @factors[2] * point.z.top() * point.x.bottom() * point.y.bottom() * @shift.bottom()
+      + @shift.top() * point.x.bottom() * point.y.bottom() * point.z.bottom()
+
+  x = point.x.times(@factors[0])
+  y = point.y.times(@factors[1])
+  z = point.z.times(@factors[2])
+  x.plus(y).plus(z).plus(@shift)
+}
+
+pub fn Formula.identity() -> Formula {
+  shift = Fraction.whole(0)
+  Formula {
+    parts: [
+      Part { factors: [1, 0, 0], shift },
+      Part { factors: [0, 1, 0], shift },
+      Part { factors: [0, 0, 1], shift },
+    ],
+  }
+}
+
+// A shift by whole cells changes nothing, so 'x+1, y, z' counts too.
+pub fn Formula.is_identity(self) -> Bool {
+  arrays.map(@parts, part => part.factors) == [[1, 0, 0], [0, 1, 0], [0, 0, 1]]
+    and @parts.all(part => part.shift.is_whole())
+}
+
+// Returns the factor by which the formula scales a volume, which is negative for a mirror image.
+fn Formula.determinant(self) -> i128 {
+  [a, b, c] = arrays.map(@parts, part => arrays.map(part.factors, factor => i128(factor)))
+  a[0] * (b[1] * c[2] - b[2] * c[1])
+    - a[1] * (b[0] * c[2] - b[2] * c[0])
+    + a[2] * (b[0] * c[1] - b[1] * c[0])
+}
+
+pub fn read_formula(value: Value) -> Formula fails Problem {
+  formula = parse_formula(value.text) else fail Problem.at(
+    value.location,
+    :bad_formula,
+    "expected a formula such as '-x, y+1/2, z', but found '{value.text}'",
+  )
+
+  // A slip such as 'x, x, z' would otherwise add atoms that aren't in the crystal.
+  if formula.determinant().abs() != 1 {
+    fail Problem.at(
+      value.location,
+      :bad_formula,
+      "'{value.text}' isn't a symmetry, since it changes the cell's volume",
+    )
+  }
+
+  formula
+}
+
+fn parse_formula(text: Str) -> Formula? {
+  lower = text.lower_ascii()
+  [x, y, z] = lower.split(',').list() else return none
+  Formula { parts: [try parse_part(x), try parse_part(y), try parse_part(z)] }
+}
+
+// Reads a sum of terms, such as `1/2 - x + 2*y`.
+fn parse_part(text: Str) -> Part? {
+  var scanner = scan.new(text), part = Part { factors: [0, 0, 0], shift: Fraction.whole(0) }
+  var sign = eat_sign(edit scanner) else 1
+  loop {
+    try part.add_term(sign, edit scanner)
+    if scanner.skip_to_token() is none { return part }
+    sign = try eat_sign(edit scanner)
+  }
+}
+
+// Reads `x`, `2x`, `2*x`, `1/2` or `0.5`, and adds it. Returns none if there's no such term.
+fn Part.add_term(edit self, sign: Int, edit scanner: Scanner) -> ()? {
+  figure = scanner.eat_word(figure_characters)
+  has_star = not figure.is_empty() and scanner.eat_token("*")
+
+  if eat_axis(edit scanner) is some(axis) {
+    factor = if figure.is_empty() { 1 } else { try figure.to_int() }
+    @factors[axis] = try i32.of(i128(sign) * factor + @factors[axis])
+    return ()
+  }
+
+  if has_star { return none }
+  var shift = (try parse_number(figure)).exact
+  if scanner.eat_token("/") {
+    shift = try shift.over((try parse_number(scanner.eat_word(figure_characters))).exact)
+  }
+
+  @shift = @shift.plus(shift.times(sign))
+  ()
+}
+
+const figure_characters = ascii_set("0123456789.")
+
+fn eat_sign(edit scanner: Scanner) -> Int? {
+  if scanner.eat_token("+") { 1 } else if scanner.eat_token("-") { -1 } else { none }
+}
+
+fn eat_axis(edit scanner: Scanner) -> Size? {
+  for axis, name in ["x", "y", "z"] {
+    if scanner.eat_token(name) { return axis }
+  }
+
+  none
+}

@@ -1,0 +1,86 @@
+import arrays
+import big { Integer }
+
+import ./problem { Location }
+
+fn formula(text: Str) -> Formula {
+  read_formula(Value { text, kind: :given, location: Location { line: 7, column: 3 } })
+}
+
+fn ratio(numerator: Int, denominator: Int) -> Fraction {
+  Fraction.of(Integer.from_int(numerator), Integer.from_int(denominator)) else panic("bad sample")
+}
+
+fn equals(a: Fraction, b: Fraction) -> Bool { a.plus(b.times(-1)).numerator.is_zero() }
+
+test "a formula gives exact fractions" {
+  point = Point { x: ratio(1, 10), y: ratio(251, 1000), z: ratio(-7, 10) }
+  [x, y, z] = arrays.map(formula("-y, x-y, z+1/3").parts, part => part.apply(point))
+  expect equals(x, ratio(-251, 1000)) and equals(y, ratio(-151, 1000)) and equals(z, ratio(-11, 30))
+}
+
+test "a formula may be spelled in many ways" {
+  parts = formula(
+    each(
+      "-x+2y,y+1/2,z-1/4",
+      "2*Y-X, 1/2+Y, -1/4+Z",
+      " - x + 2 y , + y + 1 / 2 ,\n z - 0.25 ",
+      "y-x+y,.5+y,z+3/4-1",
+    )
+  ).parts
+
+  expect arrays.map(parts, part => part.factors) == [[-1, 2, 0], [0, 1, 0], [0, 0, 1]]
+  expect equals(parts[0].shift, ratio(0, 1))
+  expect equals(parts[1].shift, ratio(1, 2))
+  expect equals(parts[2].shift, ratio(-1, 4))
+}
+
+test "any sum of terms reads back" (factors: [i32; 3], numerator: u32, denominator: u32) {
+  terms = [
+    "{numerator}/{Int(denominator) + 1}",
+    "{factors[0]}x",
+    "{factors[1]}*y",
+    "{factors[2]} z",
+  ]
+  part = try parse_part(terms.join("+").replace("+-", "-"))
+  expect part.factors == factors and equals(part.shift, ratio(numerator, Int(denominator) + 1))
+}
+
+expect parse_part("-2147483648y")?.factors == [0, -2147483648, 0]
+
+test "what isn't a symmetry is refused at its place" {
+  text = each(
+    "",
+    "x,y",
+    "x,y,z,",
+    "x,,z",
+    "x,y,w",
+    "xy,y,z",
+    "x+,y,z",
+    "--x,y,z",
+    "*x,y,z",
+    "x+2*,y,z",
+    "x+1/0,y,z",
+    "x+1/,y,z",
+    "x+1 2,y,z",
+    "x+1/2/3,y,z",
+    "x/2,y,z",
+    "1/2x,y,z",
+    "0.5x,y,z",
+    "x+9999999999y,y,z",
+    "x,x,z",
+    "2x,y,z",
+    "x,y,1/2",
+  )
+
+  expect formula(text) fails Problem {
+    kind: :bad_formula,
+    location: Location { line: 7, column: 3 },
+    ..,
+  }
+}
+
+expect Formula.identity().is_identity()
+expect formula("x+1, y, z-2/2").is_identity()
+expect not formula("x+1/2, y, z").is_identity()
+expect not formula("y, x, z").is_identity()
