@@ -42,7 +42,7 @@ pub fn Fraction.over(self, divisor: Fraction) -> Fraction? {
 pub fn Fraction.is_whole(self) -> Bool { @remainder().is_zero() }
 
 // Returns the numerator of what's left when the fraction is rounded down.
-fn Fraction.remainder(self) -> Integer {
+pub fn Fraction.remainder(self) -> Integer {
   claim result.value() == @top().floor_mod(@bottom())
 
   division = @numerator.div_rem_floor(@denominator) else panic("a denominator is positive")

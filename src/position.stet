@@ -1,0 +1,46 @@
+// Positions inside one repeating cell.
+
+import ./fraction { Fraction }
+
+// A coordinate is rounded to 15 decimal places, which is the most that a double always keeps.
+pub const places = 15
+pub const steps_per_edge = 1_000_000_000_000_000
+
+// **One cell.** A count of steps along one of the cell's edges.
+pub type Coordinate = Int where 0 <= it < steps_per_edge
+
+pub type Position = [Coordinate; 3]
+
+// Moves an exact coordinate into the cell by whole edges, and rounds it to the nearest step.
+pub fn wrap(exact: Fraction) -> Coordinate {
+  // **Exact formulas.** The result is within half a step of the exact coordinate's place in the
+  // cell. One that would round up to 1 is the same place as 0.
+  spec wanted = exact.top().floor_mod(exact.bottom()) * steps_per_edge
+
+  claim (2 * (result * exact.bottom() - wanted)).abs() <= exact.bottom()
+    or (result == 0 and 2 * (steps_per_edge * exact.bottom() - wanted) <= exact.bottom())
+
+  scaled = exact.remainder().mul_int(steps_per_edge)
+  steps = scaled.div_rounded(exact.denominator, :half_even)?.to_int()
+    else panic("a fraction of an edge is at most an edge")
+
+  if steps == steps_per_edge { 0 } else { steps }
+}
+
+// Returns the shortest way from one coordinate to another, which may cross the cell's edge.
+pub fn gap(start: Coordinate, end: Coordinate) -> Int {
+  claim (start + result).floor_mod(steps_per_edge) == end
+  claim 2 * result.abs() <= steps_per_edge
+
+  direct = end - start
+  if 2 * direct > steps_per_edge {
+    direct - steps_per_edge
+  } else if 2 * direct < -steps_per_edge {
+    direct + steps_per_edge
+  } else {
+    direct
+  }
+}
+
+// Returns a count of steps as a fraction of an edge.
+pub fn in_edges(steps: Int) -> F64 { F64(steps) / F64(steps_per_edge) }
