@@ -20,6 +20,8 @@ pub type ProblemKind =
   | missing_tag
   // The document has no block at that index.
   | no_such_block
+  // The tolerance is negative, isn't a number, or is too large for this cell.
+  | bad_tolerance
 
 // The location is none if the fault is in an argument, and not in the file.
 pub data Problem { kind: ProblemKind, location: Location?, message: Text }

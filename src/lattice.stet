@@ -1,0 +1,70 @@
+// The shape of a cell, and distances in it.
+
+import arrays
+
+import ./position { Position, gap, in_edges }
+import ./problem { Problem }
+
+pub type Lattice {
+  // The edges a, b and c as vectors, in ångströms.
+  edges: [[F64; 3]; 3],
+  // The least distance between two opposite faces.
+  thickness: F64,
+}
+
+// Takes a, b and c in ångströms, and alpha, beta and gamma in degrees. Returns none if no cell has
+// that shape.
+pub fn Lattice.of(lengths: [F64; 3], angles: [F64; 3]) -> Lattice? {
+  // This goes by the degrees, because rounding gives a flat cell's cosines a little volume.
+  total = angles[0] + angles[1] + angles[2]
+  if not (total < 360.0 and angles.all(angle => 2.0 * angle < total)) { return none }
+  if not lengths.all(length => length > 0.0) { return none }
+
+  [a, b, c] = lengths
+  [cos_alpha, cos_beta, cos_gamma] = arrays.map(angles, angle => angle.to_radians().cos())
+  [sin_alpha, sin_beta, sin_gamma] = arrays.map(angles, angle => angle.to_radians().sin())
+
+  // a lies along x, and b in the plane of x and y. That leaves (cos_beta, lean, rise) for c.
+  lean = (cos_alpha - cos_beta * cos_gamma) / sin_gamma
+  rise = (sin_beta * sin_beta - lean * lean).sqrt()
+  if not rise > 0.0 { return none }
+
+  Lattice {
+    edges: [[a, 0.0, 0.0], [b * cos_gamma, b * sin_gamma, 0.0], [c * cos_beta, c * lean, c * rise]],
+    thickness: min(min(a / sin_alpha, b / sin_beta), c / sin_gamma) * sin_gamma * rise,
+  }
+}
+
+// A distance in one lattice, within which two positions count as the same.
+pub type Tolerance { lattice: Lattice, angstroms: F64 }
+
+// Below half the cell's thickness, a copy that's within the tolerance is less than half an edge
+// away along each axis, so `covers` finds it however slanted the cell is. A larger tolerance would
+// merge atoms that are half a cell apart.
+pub fn Tolerance.new(lattice: Lattice, angstroms: F64) -> Tolerance fails Problem {
+  limit = lattice.thickness / 2.0
+  if not 0.0 <= angstroms < limit {
+    fail Problem {
+      kind: :bad_tolerance,
+      location: none,
+      message: "the tolerance has to be at least 0 and below half the cell's thickness, which is "
+        + "{limit.to_fixed(4)} ångströms, but it's {angstroms}",
+    }
+  }
+
+  Tolerance { lattice, angstroms }
+}
+
+// Returns true if `other`, or its copy in a neighboring cell, is within the tolerance of `one`.
+pub fn Tolerance.covers(self, one: Position, other: Position) -> Bool {
+  [a, b, c] = @lattice.edges
+  along_c = in_edges(gap(one[2], other[2]))
+  z = along_c * c[2]
+  if z.abs() > @angstroms { return false }  // Most pairs end here.
+
+  along_a = in_edges(gap(one[0], other[0]))
+  along_b = in_edges(gap(one[1], other[1]))
+  x = along_a * a[0] + along_b * b[0] + along_c * c[0]
+  y = along_b * b[1] + along_c * c[1]
+  x.hypot(y).hypot(z) <= @angstroms
+}

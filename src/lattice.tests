@@ -1,0 +1,84 @@
+import ./position { steps_per_edge }
+
+type Thousandths = Int where 0 <= it < 1000
+type Length = Int where 2 <= it <= 30
+type Angle = Int where 20 <= it <= 160
+
+fn position_of(thousandths: [Thousandths; 3]) -> Position {
+  arrays.map(thousandths, count => count * (steps_per_edge / 1000))
+}
+
+fn cube() -> Lattice {
+  Lattice.of([10.0; 3], [90.0; 3]) else panic("a cube is a cell")
+}
+
+test "positions are near across a face, an edge and a corner" {
+  (far, distance) = each(([999, 1, 1], 0.02), ([999, 999, 1], 0.0283), ([999, 999, 999], 0.0346))
+  one = position_of([1, 1, 1])
+  other = position_of(arrays.map(far, count => count))
+  expect Tolerance(cube(), distance + 0.0001).covers(one, other)
+  expect not Tolerance(cube(), distance - 0.0001).covers(one, other)
+}
+
+test "a tolerance of 0 covers only the same position" {
+  tolerance = Tolerance(cube(), 0.0)
+  expect tolerance.covers([1, 2, 3], [1, 2, 3])
+  expect not tolerance.covers([1, 2, 3], each([0, 2, 3], [1, 3, 3], [1, 2, 4]))
+}
+
+test "a tolerance that makes no sense is refused" {
+  expect Tolerance(cube(), each(-0.001, 5.0, F64.infinity(), 0.0 / 0.0)) fails Problem {
+    kind: :bad_tolerance,
+    ..,
+  }
+}
+
+test "a cell has to have a volume" {
+  expect Lattice.of([1.0, each(0.0, -1.0), 1.0], [90.0; 3]) is none
+  angles = each([120.0; 3], [30.0, 60.0, 90.0], [90.0, 90.0, 0.0], [90.0, 90.0, 180.0], [-90.0; 3])
+  expect Lattice.of([1.0; 3], angles) is none
+}
+
+test "a cell's thickness is its least spacing of planes" {
+  hexagonal = try Lattice.of([2.0, 2.0, 9.0], [90.0, 90.0, 120.0])
+  expect (hexagonal.thickness - 3.0.sqrt()).abs() < 1e-12
+}
+
+// Tries every nearby copy, and measures by the law of cosines.
+fn nearest_distance(lengths: [F64; 3], angles: [F64; 3], offset: [F64; 3]) -> F64 {
+  [alpha, beta, gamma] = arrays.map(angles, angle => angle.to_radians())
+  var least = F64.infinity()
+  for i in -3..=3 {
+    for j in -3..=3 {
+      for k in -3..=3 {
+        a = (offset[0] + F64(i)) * lengths[0]
+        b = (offset[1] + F64(j)) * lengths[1]
+        c = (offset[2] + F64(k)) * lengths[2]
+        crossed = b * c * alpha.cos() + a * c * beta.cos() + a * b * gamma.cos()
+        least = min(least, (a * a + b * b + c * c + 2.0 * crossed).sqrt())
+      }
+    }
+  }
+
+  least
+}
+
+test "the tolerance agrees with a search of the neighboring cells" (
+  whole_lengths: [Length; 3],
+  whole_angles: [Angle; 3],
+  one: [Thousandths; 3],
+  other: [Thousandths; 3],
+) {
+  lengths = arrays.map(whole_lengths, length => F64(length))
+  angles = arrays.map(whole_angles, angle => F64(angle))
+  lattice = Lattice.of(lengths, angles) else return
+  offset = arrays.map([0, 1, 2], axis => F64(other[axis] - one[axis]) / 1000.0)
+  distance = nearest_distance(lengths, angles, offset)
+
+  limit = lattice.thickness / 2.0
+  for angstroms in [distance - 1e-6, distance + 1e-6, limit * 0.9999] {
+    if not 0.0 <= angstroms < limit { continue }
+    expect Tolerance(lattice, angstroms).covers(position_of(one), position_of(other))
+      == (distance <= angstroms)
+  }
+}
