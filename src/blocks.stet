@@ -16,6 +16,16 @@ pub type Block {
 
 pub fn Block.column(self, tag: Str) -> read Column? { @columns.get(tag.lower_ascii()) }
 
+// Finds an item by its newer name, such as `_cell.length_a`, or by its older one, which has an
+// underscore for the dot.
+pub fn Block.item(self, name: Str) -> read Column? {
+  from self
+
+  @column(older_name(name)) else @column(name)
+}
+
+pub fn older_name(name: Str) -> Text { name.replace(".", "_") }
+
 pub fn Block.missing(self, tag: Str) -> Problem {
   Problem.at(@location, :missing_tag, "data_{@name} has no {tag}")
 }

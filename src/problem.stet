@@ -18,6 +18,10 @@ pub type ProblemKind =
   | bad_formula
   // A data block lacks a tag that's needed. The location is the block's `data_`.
   | missing_tag
+  // The cell's lengths and angles don't describe one cell.
+  | bad_cell
+  // The table of atoms is empty, is split over several tables, or has a row that isn't an atom.
+  | bad_atoms
   // The document has no block at that index.
   | no_such_block
   // The tolerance is negative, isn't a number, or is too large for this cell.

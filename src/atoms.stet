@@ -1,0 +1,85 @@
+// Reads the atoms that a data block lists.
+
+import ./blocks { Block, Column, older_name }
+import ./formula { Point }
+import ./fraction { Fraction }
+import ./number { read_measurement, read_number }
+import ./problem { Problem }
+import ./tokens { Value }
+
+pub data Atom {
+  label: Text,
+  type_symbol: Value?,
+  occupancy: Value?,
+  point: Point,
+  uncertainties: [F64?; 3],
+}
+
+const first_coordinate = "_atom_site.fract_x"
+
+pub fn has_atoms(block: Block) -> Bool {
+  block.item(first_coordinate) is some(column) and not column.values.is_empty()
+}
+
+pub fn read_atoms(block: Block) -> List<Atom> fails Problem {
+  first = block.item(first_coordinate) else fail block.missing(older_name(first_coordinate))
+  if first.values.is_empty() {
+    fail Problem.at(first.table else block.location, :bad_atoms, "the table of atoms is empty")
+  }
+
+  List.filled_by(first.values.size, index => Row { block, first, index }.atom())
+}
+
+// One row of the table that has the column `first`.
+type Row { block: read Block, first: read Column, index: Size }
+
+fn Row.atom(self) -> Atom {
+  type_symbol = @get("type_symbol")
+  label = @get("label") else type_symbol else fail @block.missing("_atom_site_label")
+
+  // Such a row has placeholders for coordinates, which would pass for a real position.
+  if @get("calc_flag") is some(flag) and flag.text.equals_no_case_ascii("dum") {
+    fail Problem.at(flag.location, :bad_atoms, "{label.text} is a dummy site, with no position")
+  }
+
+  (x, x_uncertainty) = @coordinate("fract_x")
+  (y, y_uncertainty) = @coordinate("fract_y")
+  (z, z_uncertainty) = @coordinate("fract_z")
+  Atom {
+    label: label.text,
+    type_symbol,
+    occupancy: @get("occupancy"),
+    point: Point { x, y, z },
+    uncertainties: [x_uncertainty, y_uncertainty, z_uncertainty],
+  }
+}
+
+// An uncertainty is in brackets, or else in a column of its own.
+fn Row.coordinate(self, name: Str) -> (Fraction, F64?) {
+  number = read_number(@get(name) else fail @block.missing("_atom_site_{name}"))
+  if number.measurement.uncertainty is none and @get("{name}_su") is some(value) {
+    uncertainty = read_measurement(value)?.value
+    if uncertainty is some(amount) and amount < 0.0 {
+      fail Problem.at(value.location, :bad_number, "an uncertainty can't be negative")
+    }
+
+    return (number.exact, uncertainty)
+  }
+
+  (number.exact, number.measurement.uncertainty)
+}
+
+fn Row.get(self, name: Str) -> Value? {
+  column = try @block.item("_atom_site.{name}")
+
+  // The rows of two tables needn't be in the same order, so pairing them could mix up atoms.
+  if column.table != @first.table {
+    fail Problem.at(
+      column.table else @first.table else @block.location,
+      :bad_atoms,
+      "{column.tag} isn't in the same table as {@first.tag}",
+    )
+  }
+
+  column.values[@index]
+}

@@ -1,0 +1,66 @@
+import ./blocks { read_blocks }
+import ./problem { Location }
+
+const coordinates = "_atom_site_fract_x _atom_site_fract_y _atom_site_fract_z"
+
+fn atoms_of(contents: Str) -> List<Atom> { read_atoms(read_blocks("data_a\n{contents}")[0]) }
+
+test "columns may come in any order, under either spelling" {
+  category = each("_atom_site_", "_atom_site.")
+  tags = ["fract_z", "occupancy", "label", "fract_y", "fract_x", "type_symbol", "fract_z_su"]
+  atoms = atoms_of("""
+    loop_ {tags.map(tag => category + tag).join(" ")}
+    0.3 0.5 Fe1 0.2 0.1(2) Fe3+ 0.04
+    0 ? O1 0 0 O ?
+    """)
+
+  expect atoms.map(atom => atom.label) == ["Fe1", "O1"]
+  expect atoms[0].type_symbol?.text == "Fe3+" and atoms[0].occupancy?.text == "0.5"
+  expect "{atoms[0].point.x.numerator} {atoms[0].point.z.numerator}" == "1 3"
+  expect atoms[0].uncertainties == [0.2, none, 0.04]
+  expect atoms[1].uncertainties == [none, none, none]
+}
+
+test "one atom needs no table, and its type can stand for its label" {
+  atoms = atoms_of("""
+    _atom_site_type_symbol Po
+    _atom_site_fract_x 0 _atom_site_fract_y 0 _atom_site_fract_z 0
+    """)
+
+  expect atoms.map(atom => atom.label) == ["Po"]
+}
+
+test "an atom without a position is refused, and not left out" {
+  expect atoms_of(
+    "loop_ _atom_site_label {coordinates}\nC 0 {each("?", ".", "1/2")} 0"
+  ) fails Problem { kind: :bad_number, location: Location { line: 3, column: 5 }, .. }
+  expect atoms_of(
+    "loop_ _atom_site_label _atom_site_calc_flag {coordinates}\nH dum -1 -1 -1"
+  ) fails Problem { kind: :bad_atoms, location: Location { line: 3, column: 3 }, .. }
+}
+
+test "the atoms have to be in one table, which isn't empty" {
+  contents = each(
+    "loop_ _atom_site_label {coordinates}",
+    "loop_ _atom_site_label A B loop_ {coordinates} 0 0 0 1 1 1",
+    "_atom_site_label A loop_ {coordinates} 0 0 0 1 1 1",
+  )
+
+  expect atoms_of(contents) fails Problem { kind: :bad_atoms, .. }
+}
+
+expect atoms_of("loop_ {coordinates} 0 0 0") fails Problem {
+  kind: :missing_tag,
+  message: "data_a has no _atom_site_label",
+  ..,
+}
+
+expect atoms_of("loop_ _atom_site_label _atom_site_fract_x C 0") fails Problem {
+  kind: :missing_tag,
+  message: "data_a has no _atom_site_fract_y",
+  ..,
+}
+
+expect atoms_of(
+  "loop_ _atom_site_label {coordinates} _atom_site_fract_x_su C 0 0 0 -1"
+) fails Problem { kind: :bad_number, .. }
