@@ -34,6 +34,8 @@ pub fn Part.apply(self, point: Point) -> Fraction {
 }
 
 pub fn Formula.identity() -> Formula {
+  claim result.moves_nothing()
+
   shift = Fraction.whole(0)
   Formula {
     parts: [
@@ -45,9 +47,24 @@ pub fn Formula.identity() -> Formula {
 }
 
 // A shift by whole cells changes nothing, so 'x+1, y, z' counts too.
+pub spec fn Formula.moves_nothing(self) -> Bool {
+  every row, part in @parts {
+    part.shift.top().floor_mod(part.shift.bottom()) == 0 and every column, factor in part.factors {
+      factor == if row == column { 1 } else { 0 }
+    }
+  }
+}
+
 pub fn Formula.is_identity(self) -> Bool {
-  arrays.map(@parts, part => part.factors) == [[1, 0, 0], [0, 1, 0], [0, 0, 1]]
-    and @parts.all(part => part.shift.is_whole())
+  claim result == @moves_nothing()
+
+  [x, y, z] = @parts
+  x.factors == [1, 0, 0]
+    and y.factors == [0, 1, 0]
+    and z.factors == [0, 0, 1]
+    and x.shift.is_whole()
+    and y.shift.is_whole()
+    and z.shift.is_whole()
 }
 
 // Returns the factor by which the formula scales a volume, which is negative for a mirror image.

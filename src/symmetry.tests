@@ -1,0 +1,35 @@
+import ./blocks { read_blocks }
+
+fn formulas_of(contents: Str) -> List<(Size, Text)> {
+  read_symmetry(read_blocks("data_a {contents}")[0]).map(each => (each.row, each.text))
+}
+
+test "formulas are found under each of their tags, and the identity comes first" {
+  tag = each(
+    "_space_group_symop_operation_xyz",
+    "_space_group_symop.operation_xyz",
+    "_symmetry_equiv_pos_as_xyz",
+  )
+
+  expect formulas_of("loop_ _id {tag} 7 -x,-y,-z 8 '+X, +Y, +Z' 9 -x,y,z")
+    == [(2, "+X, +Y, +Z"), (1, "-x,-y,-z"), (3, "-x,y,z")]
+}
+
+test "the identity needn't be listed" {
+  expect formulas_of("_space_group_symop_operation_xyz ? _symmetry_equiv_pos_as_xyz -x,y+1/2,z")
+    == [(0, "x, y, z"), (1, "-x,y+1/2,z")]
+}
+
+test "only P 1 can do without formulas" {
+  tag = each("_space_group_name_H-M_alt", "_symmetry_space_group_name_H-M")
+  expect formulas_of("{tag} 'P 1'") == [(0, "x, y, z")]
+  expect formulas_of("{tag} {each("'P -1'", "'F m -3 m'", "?")}") fails Problem {
+    kind: :missing_tag,
+    ..,
+  }
+}
+
+expect formulas_of("loop_ _symmetry_equiv_pos_as_xyz x,y,z ?") fails Problem {
+  kind: :bad_formula,
+  ..,
+}
