@@ -1,9 +1,12 @@
 // Reads crystallographic information files (CIF), and writes out the complete cell of atoms.
 
+import ./src/atoms { has_atoms }
 import ./src/blocks { Block, read_blocks }
+import ./src/cell { CellParameters }
 import ./src/number { Measurement, read_measurement }
 import ./src/problem { Problem }
 import ./src/tokens { Value }
+import ./src/expansion { Expansion, Site, expand_block }
 
 // A CIF file that has been read. Its data blocks are numbered from 0.
 pub type Document { blocks: List<Block> }
@@ -30,6 +33,25 @@ export fn Document.values(self, block: Int, tag: Str) -> [Value] fails Problem {
 
 // Reads a value such as 0.251(3) as a number and its uncertainty. Returns none for `?` and `.`.
 export fn measurement(value: Value) -> Measurement? fails Problem { read_measurement(value) }
+
+// Returns true if the block lists atoms. A journal's file often has blocks that don't.
+export fn Document.lists_atoms(self, block: Int) -> Bool fails Problem { has_atoms(@block(block)) }
+
+// A structure with every atom of one repeating cell. It doesn't borrow from its document.
+pub type UnitCell { expansion: Expansion }
+
+// Applies a block's symmetry formulas to each atom that it lists, and wraps the positions into one
+// cell. Positions from the same listed atom merge if they're at most `tolerance` ångströms apart.
+// 0.01 is enough for a file that writes 1/3 as 0.3333, unless its cell is very large.
+export fn Document.expand(self, block: Int, tolerance: F64) -> UnitCell fails Problem {
+  UnitCell { expansion: expand_block(@block(block), tolerance) }
+}
+
+export fn UnitCell.parameters(self) -> CellParameters { @expansion.cell.parameters }
+
+// Returns every atom in the cell, in the order of the listed atoms. Each of those comes first where
+// it's listed, and then in the order of the formulas. The sites are borrowed from the unit cell.
+export fn UnitCell.sites(self) -> [Site] { @expansion.sites }
 
 fn Document.block(self, index: Int) -> read Block fails Problem {
   @blocks.get(index)

@@ -6,3 +6,75 @@ test "a tag's values are found in the block that's asked for" {
   expect document.values(0, "_y") fails Problem { kind: :missing_tag, .. }
   expect document.values(each(-1, 2), "_x") fails Problem { kind: :no_such_block, .. }
 }
+
+const quartz: [u8] = embed "samples/quartz.cif"
+const salt: [u8] = embed "samples/salt.cif"
+
+// Returns a file with a cubic cell. Each of `atoms` is a label and three coordinates.
+fn cubic_file(formulas: Str, atoms: Str) -> Text {
+  """
+    data_cube _cell_length_a 10 _cell_length_b 10 _cell_length_c 10
+    loop_ _space_group_symop_operation_xyz {formulas}
+    loop_ _atom_site_label _atom_site_fract_x _atom_site_fract_y _atom_site_fract_z
+    {atoms}
+    """
+}
+
+fn sites_of(file: [u8], tolerance: F64) -> List<Site> {
+  Document.read(file).expand(0, tolerance).sites()
+}
+
+fn Site.place(self) -> List<F64> { @position.map(coordinate => coordinate.value) }
+
+test "rock salt has four of each ion" {
+  document = Document.read(salt)
+  expect not document.lists_atoms(0) and document.lists_atoms(1)
+  expect document.expand(0, 0.0) fails Problem { kind: :missing_tag, .. }
+
+  cell = document.expand(1, 0.0)
+  expect cell.parameters().lengths[0] == Measurement { value: 5.6402, uncertainty: 0.0003 }
+  expect cell.sites().map(site => (site.label, site.place())) == [
+    ("Na1_1", [0.0, 0.0, 0.0]),
+    ("Na1_2", [0.0, 0.5, 0.5]),
+    ("Na1_3", [0.5, 0.0, 0.5]),
+    ("Na1_4", [0.5, 0.5, 0.0]),
+    ("Cl1_1", [0.5, 0.5, 0.5]),
+    ("Cl1_2", [0.5, 0.0, 0.0]),
+    ("Cl1_3", [0.0, 0.5, 0.0]),
+    ("Cl1_4", [0.0, 0.0, 0.5]),
+  ]
+
+  site = cell.sites()[5]
+  expect site.type_symbol == "Cl-" and site.occupancy?.value == 1.0
+  expect site.origin.label == "Cl1" and site.origin.row == 2
+  expect site.origin.formula == "x,y+1/2,z+1/2" and site.origin.formula_row == 49
+}
+
+test "quartz has three SiO2, once the tolerance covers its 0.6667" {
+  expect sites_of(quartz, 0.01).map(site => site.type_symbol else "").join(" ")
+    == "Si Si Si O O O O O O"
+  expect sites_of(quartz, 0.0).size == 12
+}
+
+test "different atoms never merge, even with one label and one position" {
+  sites = sites_of(cubic_file("x,y,z -x,-y,-z", "Fe 0 0 0 Mg 0 0 0 Fe 0 0 0"), 1.0)
+  expect sites.map(site => (site.label, site.origin.row)) == [("Fe_1", 1), ("Mg_1", 2), ("Fe_2", 3)]
+}
+
+test "an atom stays where it's listed, wherever the identity is" {
+  file = cubic_file(each("-x,y,z", "-x,y,z x,y,z"), "C 0.0001 1.25 -0.25")
+  expect sites_of(file, 0.01).map(site => site.place()) == [[0.0001, 0.25, 0.75]]
+}
+
+test "an uncertainty follows its coordinate" {
+  site = sites_of(cubic_file("z,x-y,-x+1/2", "C 0.251(3) 0.100(4) 0.3"), 0.0)[1]
+  expect site.place() == [0.3, 0.151, 0.249]
+  expect site.position.map(coordinate => coordinate.uncertainty) == [none, 0.005, 0.003]
+}
+
+expect sites_of(cubic_file("x+9y+1/2,y,z", "C 0 1e308(1) 0"), 0.0) fails Problem {
+  kind: :bad_number,
+  ..,
+}
+
+expect sites_of(quartz, -1.0) fails Problem { kind: :bad_tolerance, location: none, .. }

@@ -4,11 +4,12 @@ import ./blocks { Block, Column, older_name }
 import ./formula { Point }
 import ./fraction { Fraction }
 import ./number { read_measurement, read_number }
-import ./problem { Problem }
+import ./problem { Location, Problem }
 import ./tokens { Value }
 
 pub data Atom {
   label: Text,
+  location: Location,
   type_symbol: Value?,
   occupancy: Value?,
   point: Point,
@@ -47,6 +48,7 @@ fn Row.atom(self) -> Atom {
   (z, z_uncertainty) = @coordinate("fract_z")
   Atom {
     label: label.text,
+    location: label.location,
     type_symbol,
     occupancy: @get("occupancy"),
     point: Point { x, y, z },
