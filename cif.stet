@@ -6,6 +6,7 @@ import ./src/cell { CellParameters }
 import ./src/number { Measurement, read_measurement }
 import ./src/problem { Problem }
 import ./src/tokens { Value }
+import ./src/writer { write_block }
 import ./src/expansion { Expansion, Site, expand_block }
 
 // A CIF file that has been read. Its data blocks are numbered from 0.
@@ -52,6 +53,10 @@ export fn UnitCell.parameters(self) -> CellParameters { @expansion.cell.paramete
 // Returns every atom in the cell, in the order of the listed atoms. Each of those comes first where
 // it's listed, and then in the order of the formulas. The sites are borrowed from the unit cell.
 export fn UnitCell.sites(self) -> [Site] { @expansion.sites }
+
+// Returns a CIF data block that lists every atom with its origin. Blocks with different names can
+// be joined into one file.
+export fn UnitCell.write(self) -> Text { write_block(@expansion) }
 
 fn Document.block(self, index: Int) -> read Block fails Problem {
   @blocks.get(index)

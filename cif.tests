@@ -78,3 +78,82 @@ expect sites_of(cubic_file("x+9y+1/2,y,z", "C 0 1e308(1) 0"), 0.0) fails Problem
 }
 
 expect sites_of(quartz, -1.0) fails Problem { kind: :bad_tolerance, location: none, .. }
+
+test "the file lists every atom with its origin" {
+  document =
+    Document.read(cubic_file("x,y,z '-x, y+1/2, z+1/3'", "\"C 1\" 0.251(3) 0.75 0 O 0 0 1"))
+  expect document.expand(0, 0.01).write() == """
+    data_cube
+    _cell_length_a 10
+    _cell_length_b 10
+    _cell_length_c 10
+    _cell_angle_alpha 90
+    _cell_angle_beta 90
+    _cell_angle_gamma 90
+
+    _space_group_name_H-M_alt 'P 1'
+    _space_group_IT_number 1
+
+    loop_
+    _space_group_symop_operation_xyz
+    'x, y, z'
+
+    loop_
+    _atom_site_label
+    _atom_site_fract_x
+    _atom_site_fract_y
+    _atom_site_fract_z
+    _atom_site_fract_x_su
+    _atom_site_origin_label
+    _atom_site_origin_row
+    _atom_site_origin_formula
+    _atom_site_origin_formula_row
+    'C 1_1' 0.251 0.75 0 0.003 'C 1' 1 x,y,z 1
+    'C 1_2' 0.749 0.25 0.333333333333333 0.003 'C 1' 1 '-x, y+1/2, z+1/3' 2
+    O_1 0 0 0 ? O 2 x,y,z 1
+    O_2 0 0.5 0.333333333333333 ? O 2 '-x, y+1/2, z+1/3' 2
+
+    """
+}
+
+fn expect_to_read_back(cell: UnitCell) {
+  written = Document.read(cell.write())
+  again = written.expand(0, 0.0)
+  expect again.parameters() == cell.parameters()
+  expect again.sites().size == cell.sites().size
+  expect Set.of(cell.sites().map(site => site.label)).size == cell.sites().size
+
+  for row, site in cell.sites() {
+    twin = again.sites()[row]
+    expect twin.origin.label == site.label and twin.position == site.position
+    expect twin.type_symbol == site.type_symbol and twin.occupancy == site.occupancy
+
+    origin = ["label", "row", "formula", "formula_row"].map(name => {
+      written.values(0, "_atom_site_origin_{name}")[row].text
+    })
+
+    expect origin
+      == [site.origin.label, "{site.origin.row}", site.origin.formula, "{site.origin.formula_row}"]
+  }
+}
+
+test "the samples read back" {
+  expect_to_read_back(Document.read(quartz).expand(0, 0.01))
+  expect_to_read_back(Document.read(salt).expand(1, 0.01))
+}
+
+type Label = Int where 0 <= it < 5
+type Extras = Int where 0 <= it < 3
+
+test "any atoms read back" (atoms: [(Label, Extras, [i32; 3], u8)]) {
+  var file =
+    cubic_file("-y,x-y,z+1/3 \n;\n-x, -y, 1/7-z\n;", "_atom_site_type_symbol _atom_site_occupancy")
+  for (label, extras, [x, y, z], uncertainty) in atoms {
+    file.add(["\nC", "\nC_1", "\nO5'", "\n'_ \"a'", "\n;two\nlines\n;"][label])
+    file.add(" {x}e-4({uncertainty}) {y}e-17({uncertainty}) {z}e-9 ")
+    file.add(["Fe3+ 0.50(2)", "? .", "'?' ?"][extras])
+  }
+
+  if atoms.is_empty() { return }
+  expect_to_read_back(Document.read(file).expand(0, 0.01))
+}

@@ -1,0 +1,103 @@
+// Writes a complete cell as a CIF data block.
+
+import ./expansion { Expansion, Site }
+import ./position { places }
+import ./tokens { Value }
+
+// The group is P 1, so that a reader doesn't apply the symmetry a second time.
+const no_symmetry = """
+
+  _space_group_name_H-M_alt 'P 1'
+  _space_group_IT_number 1
+
+  loop_
+  _space_group_symop_operation_xyz
+  'x, y, z'
+
+
+  """
+
+pub fn write_block(expansion: Expansion) -> Text {
+  var out = "data_{expansion.name}\n"
+  for (tag, value) in expansion.cell.written { out.add("{tag} {value}\n") }
+  out.add(no_symmetry)
+
+  fields = Field.all.filter(field => {
+    expansion.sites.any(site => field.text_for(site, expansion) is not none)
+  })
+
+  out.add("loop_\n")
+  for field in fields { out.add("_atom_site_{field.name}\n") }
+  for site in expansion.sites {
+    out.add(fields.map(field => field.text_for(site, expansion) else "?").join(" "))
+    out.add("\n")
+  }
+
+  out
+}
+
+// The columns of the table of atoms. Each name is the end of a tag. An uncertainty has a column of
+// its own, because brackets after the 15 places of 0.333333333333333 would be unreadable.
+type Field =
+  | label
+  | type_symbol
+  | fract_x
+  | fract_y
+  | fract_z
+  | fract_x_su
+  | fract_y_su
+  | fract_z_su
+  | occupancy
+  | origin_label
+  | origin_row
+  | origin_formula
+  | origin_formula_row
+
+// Returns none if the site has no such value.
+fn Field.text_for(self, site: Site, expansion: Expansion) -> Text? {
+  atom = expansion.atoms[site.origin.row - 1]
+  match self {
+    :label => quote(site.label)
+    :type_symbol => spell(try atom.type_symbol)
+    :fract_x => coordinate_text(site.position[0].value)
+    :fract_y => coordinate_text(site.position[1].value)
+    :fract_z => coordinate_text(site.position[2].value)
+    :fract_x_su => "{try site.position[0].uncertainty}"
+    :fract_y_su => "{try site.position[1].uncertainty}"
+    :fract_z_su => "{try site.position[2].uncertainty}"
+    :occupancy => spell(try atom.occupancy)
+    :origin_label => quote(site.origin.label)
+    :origin_row => "{site.origin.row}"
+    :origin_formula => quote(site.origin.formula)
+    :origin_formula_row => "{site.origin.formula_row}"
+  }
+}
+
+fn coordinate_text(coordinate: F64) -> Text { coordinate.to_fixed(places).without_trailing_zeros() }
+
+fn spell(value: Value) -> Text {
+  if value.kind is :given { quote(value.text) } else { value.text }
+}
+
+// Returns a token that reads back as `text`. No value that was read has a line that begins with a
+// semicolon, apart from its first, so a text field can hold whatever quotes can't.
+fn quote(text: Str) -> Text {
+  require not text.contains("\n;")
+
+  if can_be_bare(text) { return text }
+  if not text.has('\n') {
+    if not text.has('\'') { return "'{text}'" }
+    if not text.has('"') { return "\"{text}\"" }
+  }
+
+  "\n;{text}\n;"
+}
+
+// This is stricter than our own reader, so that other programs agree.
+fn can_be_bare(text: Str) -> Bool {
+  first = text.get(0) else return false
+  lower = text.lower_ascii()
+  (first.is_letter() or first.is_digit())
+    and text.bytes.all(byte => byte is '!'..='~')
+    and not ["data_", "save_", "loop_", "stop_", "global_"].any(word => lower.starts_with(word))
+}
