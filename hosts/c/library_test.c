@@ -1,4 +1,5 @@
 // Tests the library as a C program sees it. It frees all that it's given, so a leak is a failure.
+#include <math.h>
 #include <stdio.h>
 #include <stdlib.h>
 #include <string.h>
@@ -53,7 +54,42 @@ static void test_short_row(void) {
   cif_drop_Problem(&read.failed);
 }
 
+static void test_unit_cell(void) {
+  cif_DocumentOrProblem read = read_text(
+      "data_a _cell_length_a 4.0(2) _cell_length_b 5 _cell_length_c 6\n"
+      "loop_ _symmetry_equiv_pos_as_xyz x,y,z '-x, y+1/2, z'\n"
+      "loop_ _atom_site_label _atom_site_fract_x _atom_site_fract_y _atom_site_fract_z\n"
+      "O1 0.251(3) 0.75 0\n");
+  EXPECT(read.kind == cif_DocumentOrProblem_ok);
+
+  cif_UnitCellOrProblem refused = cif_Document_expand(&read.ok, 0, NAN);
+  EXPECT(refused.kind == cif_UnitCellOrProblem_failed);
+  EXPECT(refused.failed.kind == cif_ProblemKind_bad_tolerance && !refused.failed.location.is_some);
+  cif_drop_Problem(&refused.failed);
+
+  cif_UnitCellOrProblem cell = cif_Document_expand(&read.ok, 0, 0.01);
+  EXPECT(cell.kind == cif_UnitCellOrProblem_ok);
+  cif_drop_Document(&read.ok);  // The cell outlives it.
+
+  cif_CellParameters parameters = cif_UnitCell_parameters(&cell.ok);
+  EXPECT(parameters.lengths.data[0].uncertainty.value == 0.2);
+  EXPECT(parameters.lengths.data[2].value == 6 && parameters.angles.data[2].value == 90);
+
+  cif_SiteSlice sites = cif_UnitCell_sites(&cell.ok);
+  EXPECT(sites.size == 2);
+  const cif_Site *site = &sites.data[1];
+  const cif_Measurement *position = site->position.data;
+  EXPECT(TEXT_IS(site->label, "O1_2") && !site->type_symbol.is_some && !site->occupancy.is_some);
+  EXPECT(position[0].value == 0.749 && position[1].value == 0.25 && position[2].value == 0);
+  EXPECT(position[0].uncertainty.value == 0.003 && !position[1].uncertainty.is_some);
+  EXPECT(TEXT_IS(site->origin.label, "O1") && site->origin.row == 1);
+  EXPECT(TEXT_IS(site->origin.formula, "-x, y+1/2, z") && site->origin.formula_row == 2);
+
+  cif_drop_UnitCell(&cell.ok);
+}
+
 int main(void) {
   test_values_and_uncertainties();
   test_short_row();
+  test_unit_cell();
 }

@@ -1,0 +1,56 @@
+"""Runs the C caller, whose path is in EXPAND_CELL, from the top of the project."""
+
+import os
+import subprocess
+import unittest
+
+
+def run(*arguments, text="", stdout=subprocess.PIPE):
+    command = [os.environ["EXPAND_CELL"], *arguments]
+    done = subprocess.run(command, input=text, stdout=stdout, stderr=subprocess.PIPE, encoding="utf-8")
+    return done.returncode, done.stdout, done.stderr
+
+
+def sample(name):
+    with open(f"samples/{name}.cif") as file:
+        return file.read()
+
+
+def rows(output):
+    """Returns the words of each atom's row in the last block."""
+    return [line.split() for line in output.split("_origin_formula_row\n")[-1].splitlines()]
+
+
+class Caller(unittest.TestCase):
+    def test_the_tolerance_can_be_given(self):
+        for arguments, count in [([], 9), (["0"], 12)]:
+            status, output, errors = run("samples/quartz.cif", *arguments)
+            self.assertEqual((status, len(rows(output)), errors), (0, count, ""))
+
+    def test_every_structure_is_written(self):
+        quartz, salt = run("samples/quartz.cif")[1], run("samples/salt.cif")[1]
+        self.assertEqual(len(rows(salt)), 8)
+        both = run("/dev/stdin", text=sample("quartz") + sample("salt"))
+        self.assertEqual(both, (0, quartz + "\n" + salt, ""))
+
+    def test_a_short_row_is_reported_at_its_place(self):
+        message = "/dev/stdin:28:1: the last row of the table on line 21 has 4 of its 5 values\n"
+        text = sample("quartz").replace(" 0.7858(2)", "")
+        self.assertEqual(run("/dev/stdin", text=text), (1, "", message))
+
+    def test_nothing_is_written_if_a_later_structure_is_bad(self):
+        text = sample("quartz") + sample("salt").replace("Cl- 0.5", "Cl- half")
+        message = "/dev/stdin:51:9: expected a number, but found half\n"
+        self.assertEqual(run("/dev/stdin", text=text), (1, "", message))
+
+    def test_other_failures(self):
+        self.assertEqual(run("/dev/stdin"), (1, "", "/dev/stdin: no data block lists atoms\n"))
+        self.assertEqual(run("absent.cif"), (1, "", "absent.cif: No such file or directory\n"))
+        self.assertEqual(run("samples"), (1, "", "samples: Is a directory\n"))
+        self.assertEqual(run()[0], 2)
+        self.assertEqual(run("samples/salt.cif", "0.1x")[0], 2)
+
+    def test_a_failed_write_is_reported(self):
+        with open("/dev/full", "w") as full:
+            status, _, errors = run("samples/salt.cif", stdout=full)
+        self.assertEqual((status, errors), (1, "standard output: No space left on device\n"))
