@@ -11,3 +11,6 @@
 4. **No atom is doubled.** No two positions from one listed atom lie within the tolerance of each other, even across an edge of the cell.
 5. **No short rows.** A table whose values don't fill its last row is rejected, at the place where that row begins.
 6. **The file tells the truth.** What's written reads back as the same atoms, each with its origin.
+
+## Other rules
+- Distances are measured between positions as they're written, to 15 places. So two that would be written the same merge even at a tolerance of 0.

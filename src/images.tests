@@ -32,3 +32,7 @@ test "equal fractions merge with no tolerance, where sums of doubles would diffe
 test "a chain of near neighbors doesn't merge its ends" {
   expect images_along_x("0", ["x", "x+0.01", "x+0.02"], 0.15) == [(0, 0.0), (2, 0.02)]
 }
+
+test "positions that would be written the same merge, even with no tolerance" {
+  expect images_along_x("-1.33333333333333348136", ["x", "-x+1/3"], 0.0) == [(0, 0.666666666666667)]
+}
