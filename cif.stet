@@ -1,5 +1,7 @@
 // Reads crystallographic information files (CIF), and writes out the complete cell of atoms.
 
+must only panic explicitly
+
 import ./src/atoms { has_atoms }
 import ./src/blocks { Block, read_blocks }
 import ./src/cell { CellParameters }

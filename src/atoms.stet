@@ -83,5 +83,5 @@ fn Row.get(self, name: Str) -> Value? {
     )
   }
 
-  column.values[@index]
+  column.values.get(@index) else panic("the columns of one table are equally long")
 }

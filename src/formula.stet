@@ -83,7 +83,8 @@ pub fn read_formula(value: Value) -> Formula fails Problem {
   )
 
   // A slip such as 'x, x, z' would otherwise add atoms that aren't in the crystal.
-  if formula.determinant().abs() != 1 {
+  determinant = formula.determinant()
+  if determinant != 1 and determinant != -1 {
     fail Problem.at(
       value.location,
       :bad_formula,

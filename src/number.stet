@@ -40,11 +40,17 @@ pub fn parse_number(text: Str) -> Number? {
 fn exact_value(written: decimal.Written) -> Fraction {
   magnitude = Integer.parse_decimal(written.digits()) else panic("a number has 1 to 2048 digits")
   significand = if written.is_negative { magnitude.neg() } else { magnitude }
-  ten = Integer.from_int(10)
   scale = written.scale()
+  power = Integer.from_int(10)
+    .pow(Size.of(scale.abs()) else panic("the digits and the exponent are limited"))
 
-  Fraction.of(significand.mul(ten.pow(max(scale, 0))), ten.pow(max(-scale, 0)))
-    else panic("a power of ten is positive")
+  fraction = if scale < 0 {
+    Fraction.of(significand, power)
+  } else {
+    Fraction.of(significand.mul(power), Integer.from_int(1))
+  }
+
+  fraction else panic("a power of ten is positive")
 }
 
 // Quotes around a number are allowed, since some programs write them.

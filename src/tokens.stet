@@ -110,7 +110,7 @@ fn Tokens.quoted(edit self, quote: u8) -> Text {
   for at in 1..@rest.size {
     if @rest[at] == '\n' { break }
     if @rest[at] == quote and (at + 1 == @rest.size or whitespace.has(@rest[at + 1])) {
-      return @advance(at + 1)[1..at]
+      return @advance(at + 1).slice(1, at) else panic("a quote is one byte")
     }
   }
 
@@ -122,16 +122,17 @@ fn Tokens.text_field(edit self) -> Text {
   end = @rest.find_bytes("\n;")
     else fail Problem.at(@location, :bad_syntax, "this text field has no closing semicolon")
 
-  @advance(end + 2)[1..end]
+  @advance(end + 2).slice(1, end) else panic("a text field begins with a semicolon")
 }
 
 // Moves past `size` bytes, and returns them.
 fn Tokens.advance(edit self, size: Size) -> Str {
-  passed = @rest[..size]
+  passed = @rest.slice(0, size) else panic("a token ends at a whole character")
   @rest = @rest[size..]
   for char in passed.chars {
     if char == '\n' {
-      @location = Location { line: @location.line + 1, column: 1 }
+      @location.line += 1
+      @location.column = 1
     } else {
       @location.column += 1
     }

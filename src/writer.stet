@@ -55,7 +55,7 @@ type Field =
 
 // Returns none if the site has no such value.
 fn Field.text_for(self, site: Site, expansion: Expansion) -> Text? {
-  atom = expansion.atoms[site.origin.row - 1]
+  atom = expansion.atoms.get(site.origin.row - 1) else panic("a site's origin is a listed atom")
   match self {
     :label => quote(site.label)
     :type_symbol => spell(try atom.type_symbol)
@@ -79,17 +79,15 @@ fn spell(value: Value) -> Text {
   if value.kind is :given { quote(value.text) } else { value.text }
 }
 
-// Returns a token that reads back as `text`. No value that was read has a line that begins with a
-// semicolon, apart from its first, so a text field can hold whatever quotes can't.
+// Returns a token that reads back as `text`.
 fn quote(text: Str) -> Text {
-  require not text.contains("\n;")
-
   if can_be_bare(text) { return text }
   if not text.has('\n') {
     if not text.has('\'') { return "'{text}'" }
     if not text.has('"') { return "\"{text}\"" }
   }
 
+  if text.contains("\n;") { panic("a value that was read can't end a text field") }
   "\n;{text}\n;"
 }
 
