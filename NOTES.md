@@ -2,7 +2,7 @@
 ## Open questions
 - **What is the tolerance measured in?** SPEC.md doesn't say. Here it's a distance in ångströms that the caller gives, so it means the same along every axis of every cell.
 - **What is an atom's origin?** Here it's the listed atom that it came from, and the formula that made it.
-- **Should an incomplete list of formulas be completed or refused?** Here each listed formula is applied once, and formulas aren't combined with each other. CIF requires a file to list them all.
+- **Should an incomplete list of formulas be completed or refused?** Here each listed formula is applied once, and formulas aren't combined with each other. CIF requires a file to list them all, and they aren't checked against the group's name or the cell's shape.
 
 ## What must always hold
 1. **Exact formulas.** An atom is where its formula puts it, worked out in exact fractions and rounded only once, at the end.
@@ -14,3 +14,14 @@
 
 ## Other rules
 - Distances are measured between positions as they're written, to 15 places. So two that would be written the same merge even at a tolerance of 0.
+- When positions merge, the first one stays and isn't averaged. The listed position is always first, even if the file leaves out `x, y, z`, whose row is then given as 0.
+- The tolerance has to be below half the least distance between the cell's opposite faces.
+- A block with no formulas is refused, unless it names the group P 1. Formulas aren't looked up from a name.
+- A formula's factors are whole numbers that fit in 32 bits, and it has to keep the cell's volume. A decimal shift means what it says, so `x+0.3333` isn't `x+1/3`.
+- A coordinate that mixes axes, such as `x-y`, gets their uncertainties added in quadrature. That treats them as independent, which they aren't on some special positions.
+- An atom whose position is `?` or `.`, or that's flagged as a dummy site, is refused and not skipped. An angle that's left out is 90 degrees. A table with no labels uses the type symbols.
+- Only the cell and each atom's label, type, occupancy and position are carried into the output. Displacement parameters and all other tags aren't.
+- A number has at most 2,048 characters, which is CIF's longest line, and an exponent of at most 2,048 either way. It has to fit in a double.
+- The syntax is CIF 1.1, with lines of any length. Save frames, and CIF 2.0's lists and triple quotes, are refused. A table may have no rows, and a block may not have a tag twice.
+- Tags match in any case. A structure's tags may be spelled with a dot, as in `_cell.length_a`.
+- A file that isn't UTF-8 is read as Latin-1. Text that comes out is UTF-8, with lines that end in LF.
