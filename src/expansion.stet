@@ -1,7 +1,5 @@
 // Builds the complete cell of atoms that a data block describes.
 
-import arrays
-
 import ./atoms { Atom, read_atoms }
 import ./blocks { Block }
 import ./cell { Cell, read_cell }
@@ -59,10 +57,12 @@ pub fn expand_block(block: Block, angstroms: F64) -> Expansion fails Problem {
 
     for image in images_of(atom.point, formulas, tolerance) {
       listed = symmetry[image.formula]
-      position = arrays.map([0, 1, 2], axis => Measurement {
-        value: in_edges(image.position[axis]),
-        uncertainty: uncertainty_of(atom, listed.formula.parts[axis]),
-      })
+      [x, y, z] = listed.formula.parts
+      position = [
+        Measurement { value: in_edges(image.position[0]), uncertainty: uncertainty_of(atom, x) },
+        Measurement { value: in_edges(image.position[1]), uncertainty: uncertainty_of(atom, y) },
+        Measurement { value: in_edges(image.position[2]), uncertainty: uncertainty_of(atom, z) },
+      ]
 
       edit count = label_counts.get_or_insert(atom.label, 0)
       count += 1

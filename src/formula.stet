@@ -1,8 +1,8 @@
 // Symmetry formulas, such as '-x, y+1/2, z'.
 
-import arrays
 import scan { Scanner }
 
+import ./axes { map_axes }
 import ./fraction { Fraction }
 import ./number { parse_number }
 import ./problem { Problem }
@@ -69,7 +69,7 @@ pub fn Formula.is_identity(self) -> Bool {
 
 // Returns the factor by which the formula scales a volume, which is negative for a mirror image.
 fn Formula.determinant(self) -> i128 {
-  [a, b, c] = arrays.map(@parts, part => arrays.map(part.factors, factor => i128(factor)))
+  [a, b, c] = map_axes(@parts, part => map_axes(part.factors, factor => i128(factor)))
   a[0] * (b[1] * c[2] - b[2] * c[1])
     - a[1] * (b[0] * c[2] - b[2] * c[0])
     + a[2] * (b[0] * c[1] - b[1] * c[0])

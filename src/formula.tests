@@ -1,4 +1,3 @@
-import arrays
 import big { Integer }
 
 import ./problem { Location }
@@ -15,7 +14,7 @@ fn equals(a: Fraction, b: Fraction) -> Bool { a.plus(b.times(-1)).numerator.is_z
 
 test "a formula gives exact fractions" {
   point = Point { x: ratio(1, 10), y: ratio(251, 1000), z: ratio(-7, 10) }
-  [x, y, z] = arrays.map(formula("-y, x-y, z+1/3").parts, part => part.apply(point))
+  [x, y, z] = map_axes(formula("-y, x-y, z+1/3").parts, part => part.apply(point))
   expect equals(x, ratio(-251, 1000)) and equals(y, ratio(-151, 1000)) and equals(z, ratio(-11, 30))
 }
 
@@ -29,7 +28,7 @@ test "a formula may be spelled in many ways" {
     )
   ).parts
 
-  expect arrays.map(parts, part => part.factors) == [[-1, 2, 0], [0, 1, 0], [0, 0, 1]]
+  expect map_axes(parts, part => part.factors) == [[-1, 2, 0], [0, 1, 0], [0, 0, 1]]
   expect equals(parts[0].shift, ratio(0, 1))
   expect equals(parts[1].shift, ratio(1, 2))
   expect equals(parts[2].shift, ratio(-1, 4))

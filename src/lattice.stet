@@ -1,7 +1,6 @@
 // The shape of a cell, and distances in it.
 
-import arrays
-
+import ./axes { map_axes }
 import ./position { Position, gap, in_edges }
 import ./problem { Problem }
 
@@ -21,8 +20,8 @@ pub fn Lattice.of(lengths: [F64; 3], angles: [F64; 3]) -> Lattice? {
   if not lengths.all(length => length > 0.0) { return none }
 
   [a, b, c] = lengths
-  [cos_alpha, cos_beta, cos_gamma] = arrays.map(angles, angle => angle.to_radians().cos())
-  [sin_alpha, sin_beta, sin_gamma] = arrays.map(angles, angle => angle.to_radians().sin())
+  [cos_alpha, cos_beta, cos_gamma] = map_axes(angles, angle => angle.to_radians().cos())
+  [sin_alpha, sin_beta, sin_gamma] = map_axes(angles, angle => angle.to_radians().sin())
 
   // a lies along x, and b in the plane of x and y. That leaves (cos_beta, lean, rise) for c.
   lean = (cos_alpha - cos_beta * cos_gamma) / sin_gamma

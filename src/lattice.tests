@@ -5,7 +5,7 @@ type Length = Int where 2 <= it <= 30
 type Angle = Int where 20 <= it <= 160
 
 fn position_of(thousandths: [Thousandths; 3]) -> Position {
-  arrays.map(thousandths, count => count * (steps_per_edge / 1000))
+  map_axes(thousandths, count => count * (steps_per_edge / 1000))
 }
 
 fn cube() -> Lattice {
@@ -15,7 +15,7 @@ fn cube() -> Lattice {
 test "positions are near across a face, an edge and a corner" {
   (far, distance) = each(([999, 1, 1], 0.02), ([999, 999, 1], 0.0283), ([999, 999, 999], 0.0346))
   one = position_of([1, 1, 1])
-  other = position_of(arrays.map(far, count => count))
+  other = position_of(map_axes(far, count => count))
   expect Tolerance(cube(), distance + 0.0001).covers(one, other)
   expect not Tolerance(cube(), distance - 0.0001).covers(one, other)
 }
@@ -46,7 +46,7 @@ test "a cell's thickness is its least spacing of planes" {
 
 // Tries every nearby copy, and measures by the law of cosines.
 fn nearest_distance(lengths: [F64; 3], angles: [F64; 3], offset: [F64; 3]) -> F64 {
-  [alpha, beta, gamma] = arrays.map(angles, angle => angle.to_radians())
+  [alpha, beta, gamma] = map_axes(angles, angle => angle.to_radians())
   var least = F64.infinity()
   for i in -3..=3 {
     for j in -3..=3 {
@@ -69,10 +69,10 @@ test "the tolerance agrees with a search of the neighboring cells" (
   one: [Thousandths; 3],
   other: [Thousandths; 3],
 ) {
-  lengths = arrays.map(whole_lengths, length => F64(length))
-  angles = arrays.map(whole_angles, angle => F64(angle))
+  lengths = map_axes(whole_lengths, length => F64(length))
+  angles = map_axes(whole_angles, angle => F64(angle))
   lattice = Lattice.of(lengths, angles) else return
-  offset = arrays.map([0, 1, 2], axis => F64(other[axis] - one[axis]) / 1000.0)
+  offset = map_axes([0, 1, 2], axis => F64(other[axis] - one[axis]) / 1000.0)
   distance = nearest_distance(lengths, angles, offset)
 
   limit = lattice.thickness / 2.0
