@@ -56,7 +56,7 @@ int main(void) {
 ```
 `cif_UnitCell_write` returns the text of the file. `cif_Document_values` returns the values of any tag, and `cif_measurement` reads one as a number with its uncertainty. out/cif.h describes every call.
 
-Text that comes back has no zero byte after it. A bad file gives a `cif_Problem`. Running out of memory, or passing a tag that isn't UTF-8, aborts the process unless the call is inside `cif_TRY`.
+Text that comes back has no zero byte after it. A bad file gives a `cif_Problem`. Running out of memory, or passing a tag that isn't UTF-8, aborts the process unless the call is inside `cif_TRY`. Leave a call a little over 1 MiB of stack.
 
 5,000 atoms under 192 formulas make 960,000 sites in about 5 seconds and 350 MB. The time grows with the square of the number of formulas, and reading takes about 160 bytes for each value in the file.
 
