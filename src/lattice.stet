@@ -1,7 +1,7 @@
 // The shape of a cell, and distances in it.
 
 import ./axes { map_axes }
-import ./position { Position, gap, in_edges }
+import ./position { Position, gap, in_edges, short_way, steps_per_edge }
 import ./problem { Problem }
 
 pub type Lattice {
@@ -34,13 +34,34 @@ pub fn Lattice.of(lengths: [F64; 3], angles: [F64; 3]) -> Lattice? {
   }
 }
 
+// Says whether two positions are at most `angstroms` apart, going the short way along each axis.
+pub spec fn Lattice.are_within(self, angstroms: F64, one: Position, other: Position) -> Bool {
+  opaque
+
+  [a, b, c] = @edges
+  along_a = F64(short_way(one[0], other[0])) / 1e15
+  along_b = F64(short_way(one[1], other[1])) / 1e15
+  along_c = F64(short_way(one[2], other[2])) / 1e15
+  x = along_a * a[0] + along_b * b[0] + along_c * c[0]
+  y = along_b * b[1] + along_c * c[1]
+  z = along_c * c[2]
+
+  // The first test follows from the second, but std doesn't claim that of `hypot`.
+  not z.abs() > angstroms and x.hypot(y).hypot(z) <= angstroms
+}
+
 // A distance in one lattice, within which two positions count as the same.
-pub type Tolerance { lattice: Lattice, angstroms: F64 }
+pub type Tolerance { pub readonly lattice: Lattice, pub readonly angstroms: F64 }
 
 // Below half the cell's thickness, a copy that's within the tolerance is less than half an edge
 // away along each axis, so `covers` finds it however slanted the cell is. A larger tolerance would
 // merge atoms that are half a cell apart.
 pub fn Tolerance.new(lattice: Lattice, angstroms: F64) -> Tolerance fails Problem {
+  claim succeeds == (0.0 <= angstroms < lattice.thickness / 2.0)
+  claim if succeeds {
+    identical(result.lattice, lattice) and identical(result.angstroms, angstroms)
+  }
+
   limit = lattice.thickness / 2.0
   if not 0.0 <= angstroms < limit {
     fail Problem {
@@ -56,6 +77,8 @@ pub fn Tolerance.new(lattice: Lattice, angstroms: F64) -> Tolerance fails Proble
 
 // Returns true if `other`, or its copy in a neighboring cell, is within the tolerance of `one`.
 pub fn Tolerance.covers(self, one: Position, other: Position) -> Bool {
+  claim result == @lattice.are_within(@angstroms, one, other)
+
   [a, b, c] = @lattice.edges
   along_c = in_edges(gap(one[2], other[2]))
   z = along_c * c[2]
@@ -66,4 +89,21 @@ pub fn Tolerance.covers(self, one: Position, other: Position) -> Bool {
   x = along_a * a[0] + along_b * b[0] + along_c * c[0]
   y = along_b * b[1] + along_c * c[1]
   x.hypot(y).hypot(z) <= @angstroms
+}
+
+// **Across the cell's edge.** Moving two positions together never changes whether they merge, even
+// if that puts an edge of the cell between them.
+pub proof fn edges_make_no_difference(
+  tolerance: Tolerance,
+  one: Position,
+  other: Position,
+  moved_one: Position,
+  moved_other: Position,
+) {
+  require every axis in 0..3 {
+    (moved_one[axis] - one[axis]).floor_mod(steps_per_edge)
+      == (moved_other[axis] - other[axis]).floor_mod(steps_per_edge)
+  }
+
+  claim tolerance.covers(moved_one, moved_other) == tolerance.covers(one, other)
 }

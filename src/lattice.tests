@@ -44,6 +44,25 @@ test "a cell's thickness is its least spacing of planes" {
   expect (hexagonal.thickness - 3.0.sqrt()).abs() < 1e-12
 }
 
+test "a slanted cell's thickness is its volume over its largest face" (
+  whole_lengths: [Length; 3],
+  whole_angles: [Angle; 3],
+) {
+  [a, b, c] = map_axes(whole_lengths, length => F64(length))
+  angles = map_axes(whole_angles, angle => F64(angle))
+  [p, q, r] = map_axes(angles, angle => angle.to_radians().cos())
+  volume_squared = (a * b * c).powi(2) * (1.0 - p * p - q * q - r * r + 2.0 * p * q * r)
+
+  lattice = Lattice.of([a, b, c], angles)
+  expect (lattice is not none) == (volume_squared > 1e-5)
+
+  [sin_p, sin_q, sin_r] = map_axes(angles, angle => angle.to_radians().sin())
+  largest_face = max(max(b * c * sin_p, a * c * sin_q), a * b * sin_r)
+  if lattice is some(found) {
+    expect (found.thickness - volume_squared.sqrt() / largest_face).abs() < 1e-9
+  }
+}
+
 // Tries every nearby copy, and measures by the law of cosines.
 fn nearest_distance(lengths: [F64; 3], angles: [F64; 3], offset: [F64; 3]) -> F64 {
   [alpha, beta, gamma] = map_axes(angles, angle => angle.to_radians())
@@ -81,4 +100,16 @@ test "the tolerance agrees with a search of the neighboring cells" (
     expect Tolerance(lattice, angstroms).covers(position_of(one), position_of(other))
       == (distance <= angstroms)
   }
+}
+
+test "the tolerance is right to nine digits, in any direction across a corner" {
+  lengths = [4.9, 7.3, 11.1]
+  angles = each([90.0; 3], [90.0, 90.0, 120.0], [71.0, 103.0, 58.0])
+  lattice = Lattice.of(lengths, angles) else panic("bad sample")
+  other: [Thousandths; 3] = [each(997, 1, 6), each(997, 1, 6), each(997, 2, 6)]
+  distance = nearest_distance(lengths, angles, map_axes(other, count => F64(count - 1) / 1000.0))
+
+  (one, two) = (position_of([1, 1, 1]), position_of(other))
+  expect Tolerance(lattice, distance * (1.0 + 1e-9)).covers(one, two)
+  expect not Tolerance(lattice, distance * (1.0 - 1e-9)).covers(one, two)
 }

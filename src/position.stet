@@ -27,13 +27,21 @@ pub fn wrap(exact: Fraction) -> Coordinate {
   if steps == steps_per_edge { 0 } else { steps }
 }
 
-// Returns the shortest way from one coordinate to another, which may cross the cell's edge.
+// The difference of two coordinates, give or take a whole edge, that's nearest to 0.
+pub spec fn short_way(start: Coordinate, end: Coordinate) -> Int {
+  half = steps_per_edge / 2
+  (end - start + half).floor_mod(steps_per_edge) - half
+}
+
+// Returns the shortest way from one coordinate to another, which may cross the cell's edge. Half an
+// edge always counts as backward, so that it doesn't matter where the edge is.
 pub fn gap(start: Coordinate, end: Coordinate) -> Int {
   claim (start + result).floor_mod(steps_per_edge) == end
   claim 2 * result.abs() <= steps_per_edge
+  claim result == short_way(start, end)
 
   direct = end - start
-  if 2 * direct > steps_per_edge {
+  if 2 * direct >= steps_per_edge {
     direct - steps_per_edge
   } else if 2 * direct < -steps_per_edge {
     direct + steps_per_edge
@@ -43,4 +51,10 @@ pub fn gap(start: Coordinate, end: Coordinate) -> Int {
 }
 
 // Returns a count of steps as a fraction of an edge.
-pub fn in_edges(steps: Int) -> F64 { F64(steps) / F64(steps_per_edge) }
+pub fn in_edges(steps: Int) -> F64 {
+  // **One cell.** Rounding to a double doesn't take a coordinate out of the cell.
+  claim if 0 <= steps < steps_per_edge { 0.0 <= result < 1.0 }
+  claim identical(result, F64(steps) / 1e15)
+
+  F64(steps) / F64(steps_per_edge)
+}

@@ -17,6 +17,8 @@ test "a gap goes the short way round" {
   expect gap(1, steps_per_edge - 2) == -3 and gap(steps_per_edge - 2, 1) == 3
 }
 
+expect gap(0, steps_per_edge / 2) == gap(steps_per_edge / 2, 0)
+
 test "a coordinate's double is in the cell, and is what its digits read as" (steps: Coordinate) {
   expect 0.0 <= in_edges(steps) < 1.0
   expect in_edges(steps) == "0.{steps.zero_pad(places)}".to_float()
