@@ -3,7 +3,7 @@
 import ./blocks { Block, Column, older_name }
 import ./formula { Point }
 import ./fraction { Fraction }
-import ./number { read_measurement, read_number }
+import ./number { parse_number, read_measurement, read_number }
 import ./problem { Location, Problem }
 import ./tokens { Value }
 
@@ -22,7 +22,32 @@ pub fn has_atoms(block: Block) -> Bool {
   block.item(first_coordinate) is some(column) and not column.values.is_empty()
 }
 
+// Says whether the block has this very number in that row of that item.
+spec fn has_number(block: Block, item: Str, index: Int, number: Fraction) -> Bool {
+  block.item(item) is some(column)
+    and 0 <= index < column.values.size
+    and parse_number(column.values[index].text) is some(found)
+    and found.exact == number
+}
+
+// Says whether the atom has the label and the coordinates of that row of the block's table.
+spec fn Atom.is_from(self, block: Block, index: Int) -> Bool {
+  labels = block.item("_atom_site.label") else block.item("_atom_site.type_symbol")
+  labels is some(column)
+    and 0 <= index < column.values.size
+    and column.values[index].text == @label
+    and has_number(block, "_atom_site.fract_x", index, @point.x)
+    and has_number(block, "_atom_site.fract_y", index, @point.y)
+    and has_number(block, "_atom_site.fract_z", index, @point.z)
+}
+
 pub fn read_atoms(block: Block) -> List<Atom> fails Problem {
+  // **No atom is lost.** Each row of the table is an atom, with that row's label and coordinates.
+  claim if succeeds { block.item("_atom_site.fract_x")?.values.size == result.size }
+  claim if succeeds {
+    every index, atom in result { atom.is_from(block, index) }
+  }
+
   first = block.item(first_coordinate) else fail block.missing(older_name(first_coordinate))
   if first.values.is_empty() {
     fail Problem.at(first.table else block.location, :bad_atoms, "the table of atoms is empty")
@@ -35,6 +60,8 @@ pub fn read_atoms(block: Block) -> List<Atom> fails Problem {
 type Row { block: read Block, first: read Column, index: Size }
 
 fn Row.atom(self) -> Atom {
+  claim if succeeds { result.is_from(@block, @index) }
+
   type_symbol = @get("type_symbol")
   label = @get("label") else type_symbol else fail @block.missing("_atom_site_label")
 

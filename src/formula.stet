@@ -95,7 +95,7 @@ pub fn read_formula(value: Value) -> Formula fails Problem {
   formula
 }
 
-fn parse_formula(text: Str) -> Formula? {
+pub fn parse_formula(text: Str) -> Formula? {
   lower = text.lower_ascii()
   [x, y, z] = lower.split(',').list() else return none
   Formula { parts: [try parse_part(x), try parse_part(y), try parse_part(z)] }

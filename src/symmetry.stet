@@ -1,7 +1,7 @@
 // Reads a data block's list of symmetry formulas.
 
 import ./blocks { Block, older_name }
-import ./formula { Formula, read_formula }
+import ./formula { Formula, parse_formula, read_formula }
 import ./problem { Problem }
 import ./tokens { Value }
 
@@ -12,12 +12,37 @@ pub data ListedFormula { row: Size, text: Text, formula: Formula }
 const formula_items = ["_space_group_symop.operation_xyz", "_symmetry_equiv.pos_as_xyz"]
 const group_name_items = ["_space_group.name_H-M_alt", "_symmetry.space_group_name_H-M"]
 
+spec fn ListedFormula.is_from(self, values: [Value]) -> Bool {
+  if @row == 0 { return @text == "x, y, z" and @formula.moves_nothing() }
+  @row <= values.size and @text == values[@row - 1].text and parse_formula(@text) == some(@formula)
+}
+
 // The identity comes first, so that an atom is always kept where it's listed.
 pub fn read_symmetry(block: Block) -> List<ListedFormula> fails Problem {
+  spec values = given_values(block, formula_items)
+
   claim if succeeds { not result.is_empty() and result[0].formula.moves_nothing() }
+
+  // **No atom is lost.** Each row's formula is there once, under that row's number and text.
+  claim if succeeds {
+    every row in 1..=values.size { result.any(each => each.row == row) }
+  }
+
+  claim if succeeds {
+    every later in 0..result.size {
+      every earlier in 0..later { result[earlier].row != result[later].row }
+    }
+  }
+
+  claim if succeeds {
+    every each in result { each.is_from(values) }
+  }
 
   var listed = List<ListedFormula>()
   for index, value in given_values(block, formula_items) {
+    invariant listed.size == index
+    invariant every done, each in listed { each.row == done + 1 and each.is_from(values) }
+
     listed.push(ListedFormula { row: index + 1, text: value.text, formula: read_formula(value) })
   }
 

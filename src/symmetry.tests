@@ -20,6 +20,11 @@ test "the identity needn't be listed" {
     == [(0, "x, y, z"), (1, "-x,y+1/2,z")]
 }
 
+test "a formula that's listed twice keeps both of its rows" {
+  expect formulas_of("loop_ _symmetry_equiv_pos_as_xyz -x,y,z x+1,y,z -x,y,z x,y,z")
+    == [(2, "x+1,y,z"), (1, "-x,y,z"), (3, "-x,y,z"), (4, "x,y,z")]
+}
+
 test "only P 1 can do without formulas" {
   tag = each("_space_group_name_H-M_alt", "_symmetry_space_group_name_H-M")
   expect formulas_of("{tag} 'P 1'") == [(0, "x, y, z")]
