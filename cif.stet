@@ -47,6 +47,12 @@ pub type UnitCell { expansion: Expansion }
 // cell. Positions from the same listed atom merge if they're at most `tolerance` ångströms apart.
 // 0.01 is enough for a file that writes 1/3 as 0.3333, unless its cell is very large.
 export fn Document.expand(self, block: Int, tolerance: F64) -> UnitCell fails Problem {
+  // This carries the claims of `expand_block` as far as the sites that the caller gets.
+  claim succeeds == (0 <= block < @blocks.size and expand_block(@blocks[block], tolerance) succeeds)
+  claim if succeeds {
+    identical(result.sites(), expand_block(@blocks[block], tolerance).sites)
+  }
+
   UnitCell { expansion: expand_block(@block(block), tolerance) }
 }
 

@@ -61,6 +61,30 @@ test "different atoms never merge, even with one label and one position" {
   expect sites.map(site => (site.label, site.origin.row)) == [("Fe_1", 1), ("Mg_1", 2), ("Fe_2", 3)]
 }
 
+test "no listed atom is left out, whatever its type and occupancy" {
+  type_symbol = each("Fe", "H", "?", ".")
+  occupancy = each("0", "0.000(1)", "-0.1", "1e-9", "1", "2", "?", ".")
+  atom = "0.1 0 0 {type_symbol} {occupancy}"
+  columns = "_atom_site_type_symbol _atom_site_occupancy"
+  cell = Document.read(cubic_file("x,y,z -x,y,z", "{columns} A {atom} B {atom}")).expand(0, 0.01)
+
+  expect cell.sites().map(site => site.label) == ["A_1", "A_2", "B_1", "B_2"]
+  expect cell.sites().all(site => site.occupancy?.value == occupancy.cut('(').0.to_float())
+  expect_to_read_back(cell)
+}
+
+test "the caller's tolerance is used as it's given" {
+  // The two images are 0.02 ångströms apart, either inside the cell or across its edge.
+  file =
+    cubic_file("x,y,z -x,-y,-z", "C {each("0.499 0 0", "0.001 0 0", "0 0.999 0", "0 0 -0.001")}")
+  expect sites_of(file, 0.020000000001).size == 1
+  expect sites_of(file, 0.019999999999).size == 2
+}
+
+test "positions that are exactly the tolerance apart merge" {
+  expect sites_of(cubic_file("x,y,z -x,-y,-z", "C {each("0.125 0 0", "0 0 0.375")}"), 2.5).size == 1
+}
+
 test "an atom stays where it's listed, wherever the identity is" {
   file = cubic_file(each("-x,y,z", "-x,y,z x,y,z"), "C 0.0001 1.25 -0.25")
   expect sites_of(file, 0.01).map(site => site.place()) == [[0.0001, 0.25, 0.75]]

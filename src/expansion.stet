@@ -4,12 +4,12 @@ import ./atoms { Atom, read_atoms }
 import ./blocks { Block }
 import ./cell { Cell, read_cell }
 import ./formula { Part }
-import ./images { images_of }
-import ./lattice { Tolerance }
+import ./images { exact_place, images_of }
+import ./lattice { Lattice, Tolerance }
 import ./number { Measurement, read_measurement }
-import ./position { in_edges }
+import ./position { Position, in_edges }
 import ./problem { Problem }
-import ./symmetry { read_symmetry }
+import ./symmetry { ListedFormula, read_symmetry }
 
 // The listed atom that a site came from, and the formula that put it there.
 pub data Origin {
@@ -38,46 +38,130 @@ pub data Site {
 pub data Expansion { name: Text, cell: Cell, atoms: List<Atom>, sites: List<Site> }
 
 pub fn expand_block(block: Block, angstroms: F64) -> Expansion fails Problem {
+  // A site belongs to one listed atom, so none can stand in for another atom's.
+  claim if succeeds {
+    every site in result.sites { 1 <= site.origin.row <= read_atoms(block).size }
+  }
+
+  // **One cell.**
+  claim if succeeds {
+    every site in result.sites {
+      every coordinate in site.position { 0.0 <= coordinate.value < 1.0 }
+    }
+  }
+
+  claim if succeeds {
+    every index, atom in read_atoms(block) {
+      are_all_images(
+        sites_from(result.sites, index + 1),
+        atom,
+        read_symmetry(block),
+        read_cell(block).lattice,
+        angstroms,
+      )
+    }
+  }
+
   atoms = read_atoms(block)
   cell = read_cell(block)
   symmetry = read_symmetry(block)
-  formulas = symmetry.map(listed => listed.formula)
   tolerance = Tolerance(cell.lattice, angstroms)
 
   // The count goes by label and not by atom, since some files give several atoms one label.
   var sites = List<Site>(), label_counts = Map<Text, Int>()
   for index, atom in atoms {
-    type_symbol = if atom.type_symbol is some(value) and value.kind is :given {
-      value.text
-    } else {
-      none
+    invariant every site in sites { 1 <= site.origin.row <= index }
+    invariant every done in 0..index {
+      are_all_images(sites_from(sites, done + 1), atoms[done], symmetry, cell.lattice, angstroms)
     }
 
-    occupancy = if atom.occupancy is some(value) { read_measurement(value) } else { none }
-
-    for image in images_of(atom.point, formulas, tolerance) {
-      listed = symmetry[image.formula]
-      [x, y, z] = listed.formula.parts
-      position = [
-        Measurement { value: in_edges(image.position[0]), uncertainty: uncertainty_of(atom, x) },
-        Measurement { value: in_edges(image.position[1]), uncertainty: uncertainty_of(atom, y) },
-        Measurement { value: in_edges(image.position[2]), uncertainty: uncertainty_of(atom, z) },
-      ]
-
-      edit count = label_counts.get_or_insert(atom.label, 0)
-      count += 1
-      origin = Origin {
-        label: atom.label,
-        row: index + 1,
-        formula: listed.text,
-        formula_row: listed.row,
-      }
-
-      sites.push(Site { label: "{atom.label}_{count}", type_symbol, occupancy, position, origin })
+    edit count = label_counts.get_or_insert(atom.label, 0)
+    added = expand_atom(atom, index + 1, symmetry, tolerance, edit count)
+    prove identical(sites_from(sites + added, index + 1), added)
+    prove every done in 0..index {
+      identical(sites_from(sites + added, done + 1), sites_from(sites, done + 1))
     }
+
+    sites.append(added)
   }
 
   Expansion { name: block.name, cell, atoms, sites }
+}
+
+// Returns the sites of the listed atom in `row`. `count` is how many sites have had its label.
+fn expand_atom(
+  atom: Atom,
+  row: Size,
+  symmetry: [ListedFormula],
+  tolerance: Tolerance,
+  edit count: Int,
+) -> List<Site> {
+  proved require not symmetry.is_empty()
+  proved require every later in 0..symmetry.size {
+    every earlier in 0..later { symmetry[earlier].row != symmetry[later].row }
+  }
+
+  claim if succeeds {
+    every site in result { site.origin.row == row }
+  }
+
+  claim if succeeds {
+    every site in result {
+      every coordinate in site.position { 0.0 <= coordinate.value < 1.0 }
+    }
+  }
+
+  claim if succeeds {
+    are_all_images(result, atom, symmetry, tolerance.lattice, tolerance.angstroms)
+  }
+
+  type_symbol = if atom.type_symbol is some(value) and value.kind is :given {
+    value.text
+  } else {
+    none
+  }
+
+  occupancy = if atom.occupancy is some(value) { read_measurement(value) } else { none }
+
+  images = images_of(atom.point, symmetry.map(listed => listed.formula), tolerance)
+  var sites = List<Site>()
+  for index, image in images {
+    invariant sites.size == index
+    invariant every done, site in sites {
+      site.origin.row == row
+        and site.origin.label == atom.label
+        and site.origin.formula_row == symmetry[images[done].formula].row
+        and site.origin.formula == symmetry[images[done].formula].text
+        and every axis in 0..3 {
+          identical(site.position[axis].value, in_edges(images[done].position[axis]))
+        }
+    }
+
+    listed = symmetry[image.formula]
+    [x, y, z] = listed.formula.parts
+    position = [
+      Measurement { value: in_edges(image.position[0]), uncertainty: uncertainty_of(atom, x) },
+      Measurement { value: in_edges(image.position[1]), uncertainty: uncertainty_of(atom, y) },
+      Measurement { value: in_edges(image.position[2]), uncertainty: uncertainty_of(atom, z) },
+    ]
+
+    count += 1
+    origin = Origin { label: atom.label, row, formula: listed.text, formula_row: listed.row }
+    sites.push(Site { label: "{atom.label}_{count}", type_symbol, occupancy, position, origin })
+  }
+
+  prove every index, site in sites { site.steps(atom, symmetry) == images[index].position }
+  prove are_in_place(sites, atom, symmetry)
+  prove none_is_doubled(sites, atom, symmetry, tolerance.lattice, tolerance.angstroms) by {
+    prove every later in 0..sites.size {
+      every earlier in 0..later {
+        not tolerance.covers(images[earlier].position, images[later].position)
+      }
+    }
+  }
+
+  prove none_is_lost(sites, atom, symmetry, tolerance.lattice, tolerance.angstroms)
+  sites
 }
 
 // CIF doesn't say how an atom's coordinates are correlated, so they're taken as independent.
@@ -98,4 +182,93 @@ fn uncertainty_of(atom: Atom, part: Part) -> F64? {
   }
 
   total
+}
+
+// The sites that name the listed atom in `row` as their origin.
+spec fn sites_from(sites: [Site], row: Int) -> [Site] {
+  sites.filter(site => site.origin.row == row)
+}
+
+// Says whether these sites are just the ones that a listed atom should have.
+spec fn are_all_images(
+  sites: [Site],
+  atom: Atom,
+  symmetry: [ListedFormula],
+  lattice: Lattice,
+  angstroms: F64,
+) -> Bool {
+  opaque
+
+  are_in_place(sites, atom, symmetry)
+    and none_is_lost(sites, atom, symmetry, lattice, angstroms)
+    and none_is_doubled(sites, atom, symmetry, lattice, angstroms)
+}
+
+// **Exact formulas.** Each site is where its origin says. The first comes from the first formula,
+// which leaves the atom where it's listed.
+spec fn are_in_place(sites: [Site], atom: Atom, symmetry: [ListedFormula]) -> Bool {
+  opaque
+
+  sites.first() is some(first)
+    and symmetry.first()?.row == first.origin.formula_row
+    and every site in sites {
+      site.origin.label == atom.label
+        and (any listed in symmetry {
+          listed.row == site.origin.formula_row and listed.text == site.origin.formula
+        })
+        and every axis in 0..3 {
+          identical(site.position[axis].value, F64(site.steps(atom, symmetry)[axis]) / 1e15)
+        }
+    }
+}
+
+// **No atom is lost.**
+spec fn none_is_lost(
+  sites: [Site],
+  atom: Atom,
+  symmetry: [ListedFormula],
+  lattice: Lattice,
+  angstroms: F64,
+) -> Bool {
+  opaque
+
+  every listed in symmetry {
+    any site in sites {
+      site.origin.formula_row == listed.row
+        or lattice.are_within(
+          angstroms,
+          site.steps(atom, symmetry),
+          exact_place(atom.point, listed.formula),
+        )
+    }
+  }
+}
+
+// **No atom is doubled.**
+spec fn none_is_doubled(
+  sites: [Site],
+  atom: Atom,
+  symmetry: [ListedFormula],
+  lattice: Lattice,
+  angstroms: F64,
+) -> Bool {
+  opaque
+
+  every later in 0..sites.size {
+    every earlier in 0..later {
+      not lattice.are_within(
+        angstroms,
+        sites[earlier].steps(atom, symmetry),
+        sites[later].steps(atom, symmetry),
+      )
+    }
+  }
+}
+
+// Where the formula that the site names puts the atom.
+spec fn Site.steps(self, atom: Atom, symmetry: [ListedFormula]) -> Position {
+  opaque
+
+  listed = symmetry.first_where(each => each.row == @origin.formula_row) else return [0, 0, 0]
+  exact_place(atom.point, listed.formula)
 }

@@ -1,8 +1,8 @@
 // The positions that the symmetry formulas give one listed atom.
 
-import ./formula { Formula, Point }
+import ./formula { Formula, Part, Point }
 import ./lattice { Tolerance }
-import ./position { Position, wrap }
+import ./position { Coordinate, Position, nearest_step, wrap }
 
 // `formula` is an index into the formulas that were applied.
 pub data Image { formula: Size, position: Position }
@@ -12,13 +12,13 @@ pub data Image { formula: Size, position: Position }
 pub fn images_of(point: Point, formulas: [Formula], tolerance: Tolerance) -> List<Image> {
   // **Exact formulas.** A merge doesn't move what it keeps.
   claim every image in result {
-    image.formula < formulas.size and image.position == place(point, formulas[image.formula])
+    image.formula < formulas.size and image.position == exact_place(point, formulas[image.formula])
   }
 
   // **No atom is lost.**
   claim every index, formula in formulas {
     any image in result {
-      image.formula == index or tolerance.covers(image.position, place(point, formula))
+      image.formula == index or tolerance.covers(image.position, exact_place(point, formula))
     }
   }
 
@@ -37,7 +37,8 @@ pub fn images_of(point: Point, formulas: [Formula], tolerance: Tolerance) -> Lis
   for index, formula in formulas {
     invariant every done in 0..index {
       any image in images {
-        image.formula == done or tolerance.covers(image.position, place(point, formulas[done]))
+        image.formula == done
+          or tolerance.covers(image.position, exact_place(point, formulas[done]))
       }
     }
 
@@ -52,7 +53,25 @@ pub fn images_of(point: Point, formulas: [Formula], tolerance: Tolerance) -> Lis
 
 fn place(point: Point, formula: Formula) -> Position {
   claim every axis in 0..3 { result[axis] == wrap(formula.parts[axis].apply(point)) }
+  claim result == exact_place(point, formula)
 
   [x, y, z] = formula.parts
   [wrap(x.apply(point)), wrap(y.apply(point)), wrap(z.apply(point))]
+}
+
+// **Exact formulas.** Where a formula puts a point, with nothing rounded until the end.
+pub spec fn exact_place(point: Point, formula: Formula) -> Position {
+  opaque
+
+  [x, y, z] = formula.parts
+  [exact_coordinate(point, x), exact_coordinate(point, y), exact_coordinate(point, z)]
+}
+
+spec fn exact_coordinate(point: Point, part: Part) -> Coordinate {
+  (x, y, z, shift) = (point.x, point.y, point.z, part.shift)
+  top = part.factors[0] * x.top() * y.bottom() * z.bottom() * shift.bottom()
+    + part.factors[1] * y.top() * x.bottom() * z.bottom() * shift.bottom()
+    + part.factors[2] * z.top() * x.bottom() * y.bottom() * shift.bottom()
+    + shift.top() * x.bottom() * y.bottom() * z.bottom()
+  nearest_step(top, x.bottom() * y.bottom() * z.bottom() * shift.bottom())
 }

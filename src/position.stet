@@ -11,6 +11,18 @@ pub type Coordinate = Int where 0 <= it < steps_per_edge
 
 pub type Position = [Coordinate; 3]
 
+// What's left of `top / bottom` without its whole edges, to the nearest step. A tie goes to the
+// even one.
+pub spec fn nearest_step(top: Int, bottom: Int) -> Coordinate {
+  require bottom > 0
+
+  scaled = top.floor_mod(bottom) * steps_per_edge
+  below = scaled.floor_div(bottom)
+  twice_left = 2 * scaled.floor_mod(bottom)
+  goes_up = twice_left > bottom or (twice_left == bottom and below % 2 == 1)
+  (below + Int(goes_up)).floor_mod(steps_per_edge)
+}
+
 // Moves an exact coordinate into the cell by whole edges, and rounds it to the nearest step.
 pub fn wrap(exact: Fraction) -> Coordinate {
   // **Exact formulas.** The result is within half a step of the exact coordinate's place in the
@@ -19,6 +31,7 @@ pub fn wrap(exact: Fraction) -> Coordinate {
 
   claim (2 * (result * exact.bottom() - wanted)).abs() <= exact.bottom()
     or (result == 0 and 2 * (steps_per_edge * exact.bottom() - wanted) <= exact.bottom())
+  claim result == nearest_step(exact.top(), exact.bottom())
 
   scaled = exact.remainder().mul_int(steps_per_edge)
   steps = scaled.div_rounded(exact.denominator, :half_even)?.to_int()

@@ -7,6 +7,7 @@ expect wrapped("-0.251") == 749_000_000_000_000
 expect wrapped("12345678901234567890123.25") == 250_000_000_000_000
 expect wrapped("0.6666666666666666666") == 666_666_666_666_667
 expect wrapped("-1e-15") == 999_999_999_999_999
+expect wrapped("0.5e-15") == 0 and wrapped("1.5e-15") == 2 and wrapped("2.5e-15") == 2
 
 test "the far edge of the cell is its near edge" {
   expect wrapped(each("0", "-0", "1", "-3", "1e300", "-5.55e-17", "0.9999999999999999")) == 0
