@@ -16,6 +16,10 @@ pub type Document { blocks: List<Block> }
 
 // Reads the contents of a CIF file, which may be any bytes. The document keeps its own copy.
 export fn Document.read(file: [u8]) -> Document fails Problem {
+  // This carries the claims of `read_blocks` as far as the caller.
+  claim if succeeds { identical(result.blocks, read_blocks(file)) }
+  claim if fails Problem(problem) { read_blocks(file) fails Problem(cause) and cause == problem }
+
   Document { blocks: read_blocks(file) }
 }
 

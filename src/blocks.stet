@@ -71,17 +71,78 @@ fn split_columns(values: [Value], width: Int, table: Location) -> List<List<Valu
   })
 }
 
-// `next` is the token that comes before those in `tokens`.
-type Parser { tokens: Tokens, next: Token? = none }
+// How many tags a table has, given the tokens after its `loop_`.
+spec fn width_of(table: [Token]) -> Int {
+  table.find_where(token => token is not :tag(_, _)) else table.size
+}
 
-fn Parser.advance(edit self) -> Token? { replace(edit @next, @tokens.next()) }
+// The values that follow a table's tags, up to the first token that isn't one.
+spec fn values_of(table: [Token]) -> [Token] {
+  rest = table[width_of(table)..]
+  rest[..rest.find_where(token => token is not :value(_)) else rest.size]
+}
+
+// Where a table's last row begins, if its values don't fill that row.
+spec fn short_row_of(table: [Token]) -> Location? {
+  opaque
+
+  width = width_of(table)
+  values = values_of(table)
+  if width == 0 or values.size % width == 0 { return none }
+  values[values.size / width * width].location()
+}
+
+// Where the first short row of any table begins.
+spec fn first_short_row(tokens: [Token]) -> Location? {
+  first = tokens.first() else return none
+  if first is :table_start(_) and short_row_of(tokens[1..]) is some(location) { return location }
+  first_short_row(tokens[1..])
+}
+
+// `next` is the token that comes before those in `tokens`.
+type Parser { tokens: Tokens, next: Token? }
+
+spec fn Parser.upcoming(self) -> [Token] {
+  if @next is some(token) { [token] + @tokens.remaining() } else { [] }
+}
+
+fn Parser.new(text: Str) -> Parser {
+  claim if succeeds { result.upcoming() == Tokens.new(text).remaining() }
+  claim never fails Problem { kind: :short_row, .. }
+
+  var tokens = Tokens.new(text)
+  next = tokens.next()
+  Parser { tokens, next }
+}
+
+fn Parser.advance(edit self) -> Token? {
+  claim if succeeds { result == old @next }
+  claim if succeeds and result is some(token) { (old self).upcoming() == [token] + @upcoming() }
+  claim if succeeds and result is none { @upcoming().is_empty() }
+  claim never fails Problem { kind: :short_row, .. }
+
+  if @next is none { return none }
+  replace(edit @next, @tokens.next())
+}
 
 pub fn read_blocks(file: [u8]) -> List<Block> fails Problem {
+  // **No short rows.** A file that has one is refused, and one that's refused for it has one there.
+  claim if succeeds {
+    first_short_row(Tokens.new(decode(file)).remaining()) is none
+  }
+
+  claim if fails Problem(problem) and problem.kind is :short_row {
+    problem.location is not none
+      and problem.location == first_short_row(Tokens.new(decode(file)).remaining())
+  }
+
   text = decode(file)
-  var parser = Parser { tokens: Tokens.new(text) }, blocks = List<Block>()
-  _ = parser.advance()
+  var parser = Parser.new(text), blocks = List<Block>()
+  spec short_row = first_short_row(parser.upcoming())
 
   while parser.advance() is some(token) {
+    invariant first_short_row(parser.upcoming()) == short_row
+
     :block_start(name, location) = token
       else fail Problem.at(token.location(), :bad_syntax, "expected data_ to begin a data block")
     if name.is_empty() {
@@ -98,7 +159,16 @@ pub fn read_blocks(file: [u8]) -> List<Block> fails Problem {
 
 // Reads as far as the next block, or the end of the file.
 fn Parser.read_contents(edit self, edit block: Block) {
+  spec short_row = first_short_row((old self).upcoming())
+
+  claim if succeeds { first_short_row(@upcoming()) == short_row }
+  claim if fails Problem(problem) and problem.kind is :short_row {
+    short_row is not none and problem.location == short_row
+  }
+
   while @next is not some(:block_start(_, _)) and @advance() is some(token) {
+    invariant first_short_row(@upcoming()) == short_row
+
     match token {
       :tag(tag, location) => {
         some(:value(value)) =
@@ -114,17 +184,44 @@ fn Parser.read_contents(edit self, edit block: Block) {
 
 // Reads what follows the `loop_` at `table`.
 fn Parser.read_table(edit self, edit block: Block, table: Location) {
+  spec tokens = (old self).upcoming()
+
+  // **No short rows.**
+  claim if succeeds {
+    short_row_of(tokens) is none and first_short_row(@upcoming()) == first_short_row(tokens)
+  }
+
+  claim if fails Problem(problem) and problem.kind is :short_row {
+    problem.location is not none and problem.location == short_row_of(tokens)
+  }
+
+  // Only text that can't be read is reported ahead of a short row.
+  claim if short_row_of(tokens) is not none {
+    fails Problem { kind: :short_row, .. } or Parser.advance failed
+  }
+
   var tags = List<(Text, Location)>(), values = List<Value>()
   while @next is some(:tag(tag, location)) {
+    invariant tags.size <= tokens.size and @upcoming() == tokens[tags.size..]
+    invariant every index, (name, at) in tags { tokens[index] == :tag(name, at) }
+    invariant first_short_row(@upcoming()) == first_short_row(tokens)
+
     tags.push((tag, location))
     _ = @advance()
   }
 
+  prove tags.size == width_of(tokens)
   while @next is some(:value(value)) {
+    invariant tags.size + values.size <= tokens.size
+      and @upcoming() == tokens[tags.size + values.size..]
+    invariant every index, each in values { tokens[tags.size + index] == :value(each) }
+    invariant first_short_row(@upcoming()) == first_short_row(tokens)
+
     values.push(value)
     _ = @advance()
   }
 
+  prove values.size == values_of(tokens).size
   if tags.is_empty() {
     fail Problem.at(table, :bad_syntax, "loop_ needs tags after it")
   }

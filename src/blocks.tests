@@ -55,6 +55,30 @@ test "a table is refused where its short row begins, whatever follows it" {
   }
 }
 
+test "a table as wide as a real one keeps each value, and is refused for any that's left over" {
+  width = each(5, 12, 13, 16, 33, 70)
+  rows = each(0, 1, 3, 100)
+  left_over = each(0, 1, 2, width - 1)
+
+  tags = List.filled_by(width, index => "_t{index}")
+  values = List.filled_by(rows * width + left_over, index => "{index}")
+  file = "data_a _x 1 data_b loop_ _y 1 2 loop_ {tags.join(" ")}\n{values.join("\n")}"
+
+  if left_over == 0 {
+    block = read_blocks(file)[1]
+    for column, tag in tags {
+      expect block.texts(tag) == List.filled_by(rows, row => values[row * width + column])
+    }
+  } else {
+    expect refusal(file) == (:short_row, 2 + rows * width, 1)
+  }
+}
+
+test "any kind of value can be the one that's left over" {
+  value = each("?", ".", "''", "'_x'", ";\n;")
+  expect refusal("data_a loop_ _x _y 1 2\n{value}") == (:short_row, 2, 1)
+}
+
 test "the message for a short row names its table" {
   expect read_blocks("data_a\nloop_ _x _y _z\n1 2 3 4 5") fails Problem {
     kind: :short_row,

@@ -56,8 +56,29 @@ pub fn Tokens.new(text: Str) -> Tokens {
   tokens
 }
 
+// All that `next` will return, until the text ends or can't be read.
+pub spec fn Tokens.remaining(self) -> [Token] {
+  opaque
+
+  decreases @rest.size
+
+  (token, after) = @split_first() else return []
+  if after.rest.size >= @rest.size { return [] }
+  [token] + after.remaining()
+}
+
+// This is `next` in a form that claims can call.
+fn Tokens.split_first(self) -> (Token, Tokens)? {
+  var after = self
+  token = after.next() catch _ { return none }
+  (try token, after)
+}
+
 // Returns none at the end of the text.
 pub fn Tokens.next(edit self) -> Token? {
+  claim if succeeds and result is not none { @rest.size < old @rest.size }
+  claim if succeeds and result is none { @rest.is_empty() }
+
   @skip_whitespace_and_comments()
   first = try @rest.get(0)
   location = @location
