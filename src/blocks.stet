@@ -31,6 +31,11 @@ pub fn Block.missing(self, tag: Str) -> Problem {
 }
 
 fn Block.add(edit self, take column: Column, location: Location) {
+  claim if succeeds { @column(column.tag)?.values == column.values }
+  claim every tag: Text {
+    if (old self).column(tag) is some(before) { @column(tag)?.values == before.values }
+  }
+
   key = column.tag.lower_ascii()
   if @columns.has(key) {
     fail Problem.at(location, :repeated_tag, "{column.tag} is already in this data block")
@@ -90,6 +95,18 @@ spec fn short_row_of(table: [Token]) -> Location? {
   values = values_of(table)
   if width == 0 or values.size % width == 0 { return none }
   values[values.size / width * width].location()
+}
+
+// Says whether the block has one of a table's columns, with the value from each of its rows.
+spec fn Block.has_column(self, table: [Token], index: Int) -> Bool {
+  width = width_of(table)
+  0 <= index < width
+    and table[index] is :tag(tag, _)
+    and @column(tag) is some(column)
+    and column.values.size * width == values_of(table).size
+    and every row, value in column.values {
+      values_of(table).get(row * width + index) == :value(value)
+    }
 }
 
 // Where the first short row of any table begins.
@@ -195,6 +212,10 @@ fn Parser.read_table(edit self, edit block: Block, table: Location) {
     problem.location is not none and problem.location == short_row_of(tokens)
   }
 
+  claim if succeeds {
+    every index in 0..width_of(tokens) { block.has_column(tokens, index) }
+  }
+
   // Only text that can't be read is reported ahead of a short row.
   claim if short_row_of(tokens) is not none {
     fails Problem { kind: :short_row, .. } or Parser.advance failed
@@ -227,6 +248,8 @@ fn Parser.read_table(edit self, edit block: Block, table: Location) {
   }
 
   for index, column_values in take split_columns(values, tags.size, table) {
+    invariant every done in 0..index { block.has_column(tokens, done) }
+
     (tag, location) = tags[index]
     block.add(Column { tag, table, values: column_values }, location)
   }
