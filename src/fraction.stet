@@ -9,6 +9,11 @@ pub type Fraction { pub readonly numerator: Integer, pub readonly denominator: I
 pub spec fn Fraction.top(self) -> Int { @numerator.value() }
 pub spec fn Fraction.bottom(self) -> Int { @denominator.value() }
 
+// A fraction for claims. It isn't reduced either, so 0.50 is 50 over 100.
+pub spec data Ratio { top: Int, bottom: Int }
+
+pub spec fn Fraction.ratio(self) -> Ratio { Ratio { top: @top(), bottom: @bottom() } }
+
 pub fn Fraction.whole(number: Int) -> Fraction {
   Fraction { numerator: Integer.from_int(number), denominator: Integer.from_int(1) }
 }

@@ -23,6 +23,18 @@ expect exactly("-0.251(3)") == "-251/1000"
 expect exactly("1.5e3") == "1500/1"
 expect exactly("5.551115123125783e-17") == "5551115123125783/1{"0".repeat(32)}"
 
+test "every digit counts, however far past a double's" {
+  places = each(1, 15, 16, 17, 19, 20, 40, 2000)
+  zeros = "0".repeat(places - 1)
+  expect exactly("-1.{zeros}7(2)") == "-1{zeros}7/1{zeros}0"
+  expect exactly("+007E-{places}") == "7/1{zeros}0"
+}
+
+test "an exponent may be 2,048 either way" {
+  expect exactly("1e-2048") == "1/1{"0".repeat(2048)}" and exactly("0e2048") == "0/1"
+  expect parse_number(each("1e-2049", "0e2049")) is none
+}
+
 test "what isn't a number is refused" {
   text = each(
     "",
