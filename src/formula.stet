@@ -1,7 +1,5 @@
 // Symmetry formulas, such as '-x, y+1/2, z'.
 
-import scan { Scanner }
-
 import ./axes { map_axes }
 import ./fraction { Fraction }
 import ./number { parse_number }
@@ -101,48 +99,40 @@ pub fn parse_formula(text: Str) -> Formula? {
   Formula { parts: [try parse_part(x), try parse_part(y), try parse_part(z)] }
 }
 
+const signs = ascii_set("+-")
+
 // Reads a sum of terms, such as `1/2 - x + 2*y`.
 fn parse_part(text: Str) -> Part? {
-  var scanner = scan.new(text), part = Part { factors: [0, 0, 0], shift: Fraction.whole(0) }
-  var sign = eat_sign(edit scanner) else 1
+  var part = Part { factors: [0, 0, 0], shift: Fraction.whole(0) }, rest = text.trim()
   loop {
-    try part.add_term(sign, edit scanner)
-    if scanner.skip_to_token() is none { return part }
-    sign = try eat_sign(edit scanner)
+    sign = if rest.starts_with("-") { -1 } else { 1 }
+    unsigned = rest.strip_prefix("-") else rest.trim_prefix("+")
+    end = unsigned.find_in(signs) else unsigned.size
+    try part.add_term(sign, unsigned[..end].trim())
+    rest = unsigned[end..]
+    if rest.is_empty() { return part }
   }
 }
 
-// Reads `x`, `2x`, `2*x`, `1/2` or `0.5`, and adds it. Returns none if there's no such term.
-fn Part.add_term(edit self, sign: Int, edit scanner: Scanner) -> ()? {
-  figure = scanner.eat_word(figure_characters)
-  has_star = not figure.is_empty() and scanner.eat_token("*")
-
-  if eat_axis(edit scanner) is some(axis) {
-    factor = if figure.is_empty() { 1 } else { try figure.to_int() }
+// Reads `x`, `2x`, `2*x`, `1/2` or `0.5`, and adds it. Returns none if it's no such term.
+fn Part.add_term(edit self, sign: Int, term: Str) -> ()? {
+  if term.bytes.last() is some(letter) and 'x' <= letter <= 'z' {
+    axis = letter - 'x'
+    figure = term[..term.size - 1]
+    factor = if figure.is_empty() { 1 } else { try figure.trim().trim_suffix("*").trim().to_int() }
     @factors[axis] = try i32.of(i128(sign) * factor + @factors[axis])
     return ()
   }
 
-  if has_star { return none }
-  var shift = (try parse_number(figure)).exact
-  if scanner.eat_token("/") {
-    shift = try shift.over((try parse_number(scanner.eat_word(figure_characters))).exact)
-  }
-
+  (dividend, divisor) = term.cut('/')
+  var shift = try parse_figure(dividend.trim())
+  if divisor is some(figure) { shift = try shift.over(try parse_figure(figure.trim())) }
   @shift = @shift.plus(shift.times(sign))
   ()
 }
 
-const figure_characters = ascii_set("0123456789.")
-
-fn eat_sign(edit scanner: Scanner) -> Int? {
-  if scanner.eat_token("+") { 1 } else if scanner.eat_token("-") { -1 } else { none }
-}
-
-fn eat_axis(edit scanner: Scanner) -> Size? {
-  for axis, name in ["x", "y", "z"] {
-    if scanner.eat_token(name) { return axis }
-  }
-
-  none
+// Unlike other numbers, one in a formula has no exponent or uncertainty.
+fn parse_figure(figure: Str) -> Fraction? {
+  if not figure.bytes.all(byte => byte is '0'..='9' | '.') { return none }
+  (try parse_number(figure)).exact
 }

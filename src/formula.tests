@@ -63,6 +63,10 @@ test "what isn't a symmetry is refused at its place" {
     "x+1/,y,z",
     "x+1 2,y,z",
     "x+1/2/3,y,z",
+    "x+1/-2,y,z",
+    "x+1e2,y,z",
+    "x+0.5(1),y,z",
+    "x+2**y,y,z",
     "x/2,y,z",
     "1/2x,y,z",
     "0.5x,y,z",
