@@ -45,6 +45,17 @@ test "any sum of terms reads back" (factors: [i32; 3], numerator: u32, denominat
   expect part.factors == factors and equals(part.shift, ratio(numerator, Int(denominator) + 1))
 }
 
+test "a shift means just what it says" {
+  (text, numerator, denominator) = each(
+    ("x+0.3333", 3333, 10_000),
+    ("x+0.333333333333333333", 333_333_333_333_333_333, 1_000_000_000_000_000_000),
+    ("x+0.1/0.3", 1, 3),
+    ("1/3+x-1/7+2", 46, 21),
+  )
+
+  expect parse_part(text) is some(part) and equals(part.shift, ratio(numerator, denominator))
+}
+
 expect parse_part("-2147483648y")?.factors == [0, -2147483648, 0]
 
 test "what isn't a symmetry is refused at its place" {

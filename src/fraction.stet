@@ -12,6 +12,14 @@ pub spec fn Fraction.bottom(self) -> Int { @denominator.value() }
 // A fraction for claims. It isn't reduced either, so 0.50 is 50 over 100.
 pub spec data Ratio { top: Int, bottom: Int }
 
+pub spec fn Ratio.plus(self, other: Ratio) -> Ratio {
+  Ratio { top: @top * other.bottom + other.top * @bottom, bottom: @bottom * other.bottom }
+}
+
+pub spec fn Ratio.over(self, other: Ratio) -> Ratio {
+  Ratio { top: @top * other.bottom, bottom: @bottom * other.top }
+}
+
 pub spec fn Fraction.ratio(self) -> Ratio { Ratio { top: @top(), bottom: @bottom() } }
 
 pub fn Fraction.whole(number: Int) -> Fraction {
@@ -41,6 +49,9 @@ pub fn Fraction.times(self, factor: Int) -> Fraction {
 
 // Returns none unless the divisor is positive.
 pub fn Fraction.over(self, divisor: Fraction) -> Fraction? {
+  claim (result is not none) == (divisor.top() > 0)
+  claim if result is some(quotient) { quotient.ratio() == @ratio().over(divisor.ratio()) }
+
   Fraction.of(@numerator.mul(divisor.denominator), @denominator.mul(divisor.numerator))
 }
 
