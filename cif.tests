@@ -81,6 +81,32 @@ test "the caller's tolerance is used as it's given" {
   expect sites_of(file, 0.019999999999).size == 2
 }
 
+test "the tolerance is measured with each of the cell's own lengths and angles" {
+  // The atom's images are across the cell's corner, and each distance is by the law of cosines.
+  (atom, squared, product, degrees) = each(
+    ("0 0.001 0.001", 7.3 * 7.3 + 11.1 * 11.1, 7.3 * 11.1, 71.25),
+    ("0.001 0 0.001", 4.9 * 4.9 + 11.1 * 11.1, 4.9 * 11.1, 103.4),
+    ("0.001 0.001 0", 4.9 * 4.9 + 7.3 * 7.3, 4.9 * 7.3, 58.7),
+  )
+
+  distance = 0.002 * (squared + 2.0 * product * degrees.to_radians().cos()).sqrt()
+  file = """
+    data_slanted _cell_length_a 4.9 _cell_length_b 7.3 _cell_length_c 11.1
+    _cell_angle_alpha 71.25 _cell_angle_beta 103.4 _cell_angle_gamma 58.7
+    loop_ _space_group_symop_operation_xyz x,y,z -x,-y,-z
+    loop_ _atom_site_label _atom_site_fract_x _atom_site_fract_y _atom_site_fract_z C {atom}
+    """
+
+  expect sites_of(file, distance * (1.0 + 1e-9)).size == 1
+  expect sites_of(file, distance * (1.0 - 1e-9)).size == 2
+}
+
+test "every formula is applied, even past the 192 of the largest group" {
+  formulas = List.filled_by(250, index => "x+{index}/250,y,z").join(" ")
+  expect sites_of(cubic_file(formulas, "C 0 0 0"), 0.01).map(site => site.position[0].value)
+    == List.filled_by(250, index => F64(index) / 250.0)
+}
+
 test "positions that are exactly the tolerance apart merge" {
   expect sites_of(cubic_file("x,y,z -x,-y,-z", "C {each("0.125 0 0", "0 0 0.375")}"), 2.5).size == 1
 }

@@ -2,7 +2,7 @@
 
 import ./blocks { Block, older_name }
 import ./lattice { Lattice }
-import ./number { Measurement, read_number }
+import ./number { Measurement, parse_number, read_number }
 import ./problem { Problem }
 import ./tokens { Value }
 
@@ -16,8 +16,31 @@ const lengths = ["_cell.length_a", "_cell.length_b", "_cell.length_c"]
 const angles = ["_cell.angle_alpha", "_cell.angle_beta", "_cell.angle_gamma"]
 
 pub fn read_cell(block: Block) -> Cell fails Problem {
+  // Distances are measured in the very cell that the block gives.
+  claim if succeeds {
+    identical(
+      some(result.lattice),
+      Lattice.of(
+        [
+          value_of(block, "_cell.length_a"),
+          value_of(block, "_cell.length_b"),
+          value_of(block, "_cell.length_c"),
+        ],
+        [
+          value_of(block, "_cell.angle_alpha"),
+          value_of(block, "_cell.angle_beta"),
+          value_of(block, "_cell.angle_gamma"),
+        ],
+      ),
+    )
+  }
+
   var written = List<(Text, Text)>(), measured = List<Measurement>()
-  for name in lengths[..] + angles {
+  names = lengths[..] + angles
+  for index, name in names {
+    invariant measured.size == index
+    invariant every done, each in measured { identical(each.value, value_of(block, names[done])) }
+
     value = parameter(block, name)
     measured.push(read_number(value).measurement)
     written.push((older_name(name), value.text))
@@ -33,6 +56,19 @@ pub fn read_cell(block: Block) -> Cell fails Problem {
 
   parameters = CellParameters { lengths: [a, b, c], angles: [alpha, beta, gamma] }
   Cell { parameters, lattice, written }
+}
+
+// The number that the block has for a parameter. Only an angle may be left out.
+spec fn value_of(block: Block, name: Str) -> F64 {
+  opaque
+
+  text: Str = if block.item(name) is some(column) and column.values is [value] {
+    value.text
+  } else {
+    "90"
+  }
+
+  parse_number(text)?.measurement.value else 0.0
 }
 
 fn parameter(block: Block, name: Str) -> Value {

@@ -51,12 +51,19 @@ pub fn read_symmetry(block: Block) -> List<ListedFormula> fails Problem {
     fail block.missing(older_name(formula_items[0]))
   }
 
+  spec moved = listed.find_where(each => each.formula.is_identity()) else listed.size
   identity = match listed.find_where(each => each.formula.is_identity()) {
     some(index) => listed.remove(index)
     none => ListedFormula { row: 0, text: "x, y, z", formula: Formula.identity() }
   }
 
   listed.insert(0, identity)
+
+  // The rows before the identity have moved along by one.
+  prove every row in 1..=values.size {
+    listed[if row <= moved { row } else if row == moved + 1 { 0 } else { row - 1 }].row == row
+  }
+
   listed
 }
 
@@ -68,6 +75,12 @@ fn is_named_p1(block: Block) -> Bool {
 // Returns the values of the first of these items that has more than `?` or `.`.
 fn given_values(block: Block, names: [Str]) -> [Value] {
   from block
+
+  // **No atom is lost.** It's the whole column, and one that has a value is never passed over.
+  claim result.is_empty() or any name in names { block.item(name)?.values == result }
+  claim result.is_empty() == every name in names {
+    if block.item(name) is some(column) { column.values.all(value => value.kind is not :given) }
+  }
 
   for name in names {
     if block.item(name) is some(column) and column.values.any(value => value.kind is :given) {
