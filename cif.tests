@@ -169,6 +169,7 @@ test "the file lists every atom with its origin" {
 fn expect_to_read_back(cell: UnitCell) {
   written = Document.read(cell.write())
   again = written.expand(0, 0.0)
+  expect written.block_count() == 1 and written.block_name(0) == cell.expansion.name
   expect again.parameters() == cell.parameters()
   expect again.sites().size == cell.sites().size
   expect Set.of(cell.sites().map(site => site.label)).size == cell.sites().size
@@ -190,6 +191,18 @@ fn expect_to_read_back(cell: UnitCell) {
 test "the samples read back" {
   expect_to_read_back(Document.read(quartz).expand(0, 0.01))
   expect_to_read_back(Document.read(salt).expand(1, 0.01))
+}
+
+test "a column is written even if only the last of many atoms has a value for it" {
+  atoms = "{"C 0 0 0 ?\n".repeat(300)} O 0.1(1) 0.2(2) 0.3(3) ."
+  cell = Document.read(cubic_file("x,y,z", "_atom_site_type_symbol {atoms}")).expand(0, 0.01)
+  expect cell.sites().all(site => site.type_symbol is none)
+  expect_to_read_back(cell)
+}
+
+test "a block's name is written as it was spelled" {
+  file = cubic_file("x,y,z", "C 0 0 0").replace("data_cube", "DATA_α-Fe2O3_'I'")
+  expect Document.read(file).expand(0, 0.01).write().starts_with("data_α-Fe2O3_'I'\n")
 }
 
 type Label = Int where 0 <= it < 5

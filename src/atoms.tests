@@ -39,6 +39,19 @@ test "an atom without a position is refused, and not left out" {
   ) fails Problem { kind: :bad_atoms, location: Location { line: 3, column: 3 }, .. }
 }
 
+test "only a dummy site is refused for its flag" {
+  table = "loop_ _atom_site_label {coordinates} _atom_site_calc_flag H 0 0 0"
+  expect atoms_of("{table} {each("d", "calc", "c", ".", "?")}").size == 1
+  expect atoms_of("{table} DUM") fails Problem { kind: :bad_atoms, .. }
+}
+
+test "an uncertainty in brackets comes before one in a column" {
+  atoms = atoms_of("loop_ _atom_site_label {coordinates} _atom_site_fract_x_su C 0.1(2) 0 0 0.05")
+  expect atoms[0].uncertainties == [0.2, none, none]
+}
+
+expect not has_atoms(read_blocks("data_a loop_ _atom_site_label {coordinates}")[0])
+
 test "the atoms have to be in one table, which isn't empty" {
   contents = each(
     "loop_ _atom_site_label {coordinates}",

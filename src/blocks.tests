@@ -95,3 +95,4 @@ expect refusal("data_a\n_x rock salt") == (:bad_syntax, 2, 9)
 expect refusal("data_a\nloop_ 1 2") == (:bad_syntax, 2, 1)
 expect refusal("data_a\n_x 1\n_X 2") == (:repeated_tag, 3, 1)
 expect refusal("data_a\nloop_ _x _x 1 2") == (:repeated_tag, 2, 10)
+expect refusal("\n x") == (:bad_syntax, 2, 2)

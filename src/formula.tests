@@ -94,6 +94,20 @@ test "what isn't a symmetry is refused at its place" {
   }
 }
 
+type Factor = Int where -2 <= it <= 2
+
+test "a formula is accepted just when it keeps the cell's volume" (rows: [[Factor; 3]; 3]) {
+  // This is the rule of Sarrus.
+  var volume = 0
+  for start in 0..3 {
+    volume += rows[0][start] * rows[1][(start + 1) % 3] * rows[2][(start + 2) % 3]
+    volume -= rows[0][start] * rows[1][(start + 2) % 3] * rows[2][(start + 1) % 3]
+  }
+
+  text = rows.map(row => "{row[0]}x+{row[1]}y+{row[2]}z").join(",").replace("+-", "-")
+  expect (formula(text) succeeds) == (volume.abs() == 1)
+}
+
 expect Formula.identity().is_identity()
 expect formula("x+1, y, z-2/2").is_identity()
 expect not formula("x+1/2, y, z").is_identity()

@@ -28,7 +28,7 @@ test "a formula that's listed twice keeps both of its rows" {
 test "only P 1 can do without formulas" {
   tag = each("_space_group_name_H-M_alt", "_symmetry_space_group_name_H-M")
   expect formulas_of("{tag} 'P 1'") == [(0, "x, y, z")]
-  expect formulas_of("{tag} {each("'P -1'", "'F m -3 m'", "?")}") fails Problem {
+  expect formulas_of("{tag} {each("'P -1'", "'F m -3 m'", "'P 1 21/c 1'", "?")}") fails Problem {
     kind: :missing_tag,
     ..,
   }

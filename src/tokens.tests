@@ -27,6 +27,11 @@ test "a quote ends a value only before whitespace" {
   expect texts_of(`'a b' "it's" 'O5'a' O5' '' 'x''`) == ["a b", "it's", "O5'a", "O5'", "", "x'"]
 }
 
+test "any whitespace separates values" {
+  space = each(" ", "\t", "\n", "\r", "\u{b}", "\u{c}")
+  expect texts_of("a{space}'b'{space}c") == ["a", "b", "c"]
+}
+
 test "quotes make text of anything" {
   expect texts_of("'_tag' 'loop_' 'data_x' '# no'") == ["_tag", "loop_", "data_x", "# no"]
   expect values_of("? . '?' '.'").map(value => value.kind)
@@ -62,5 +67,8 @@ test "broken text is refused where it begins" {
 
 test "dictionaries and the new values of CIF 2.0 are refused" {
   value = each("save_frame", "global_", "STOP_", "[1 2]", "\{'a':1}", "'''a'''", `"""a"""`)
-  expect tokens_of("#\\#CIF_2.0\n_a {value}") fails Problem { kind: :unsupported, .. }
+  expect tokens_of("#\\#CIF_2.0\n{each("", "\n\n\n")}_a {value}") fails Problem {
+    kind: :unsupported,
+    ..,
+  }
 }

@@ -19,3 +19,8 @@ test "any value reads back, wherever it stands in a row" {
     }
   }
 }
+
+test "a value that begins like a keyword is quoted" {
+  word = each("data_", "save_", "loop_", "stop_", "Global_") + each("", "1")
+  expect quote(word) == "'{word}'"
+}
