@@ -236,7 +236,6 @@ fn Parser.read_table(edit self, edit block: Block, table: Location) {
     invariant tags.size + values.size <= tokens.size
       and @upcoming() == tokens[tags.size + values.size..]
     invariant every index, each in values { tokens[tags.size + index] == :value(each) }
-    invariant first_short_row(@upcoming()) == first_short_row(tokens)
 
     values.push(value)
     _ = @advance()

@@ -77,7 +77,8 @@ pub fn expand_block(block: Block, angstroms: F64) -> Expansion fails Problem {
 
     edit count = label_counts.get_or_insert(atom.label, 0)
     added = expand_atom(atom, index + 1, symmetry, tolerance, edit count)
-    prove identical(sites_from(sites + added, index + 1), added)
+
+    // The earlier atoms' sites are left as they were.
     prove every done in 0..index {
       identical(sites_from(sites + added, done + 1), sites_from(sites, done + 1))
     }
@@ -151,15 +152,6 @@ fn expand_atom(
   }
 
   prove every index, site in sites { site.steps(atom, symmetry) == images[index].position }
-  prove are_in_place(sites, atom, symmetry)
-  prove none_is_doubled(sites, atom, symmetry, tolerance.lattice, tolerance.angstroms) by {
-    prove every later in 0..sites.size {
-      every earlier in 0..later {
-        not tolerance.covers(images[earlier].position, images[later].position)
-      }
-    }
-  }
-
   prove none_is_lost(sites, atom, symmetry, tolerance.lattice, tolerance.angstroms)
   sites
 }

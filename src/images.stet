@@ -35,6 +35,7 @@ pub fn images_of(point: Point, formulas: [Formula], tolerance: Tolerance) -> Lis
   // positions that are far apart.
   var images = List<Image>()
   for index, formula in formulas {
+    // Nothing that's kept is ever removed, so a position that was merged stays covered.
     invariant every done in 0..index {
       any image in images {
         image.formula == done
