@@ -3,7 +3,7 @@
 import ./atoms { Atom, read_atoms }
 import ./blocks { Block }
 import ./cell { Cell, read_cell }
-import ./formula { Part }
+import ./formula { Formula, Part }
 import ./images { exact_place, images_of }
 import ./lattice { Lattice, Tolerance }
 import ./number { Measurement, read_measurement }
@@ -65,6 +65,7 @@ pub fn expand_block(block: Block, angstroms: F64) -> Expansion fails Problem {
   atoms = read_atoms(block)
   cell = read_cell(block)
   symmetry = read_symmetry(block)
+  formulas = symmetry.map(listed => listed.formula)
   tolerance = Tolerance(cell.lattice, angstroms)
 
   // The count goes by label and not by atom, since some files give several atoms one label.
@@ -76,7 +77,7 @@ pub fn expand_block(block: Block, angstroms: F64) -> Expansion fails Problem {
     }
 
     edit count = label_counts.get_or_insert(atom.label, 0)
-    added = expand_atom(atom, index + 1, symmetry, tolerance, edit count)
+    added = expand_atom(atom, index + 1, symmetry, formulas, tolerance, edit count)
 
     // The earlier atoms' sites are left as they were.
     prove every done in 0..index {
@@ -94,10 +95,11 @@ fn expand_atom(
   atom: Atom,
   row: Size,
   symmetry: [ListedFormula],
+  formulas: [Formula],
   tolerance: Tolerance,
   edit count: Int,
 ) -> List<Site> {
-  proved require not symmetry.is_empty()
+  proved require not symmetry.is_empty() and formulas == symmetry.map(listed => listed.formula)
   proved require every later in 0..symmetry.size {
     every earlier in 0..later { symmetry[earlier].row != symmetry[later].row }
   }
@@ -124,7 +126,7 @@ fn expand_atom(
 
   occupancy = if atom.occupancy is some(value) { read_measurement(value) } else { none }
 
-  images = images_of(atom.point, symmetry.map(listed => listed.formula), tolerance)
+  images = images_of(atom.point, formulas, tolerance)
   var sites = List<Site>()
   for index, image in images {
     invariant sites.size == index
