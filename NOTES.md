@@ -7,12 +7,14 @@
 ## What must always hold
 1. **Exact formulas.** An atom is where its formula puts it, worked out in exact fractions and rounded only once, at the end.
 2. **One cell.** Every coordinate is at least 0 and less than 1.
-3. **No atom is lost.** A position is left out only if one from the same listed atom is kept within the tolerance of it.
+3. **No atom is lost.** Every listed atom is in the cell, whatever its occupancy. A position is left out only if one from the same listed atom is kept within the tolerance of it.
 4. **No atom is doubled.** No two positions from one listed atom lie within the tolerance of each other, even across an edge of the cell.
 5. **No short rows.** A table whose values don't fill its last row is rejected, at the place where that row begins.
 6. **The file tells the truth.** What's written reads back as the same atoms, each with its origin.
 
 ## Other rules
+- A coordinate that's halfway between two values of the 15th place is rounded to the even one.
+- Positions that are exactly the tolerance apart merge.
 - Distances are measured between positions as they're written, to 15 places. So two that would be written the same merge even at a tolerance of 0.
 - When positions merge, the first one stays and isn't averaged. The listed position is always first, even if the file leaves out `x, y, z`, whose row is then given as 0.
 - The tolerance has to be below half the least distance between the cell's opposite faces.

@@ -61,14 +61,27 @@ Text that comes back has no zero byte after it. A bad file gives a `cif_Problem`
 5,000 atoms under 192 formulas make 960,000 sites in about 5 seconds and 350 MB. The time grows with the square of the number of formulas, and reading takes about 160 bytes for each value in the file.
 
 ## What's proved
-- **Exact formulas.** Given an atom's coordinates and a formula as fractions, each new coordinate is the exact result, moved into the cell by whole edges and rounded once to 15 places.
-- **One cell.** Those rounded coordinates are at least 0 and less than 1.
-- **No atom is lost or doubled.** Of one listed atom's positions, each is kept or is within the tolerance of one that's kept, and none that's kept is within the tolerance of an earlier one. The difference along each axis is taken the short way, across the cell's edge if need be. Turning those differences into ångströms is only tested.
-- **No short rows.** Given a table's values, it's refused exactly when they don't fill its last row, at that row's first value. Otherwise each value goes to its own row and column. Finding the values and their places is only tested.
+These hold for the sites that `cif_UnitCell_sites` returns, whenever a block is expanded:
+- **Exact formulas.** A coordinate such as `0.251` is read as that very fraction, and each part of a formula as the exact sum of its written terms, so `1/3` is a third. Each site is where the formula in its origin puts the atom in its origin, moved into the cell by whole edges and rounded once to 15 places. Its double is those 15 digits divided by 10^15.
+- **One cell.** Each of those doubles is at least 0 and less than 1.
+- **No atom is lost.** Every row of the table of atoms has sites of its own, and the first is where it's listed. Every listed formula either gives it a site, or puts it within the caller's tolerance of one of its own sites. So different listed atoms never merge.
+- **No atom is doubled.** No site is within the caller's tolerance of an earlier one from the same listed atom.
+- **Across the cell's edge.** "Within the tolerance" takes the short way along each axis. Moving two positions together never changes whether they merge, even if that puts an edge between them. The distance is worked out in doubles, from the block's own lengths and angles. That it's the true distance in ångströms to the nearest copy is only tested.
 
-Every index and sum in src/ is proved to be in range too, apart from counters of lines, columns and labels, and a few assumptions that are written as `panic` and checked as the code runs.
+These hold for `cif_Document_read`, given the tags, values and keywords that the text is split into:
+- **No short rows.** A file is never accepted if any table's values don't fill its last row. When one is refused for a short row, the place is the first value of the first such row. Once a table is reached, only text that can't be split is reported ahead of its short row.
+- As a table is read, each of its values goes to its own row and column of the block. That the block then reaches the caller with those columns is only tested.
+
+Every index and sum in src/ is proved to be in range too, apart from counters of lines, columns and labels, and a few assumptions that are written as `panic` and checked as the code runs. The proofs are about calls that return, and rely on the claims of Stet's own libraries.
 
 ## What's only tested
-Reading text, numbers and formulas; uncertainties; gathering each atom's positions into one list of sites, with their labels and origins; the doubles that C gets; writing the file, and reading it back; and the C caller. Different listed atoms never merge because the code that merges sees one at a time, and that's tested too.
+- That a good file is accepted. The proofs would allow it to be refused, though not for a short row.
+- That a malformed number or formula, an impossible cell and other bad input are refused.
+- Splitting the text into tags, values and keywords, with their lines and columns.
+- Finding a column by its tag, in any case and either spelling, and which tags hold the formulas.
+- Turning a cell's lengths and angles into edges, and the limit on the tolerance.
+- Uncertainties, and each site's own label, type and occupancy. The order of the sites too, apart from each atom's first.
+- **The file tells the truth.** Nothing is proved about writing it. Tests read it back, and compare each site and its origin.
+- The C caller.
 
 test/hosts.sh runs the C programs under the address sanitizer, and compares the output with a plain model in Python. The samples were written by hand, and no other crystallography program has checked the output.
