@@ -220,3 +220,16 @@ test "any atoms read back" (atoms: [(Label, Extras, [i32; 3], u8)]) {
   if atoms.is_empty() { return }
   expect_to_read_back(Document.read(file).expand(0, 0.01))
 }
+
+test "a second table of atoms, spelled with dots, isn't passed over" {
+  second = "loop_ _atom_site.label _atom_site.fract_x _atom_site.fract_y _atom_site.fract_z"
+  expect sites_of(cubic_file("x,y,z", "C 0 0 0\n{second}\nO 0.5 0.5 0.5"), 0.01) fails Problem {
+    kind: :repeated_tag,
+    ..,
+  }
+}
+
+test "rock salt doesn't lose its formulas to a shorter list under another tag" {
+  file = concat([salt, "loop_ _space_group_symop_operation_xyz x,y,z"])
+  expect Document.read(file).expand(1, 0.01) fails Problem { kind: :repeated_tag, .. }
+}
