@@ -7,6 +7,14 @@ import ./tokens { Token, Tokens, Value, decode }
 // with one value.
 pub data Column { tag: Text, table: Location?, values: List<Value> }
 
+// Says whether reading `found` in place of this column loses no value.
+spec fn Column.is_kept_in(self, found: Column?) -> Bool {
+  @values.all(value => value.kind is not :given)
+    or (found is some(column)
+      and column.values.size == @values.size
+      and every row, value in @values { column.values[row].text == value.text })
+}
+
 pub type Block {
   pub readonly name: Text,
   pub readonly location: Location,
@@ -20,6 +28,10 @@ pub fn Block.column(self, tag: Str) -> read Column? { @columns.get(tag.lower_asc
 // underscore for the dot.
 pub fn Block.item(self, name: Str) -> read Column? {
   from self
+
+  // **Nothing is passed over.** What's under either spelling is what the caller gets.
+  claim if @column(name) is some(newer) { newer.is_kept_in(result) }
+  claim if @column(older_name(name)) is some(older) { older.is_kept_in(result) }
 
   @column(older_name(name)) else @column(name)
 }
