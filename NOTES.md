@@ -18,7 +18,7 @@
 - Distances are measured between positions as they're written, to 15 places. So two that would be written the same merge even at a tolerance of 0.
 - When positions merge, the first one stays and isn't averaged. The listed position is always first, even if the file leaves out `x, y, z`, whose row is then given as 0.
 - The tolerance has to be below half the least distance between the cell's opposite faces.
-- A block with no formulas is refused, unless it names the group P 1. Formulas aren't looked up from a name.
+- A block with no formulas is refused, unless its Hermann-Mauguin name is P 1, under every tag that gives one. Formulas aren't looked up from a name.
 - A formula's factors are whole numbers that fit in 32 bits, and it has to keep the cell's volume. A decimal shift means what it says, so `x+0.3333` isn't `x+1/3`.
 - A coordinate that mixes axes, such as `x-y`, gets their uncertainties added in quadrature. That treats them as independent, which they aren't on some special positions.
 - An atom whose position is `?` or `.`, or that's flagged as a dummy site, is refused and not skipped. An angle that's left out is 90 degrees. A table with no labels uses the type symbols.
@@ -26,4 +26,5 @@
 - A number has at most 2,048 characters, which is CIF's longest line, and an exponent of at most 2,048 either way. It has to fit in a double.
 - The syntax is CIF 1.1, with lines of any length. Save frames, and CIF 2.0's lists and triple quotes, are refused. A table may have no rows, and a block may not have a tag twice.
 - Tags match in any case. A structure's tags may be spelled with a dot, as in `_cell.length_a`.
+- A block that gives something under both spellings is expanded only if the values are the same text, or if one has nothing but `?` and `.`. The formulas may be under both of their names, in any order and spelling, if the two lists have the same formulas.
 - A file that isn't UTF-8 is read as Latin-1. Text that comes out is UTF-8, with lines that end in LF.

@@ -19,33 +19,51 @@ pub data Atom {
 const first_coordinate = "_atom_site.fract_x"
 
 pub fn has_atoms(block: Block) -> Bool {
-  block.item(first_coordinate) is some(column) and not column.values.is_empty()
+  ["_atom_site_fract_x", first_coordinate].any(tag => {
+    block.column(tag) is some(column) and not column.values.is_empty()
+  })
 }
 
-// Says whether the block has this very number in that row of that item.
-spec fn has_number(block: Block, item: Str, index: Int, number: Fraction) -> Bool {
-  block.item(item) is some(column)
-    and 0 <= index < column.values.size
-    and parse_number(column.values[index].text) is some(found)
-    and found.exact == number
+// Says whether the column has this very number in that row.
+spec fn has_number(column: Column?, index: Int, number: Fraction) -> Bool {
+  column is some(found)
+    and 0 <= index < found.values.size
+    and parse_number(found.values[index].text) is some(parsed)
+    and parsed.exact == number
 }
 
-// Says whether the atom has the label and the coordinates of that row of the block's table.
-spec fn Atom.is_from(self, block: Block, index: Int) -> Bool {
-  labels = block.item("_atom_site.label") else block.item("_atom_site.type_symbol")
+// Says whether the atom has the label and the coordinates of that row of these columns.
+spec fn Atom.is_from(
+  self,
+  labels: Column?,
+  x: Column?,
+  y: Column?,
+  z: Column?,
+  index: Int,
+) -> Bool {
+  opaque
+
   labels is some(column)
     and 0 <= index < column.values.size
     and column.values[index].text == @label
-    and has_number(block, "_atom_site.fract_x", index, @point.x)
-    and has_number(block, "_atom_site.fract_y", index, @point.y)
-    and has_number(block, "_atom_site.fract_z", index, @point.z)
+    and has_number(x, index, @point.x)
+    and has_number(y, index, @point.y)
+    and has_number(z, index, @point.z)
 }
 
 pub fn read_atoms(block: Block) -> List<Atom> fails Problem {
   // **No atom is lost.** Each row of the table is an atom, with that row's label and coordinates.
   claim if succeeds { block.item("_atom_site.fract_x")?.values.size == result.size }
   claim if succeeds {
-    every index, atom in result { atom.is_from(block, index) }
+    every index, atom in result {
+      atom.is_from(
+        block.item("_atom_site.label") else block.item("_atom_site.type_symbol"),
+        block.item("_atom_site.fract_x"),
+        block.item("_atom_site.fract_y"),
+        block.item("_atom_site.fract_z"),
+        index,
+      )
+    }
   }
 
   first = block.item(first_coordinate) else fail block.missing(older_name(first_coordinate))
@@ -53,52 +71,30 @@ pub fn read_atoms(block: Block) -> List<Atom> fails Problem {
     fail Problem.at(first.table else block.location, :bad_atoms, "the table of atoms is empty")
   }
 
-  List.filled_by(first.values.size, index => Row { block, first, index }.atom())
-}
-
-// One row of the table that has the column `first`.
-type Row { block: read Block, first: read Column, index: Size }
-
-fn Row.atom(self) -> Atom {
-  claim if succeeds { result.is_from(@block, @index) }
-
-  type_symbol = @get("type_symbol")
-  label = @get("label") else type_symbol else fail @block.missing("_atom_site_label")
-
-  // Such a row has placeholders for coordinates, which would pass for a real position.
-  if @get("calc_flag") is some(flag) and flag.text.equals_no_case_ascii("dum") {
-    fail Problem.at(flag.location, :bad_atoms, "{label.text} is a dummy site, with no position")
+  table = Table { block, first }
+  type_symbols = table.column("type_symbol")
+  columns = Columns {
+    labels: table.column("label") else type_symbols else fail block.missing("_atom_site_label"),
+    type_symbols,
+    occupancies: table.column("occupancy"),
+    flags: table.column("calc_flag"),
+    x: table.axis("fract_x"),
+    y: table.axis("fract_y"),
+    z: table.axis("fract_z"),
   }
 
-  (x, x_uncertainty) = @coordinate("fract_x")
-  (y, y_uncertainty) = @coordinate("fract_y")
-  (z, z_uncertainty) = @coordinate("fract_z")
-  Atom {
-    label: label.text,
-    location: label.location,
-    type_symbol,
-    occupancy: @get("occupancy"),
-    point: Point { x, y, z },
-    uncertainties: [x_uncertainty, y_uncertainty, z_uncertainty],
-  }
+  prove some(columns.labels)
+    == (block.item("_atom_site.label") else block.item("_atom_site.type_symbol"))
+  prove some(columns.x.coordinates) == block.item("_atom_site.fract_x")
+  prove some(columns.y.coordinates) == block.item("_atom_site.fract_y")
+  prove some(columns.z.coordinates) == block.item("_atom_site.fract_z")
+  List.filled_by(first.values.size, row => columns.atom(row))
 }
 
-// An uncertainty is in brackets, or else in a column of its own.
-fn Row.coordinate(self, name: Str) -> (Fraction, F64?) {
-  number = read_number(@get(name) else fail @block.missing("_atom_site_{name}"))
-  if number.measurement.uncertainty is none and @get("{name}_su") is some(value) {
-    uncertainty = read_measurement(value)?.value
-    if uncertainty is some(amount) and amount < 0.0 {
-      fail Problem.at(value.location, :bad_number, "an uncertainty can't be negative")
-    }
+// The table that has the column `first`.
+type Table { block: read Block, first: read Column }
 
-    return (number.exact, uncertainty)
-  }
-
-  (number.exact, number.measurement.uncertainty)
-}
-
-fn Row.get(self, name: Str) -> Value? {
+fn Table.column(self, name: Str) -> read Column? {
   column = try @block.item("_atom_site.{name}")
 
   // The rows of two tables needn't be in the same order, so pairing them could mix up atoms.
@@ -110,5 +106,71 @@ fn Row.get(self, name: Str) -> Value? {
     )
   }
 
-  column.values.get(@index) else panic("the columns of one table are equally long")
+  column
+}
+
+fn Table.axis(self, name: Str) -> Axis {
+  Axis {
+    coordinates: @column(name) else fail @block.missing("_atom_site_{name}"),
+    uncertainties: @column("{name}_su"),
+  }
+}
+
+// The columns that atoms are read from. They're all in one table.
+type Columns {
+  labels: read Column,
+  type_symbols: read Column?,
+  occupancies: read Column?,
+  flags: read Column?,
+  x: Axis,
+  y: Axis,
+  z: Axis,
+}
+
+type Axis { coordinates: read Column, uncertainties: read Column? }
+
+fn Columns.atom(self, row: Size) -> Atom {
+  claim if succeeds {
+    result.is_from(@labels, @x.coordinates, @y.coordinates, @z.coordinates, row)
+  }
+
+  label = value_in(@labels, row)
+
+  // Such a row has placeholders for coordinates, which would pass for a real position.
+  if @flags.map(column => value_in(column, row)) is some(flag)
+      and flag.text.equals_no_case_ascii("dum") {
+    fail Problem.at(flag.location, :bad_atoms, "{label.text} is a dummy site, with no position")
+  }
+
+  (x, x_uncertainty) = @x.coordinate(row)
+  (y, y_uncertainty) = @y.coordinate(row)
+  (z, z_uncertainty) = @z.coordinate(row)
+  Atom {
+    label: label.text,
+    location: label.location,
+    type_symbol: @type_symbols.map(column => value_in(column, row)),
+    occupancy: @occupancies.map(column => value_in(column, row)),
+    point: Point { x, y, z },
+    uncertainties: [x_uncertainty, y_uncertainty, z_uncertainty],
+  }
+}
+
+// An uncertainty is in brackets, or else in a column of its own.
+fn Axis.coordinate(self, row: Size) -> (Fraction, F64?) {
+  number = read_number(value_in(@coordinates, row))
+  if number.measurement.uncertainty is none and @uncertainties is some(column) {
+    value = value_in(column, row)
+    uncertainty = read_measurement(value)?.value
+    if uncertainty is some(amount) and amount < 0.0 {
+      fail Problem.at(value.location, :bad_number, "an uncertainty can't be negative")
+    }
+
+    return (number.exact, uncertainty)
+  }
+
+  (number.exact, number.measurement.uncertainty)
+}
+
+fn value_in(column: Column, row: Size) -> Value {
+  column.values.get(row) else panic("the columns of one table are equally long")
 }

@@ -7,6 +7,15 @@ import ./tokens { Token, Tokens, Value, decode }
 // with one value.
 pub data Column { tag: Text, table: Location?, values: List<Value> }
 
+// Returns true if the column has nothing but `?` and `.`, or has no rows.
+pub fn Column.is_blank(self) -> Bool { @values.all(value => value.kind is not :given) }
+
+// The problem with two columns that stand for the same thing and differ. This one isn't blank.
+pub fn Column.disagreement_with(self, other: Column) -> Problem {
+  first = @values.first() else panic("a column that isn't blank has a value")
+  Problem.at(first.location, :repeated_tag, "{@tag} disagrees with {other.tag}")
+}
+
 // Says whether reading `found` in place of this column loses no value.
 spec fn Column.is_kept_in(self, found: Column?) -> Bool {
   @values.all(value => value.kind is not :given)
@@ -25,15 +34,24 @@ pub type Block {
 pub fn Block.column(self, tag: Str) -> read Column? { @columns.get(tag.lower_ascii()) }
 
 // Finds an item by its newer name, such as `_cell.length_a`, or by its older one, which has an
-// underscore for the dot.
-pub fn Block.item(self, name: Str) -> read Column? {
+// underscore for the dot. A block that has both is refused if they disagree. This may read the
+// whole column, so don't call it for each row.
+pub fn Block.item(self, name: Str) -> read Column? fails Problem {
   from self
 
   // **Nothing is passed over.** What's under either spelling is what the caller gets.
-  claim if @column(name) is some(newer) { newer.is_kept_in(result) }
-  claim if @column(older_name(name)) is some(older) { older.is_kept_in(result) }
+  claim if succeeds and @column(name) is some(newer) { newer.is_kept_in(result) }
+  claim if succeeds and @column(older_name(name)) is some(older) { older.is_kept_in(result) }
 
-  @column(older_name(name)) else @column(name)
+  older = @column(older_name(name)) else return @column(name)
+  newer = @column(name) else return older
+  if newer.is_blank() { return older }
+  if older.is_blank() { return newer }
+  if older.values.map(value => value.text) != newer.values.map(value => value.text) {
+    fail newer.disagreement_with(older)
+  }
+
+  older
 }
 
 pub fn older_name(name: Str) -> Text { name.replace(".", "_") }

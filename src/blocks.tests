@@ -96,3 +96,13 @@ expect refusal("data_a\nloop_ 1 2") == (:bad_syntax, 2, 1)
 expect refusal("data_a\n_x 1\n_X 2") == (:repeated_tag, 3, 1)
 expect refusal("data_a\nloop_ _x _x 1 2") == (:repeated_tag, 2, 10)
 expect refusal("\n x") == (:bad_syntax, 2, 2)
+
+test "an item's two spellings are compared to their last row" {
+  block =
+    read_blocks("data_a loop_ _a_x 1 2 3\nloop_ _a.x {each("1 2", "1 2 4", "1 2 ?", "1 2 3 3")}")[0]
+  expect block.item("_a.x") fails Problem {
+    kind: :repeated_tag,
+    location: Location { line: 2, column: 12 },
+    message: "_a.x disagrees with _a_x",
+  }
+}

@@ -59,7 +59,7 @@ pub fn read_cell(block: Block) -> Cell fails Problem {
 }
 
 // The number that the block has for a parameter. Only an angle may be left out.
-spec fn value_of(block: Block, name: Str) -> F64 {
+spec fn value_of(block: Block, name: Str) -> F64 fails Problem {
   opaque
 
   text: Str = if block.item(name) is some(column) and column.values is [value] {

@@ -65,6 +65,14 @@ pub fn Formula.is_identity(self) -> Bool {
     and z.shift.is_whole()
 }
 
+// Returns true if the two put every point in the same place, give or take whole cells.
+pub fn Formula.is_same_as(self, other: Formula) -> Bool {
+  [0, 1, 2].all(axis => {
+    (own, others) = (@parts[axis], other.parts[axis])
+    own.factors == others.factors and own.shift.plus(others.shift.times(-1)).is_whole()
+  })
+}
+
 // Returns the factor by which the formula scales a volume, which is negative for a mirror image.
 fn Formula.determinant(self) -> i128 {
   [a, b, c] = map_axes(@parts, part => map_axes(part.factors, factor => i128(factor)))

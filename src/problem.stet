@@ -10,7 +10,7 @@ pub type ProblemKind =
   | unsupported
   // A table's values don't fill its last row. The location is that row's first value.
   | short_row
-  // A data block has the same tag twice.
+  // A data block has the same tag twice, or two tags for one thing that disagree.
   | repeated_tag
   // A value that has to be a number isn't one.
   | bad_number

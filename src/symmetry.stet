@@ -9,7 +9,8 @@ import ./tokens { Value }
 // leaves out.
 pub data ListedFormula { row: Size, text: Text, formula: Formula }
 
-const formula_items = ["_space_group_symop.operation_xyz", "_symmetry_equiv.pos_as_xyz"]
+const newer_formulas = "_space_group_symop.operation_xyz"
+const older_formulas = "_symmetry_equiv.pos_as_xyz"
 const group_name_items = ["_space_group.name_H-M_alt", "_symmetry.space_group_name_H-M"]
 
 spec fn ListedFormula.is_from(self, values: [Value]) -> Bool {
@@ -19,7 +20,7 @@ spec fn ListedFormula.is_from(self, values: [Value]) -> Bool {
 
 // The identity comes first, so that an atom is always kept where it's listed.
 pub fn read_symmetry(block: Block) -> List<ListedFormula> fails Problem {
-  spec values = given_values(block, formula_items)
+  spec values = formula_values(block)
 
   claim if succeeds { not result.is_empty() and result[0].formula.moves_nothing() }
 
@@ -39,7 +40,7 @@ pub fn read_symmetry(block: Block) -> List<ListedFormula> fails Problem {
   }
 
   var listed = List<ListedFormula>()
-  for index, value in given_values(block, formula_items) {
+  for index, value in formula_values(block) {
     invariant listed.size == index
     invariant every done, each in listed { each.row == done + 1 and each.is_from(values) }
 
@@ -47,9 +48,7 @@ pub fn read_symmetry(block: Block) -> List<ListedFormula> fails Problem {
   }
 
   // Any other group's name stands for formulas that we'd miss, and so for most of the atoms.
-  if listed.is_empty() and not is_named_p1(block) {
-    fail block.missing(older_name(formula_items[0]))
-  }
+  if listed.is_empty() and not is_named_p1(block) { fail block.missing(older_name(newer_formulas)) }
 
   spec moved = listed.find_where(each => each.formula.is_identity()) else listed.size
   identity = match listed.find_where(each => each.formula.is_identity()) {
@@ -67,26 +66,60 @@ pub fn read_symmetry(block: Block) -> List<ListedFormula> fails Problem {
   listed
 }
 
+// Says whether the block names its group, and only ever as P 1.
 fn is_named_p1(block: Block) -> Bool {
-  given_values(block, group_name_items) is [name]
-    and name.text.replace(" ", "").equals_no_case_ascii("P1")
+  names = group_name_items.flat_map(item => copy given_values(block, item))
+  not names.is_empty() and names.all(name => name.text.replace(" ", "").equals_no_case_ascii("P1"))
 }
 
-// Returns the values of the first of these items that has more than `?` or `.`.
-fn given_values(block: Block, names: [Str]) -> [Value] {
+// Returns the block's list of formulas. It may be there under both of its names, in another order
+// or spelling, as long as the formulas are the same.
+fn formula_values(block: Block) -> [Value] fails Problem {
+  from block
+
+  // **No atom is lost.** It's a whole column, and is only empty if both are.
+  claim if succeeds {
+    result == given_values(block, newer_formulas)
+      or (given_values(block, newer_formulas).is_empty()
+        and result == given_values(block, older_formulas))
+  }
+
+  claim if succeeds and result.is_empty() { given_values(block, older_formulas).is_empty() }
+
+  newer = given_values(block, newer_formulas)
+  older = given_values(block, older_formulas)
+  if newer.is_empty() { return older }
+  if not older.is_empty() {
+    check_all_are_in(older, newer)
+    check_all_are_in(newer, older)
+  }
+
+  newer
+}
+
+fn check_all_are_in(list: [Value], other_list: [Value]) {
+  others = other_list.map(value => read_formula(value))
+  for value in list {
+    formula = read_formula(value)
+    if not others.any(other => other.is_same_as(formula)) {
+      fail Problem.at(
+        value.location,
+        :repeated_tag,
+        "this block has two lists of formulas, and only one has '{value.text}'",
+      )
+    }
+  }
+}
+
+// Returns an item's values, unless it has no more than `?` or `.`.
+fn given_values(block: Block, name: Str) -> [Value] fails Problem {
   from block
 
   // **No atom is lost.** It's the whole column, and one that has a value is never passed over.
-  claim result.is_empty() or any name in names { block.item(name)?.values == result }
-  claim result.is_empty() == every name in names {
-    if block.item(name) is some(column) { column.values.all(value => value.kind is not :given) }
+  claim if succeeds { result.is_empty() or block.item(name)?.values == result }
+  claim if succeeds and block.item(name) is some(column) {
+    result.is_empty() == column.values.all(value => value.kind is not :given)
   }
 
-  for name in names {
-    if block.item(name) is some(column) and column.values.any(value => value.kind is :given) {
-      return column.values
-    }
-  }
-
-  []
+  if block.item(name) is some(column) and not column.is_blank() { column.values } else { [] }
 }

@@ -38,3 +38,26 @@ expect formulas_of("loop_ _symmetry_equiv_pos_as_xyz x,y,z ?") fails Problem {
   kind: :bad_formula,
   ..,
 }
+
+const both_lists =
+  "loop_ _space_group_symop_operation_xyz x,y,z -x,y+1/2,z " + "loop_ _symmetry_equiv_pos_as_xyz"
+
+test "a second list may have the same formulas in another order and spelling" {
+  second = each("x,y,z -x,y+1/2,z", "'-X, 0.5+Y, Z' +x,+y,+z", "x,y,z+1 -x,y-1/2,z x,y,z")
+  expect formulas_of("{both_lists} {second}") == [(1, "x,y,z"), (2, "-x,y+1/2,z")]
+}
+
+test "a formula that's in only one of two lists is refused at its place" {
+  (second, line) = each(
+    ("x,y,z", 1),
+    ("x,y,z -x,y+1/2,z\nx,y,-z", 2),
+    ("x,y,z\n-x,y+1/2,z+1/2", 2),
+    ("x,y,z\n-x,-y+1/2,z", 2),
+  )
+
+  expect formulas_of("{both_lists} {second}") fails Problem {
+    kind: :repeated_tag,
+    location: some(found),
+    ..,
+  } and found.line == line
+}
