@@ -43,6 +43,11 @@ class Caller(unittest.TestCase):
         message = "/dev/stdin:51:9: expected a number, but found half\n"
         self.assertEqual(run("/dev/stdin", text=text), (1, "", message))
 
+    def test_a_structure_without_fractional_coordinates_is_reported(self):
+        text = sample("quartz") + sample("salt").replace("_fract_", "_Cartn_")
+        message = "/dev/stdin:37:1: data_salt has no _atom_site_fract_x\n"
+        self.assertEqual(run("/dev/stdin", text=text), (1, "", message))
+
     def test_other_failures(self):
         self.assertEqual(run("/dev/stdin"), (1, "", "/dev/stdin: no data block lists atoms\n"))
         self.assertEqual(run("absent.cif"), (1, "", "absent.cif: No such file or directory\n"))
