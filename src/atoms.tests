@@ -77,3 +77,23 @@ expect atoms_of("loop_ _atom_site_label _atom_site_fract_x C 0") fails Problem {
 expect atoms_of(
   "loop_ _atom_site_label {coordinates} _atom_site_fract_x_su C 0 0 0 -1"
 ) fails Problem { kind: :bad_number, .. }
+
+test "a table with any one of an atom's names or coordinates lists atoms" {
+  category = each("_atom_site_", "_atom_site.", "_ATOM_SITE_")
+  name =
+    each("label", "type_symbol", "fract_x", "fract_y", "fract_z", "Cartn_x", "Cartn_y", "Cartn_z")
+  values = each("1", "? 1", "1 .", "'?'")
+  expect has_atoms(read_blocks("data_a loop_ {category}{name} {values}")[0])
+}
+
+test "a block that only speaks of atoms lists none" {
+  contents = each(
+    "",
+    "_atom_sites_solution_primary direct",
+    "loop_ _atom_type_symbol C O",
+    "loop_ _geom_bond_atom_site_label_1 C1",
+    "_atom_site_label ?",
+  )
+
+  expect not has_atoms(read_blocks("data_a {contents}")[0])
+}
