@@ -21,6 +21,7 @@
 - A block with no formulas is refused, unless its Hermann-Mauguin name is P 1, under every tag that gives one. Formulas aren't looked up from a name.
 - A formula's factors are whole numbers that fit in 32 bits, and it has to keep the cell's volume. A decimal shift means what it says, so `x+0.3333` isn't `x+1/3`.
 - A coordinate that mixes axes, such as `x-y`, gets their uncertainties added in quadrature. That treats them as independent, which they aren't on some special positions.
+- A block lists atoms if it gives any atom's label, type or coordinate. One with only Cartesian coordinates is refused and not skipped. A template's row of `?` isn't an atom.
 - An atom whose position is `?` or `.`, or that's flagged as a dummy site, is refused and not skipped. An angle that's left out is 90 degrees. A table with no labels uses the type symbols.
 - Only the cell and each atom's label, type, occupancy and position are carried into the output. Displacement parameters and all other tags aren't.
 - A number has at most 2,048 characters, which is CIF's longest line, and an exponent of at most 2,048 either way. It has to fit in a double.

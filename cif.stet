@@ -41,7 +41,8 @@ export fn Document.values(self, block: Int, tag: Str) -> [Value] fails Problem {
 // Reads a value such as 0.251(3) as a number and its uncertainty. Returns none for `?` and `.`.
 export fn measurement(value: Value) -> Measurement? fails Problem { read_measurement(value) }
 
-// Returns true if the block lists atoms. A journal's file often has blocks that don't.
+// Returns true if the block lists atoms, even ones that `expand` will refuse. A journal's file
+// often has blocks that don't.
 export fn Document.lists_atoms(self, block: Int) -> Bool fails Problem { has_atoms(@block(block)) }
 
 // A structure with every atom of one repeating cell. It doesn't borrow from its document.

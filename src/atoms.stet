@@ -18,10 +18,13 @@ pub data Atom {
 
 const first_coordinate = "_atom_site.fract_x"
 
+const names_and_coordinates = [
+  "label", "type_symbol", "fract_x", "fract_y", "fract_z", "Cartn_x", "Cartn_y", "Cartn_z",
+]
+
+// Callers pass over a block that has no atoms, so this counts even those that can't be read.
 pub fn has_atoms(block: Block) -> Bool {
-  ["_atom_site_fract_x", first_coordinate].any(tag => {
-    block.column(tag) is some(column) and not column.values.is_empty()
-  })
+  names_and_coordinates.any(name => block.gives("_atom_site.{name}"))
 }
 
 // Says whether the column has this very number in that row.

@@ -93,6 +93,7 @@ test "a block that only speaks of atoms lists none" {
     "loop_ _atom_type_symbol C O",
     "loop_ _geom_bond_atom_site_label_1 C1",
     "_atom_site_label ?",
+    "loop_ _atom_site_label {coordinates} ? ? ? ?",
   )
 
   expect not has_atoms(read_blocks("data_a {contents}")[0])

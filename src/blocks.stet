@@ -54,6 +54,12 @@ pub fn Block.item(self, name: Str) -> read Column? fails Problem {
   older
 }
 
+// Returns true if either spelling of an item has more than `?` or `.`.
+pub fn Block.gives(self, name: Str) -> Bool {
+  (@column(name) is some(newer) and not newer.is_blank())
+    or (@column(older_name(name)) is some(older) and not older.is_blank())
+}
+
 pub fn older_name(name: Str) -> Text { name.replace(".", "_") }
 
 pub fn Block.missing(self, tag: Str) -> Problem {
