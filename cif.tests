@@ -287,3 +287,8 @@ test "an item may be under any two of its tags, unless they disagree" {
     }
   }
 }
+
+test "an occupancy of .5 is written as a number" {
+  cell = Document.read(cubic_file("x,y,z", "_atom_site_occupancy C 0 0 0 .5")).expand(0, 0.01)
+  expect cell.write().lines().last() == "C_1 0 0 0 .5 C 1 x,y,z 1"
+}
