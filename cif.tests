@@ -1,3 +1,5 @@
+import ./src/number { parse_number }
+
 test "a tag's values are found in the block that's asked for" {
   document = Document.read("data_a _x 1 data_b loop_ _x 0.251(3) ?")
   expect document.block_count() == 2 and document.block_name(1) == "b"
@@ -291,4 +293,26 @@ test "an item may be under any two of its tags, unless they disagree" {
 test "an occupancy of .5 is written as a number" {
   cell = Document.read(cubic_file("x,y,z", "_atom_site_occupancy C 0 0 0 .5")).expand(0, 0.01)
   expect cell.write().lines().last() == "C_1 0 0 0 .5 C 1 x,y,z 1"
+}
+
+// This splits the text itself, because our own reader allows quotes around a number.
+test "every number is written without quotes, however the file spelled it" {
+  figure = each("1", "0.5", ".5", "5.", "5e-1", ".5E+0") + each("", "(2)")
+  quote = each("", "'", "\"")
+  positive = "{quote}{each("", "+")}{figure}{quote}"
+  number = each(positive, "{quote}-{figure}{quote}")
+  file = cubic_file("x,y,z", "_atom_site_occupancy C {"{number} ".repeat(4)}")
+    .replace("_a 10", "_a {positive} _cell_angle_beta {quote}+90.{quote}")
+
+  written = Document.read(file).expand(0, 0.01).write()
+  parameters = written.lines().filter(line => line.starts_with("_cell_"))
+  expect parameters.size == 6
+  for line in parameters {
+    expect line.cut(' ').1 is some(word) and parse_number(word) is not none
+  }
+
+  row = written.cut_text("\nC_1 ").1 else panic("the site has a row")
+  numbers = row.trim_suffix(" C 1 x,y,z 1\n").words().list()
+  expect numbers.size == if figure.has('(') { 7 } else { 4 }
+  for word in numbers { expect parse_number(word) is not none }
 }
