@@ -65,7 +65,8 @@ fn Field.text_for(self, site: Site, expansion: Expansion) -> Text? {
     :fract_x_su => "{try site.position[0].uncertainty}"
     :fract_y_su => "{try site.position[1].uncertainty}"
     :fract_z_su => "{try site.position[2].uncertainty}"
-    :occupancy => spell(try atom.occupancy)
+    // This is a number, `?` or `.`, and quotes would make it text.
+    :occupancy => (try atom.occupancy).text
     :origin_label => quote(site.origin.label)
     :origin_row => "{site.origin.row}"
     :origin_formula => quote(site.origin.formula)
