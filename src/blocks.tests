@@ -106,3 +106,10 @@ test "an item's two spellings are compared to their last row" {
     message: "_a.x disagrees with _a_x",
   }
 }
+
+test "tags that differ only in their last character are told apart, however long" {
+  stem = "_" + "t".repeat(each(0, 39, 74, 3000))
+  block = read_blocks("data_a {stem}a 1 {stem}b 2")[0]
+  expect block.texts("{stem}A") == ["1"] and block.texts("{stem}B") == ["2"]
+  expect block.texts("{stem}c") is none
+}
