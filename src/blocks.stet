@@ -283,6 +283,7 @@ fn Parser.read_table(edit self, edit block: Block, table: Location) {
   }
 
   for index, column_values in take split_columns(values, tags.size, table) {
+    // Adding a column leaves the earlier ones as they were.
     invariant every done in 0..index { block.has_column(tokens, done) }
 
     (tag, location) = tags[index]
