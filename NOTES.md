@@ -1,8 +1,11 @@
 # Notes
 ## Open questions
-- **What is the tolerance measured in?** SPEC.md doesn't say. Here it's a distance in ångströms that the caller gives, so it means the same along every axis of every cell.
+- **What is the tolerance measured in?** SPEC.md doesn't say. Here it's a distance in ångströms that the caller gives, so it means the same along every axis of every cell. It takes no account of how many digits the file has. At 0.01, an atom at `0.333 0.667 0` on a threefold axis of a 12 Å cell comes out three times, 0.012 Å apart. Should sites that close be refused?
 - **What is an atom's origin?** Here it's the listed atom that it came from, and the formula that made it.
-- **Should an incomplete list of formulas be completed or refused?** Here each listed formula is applied once, and formulas aren't combined with each other. CIF requires a file to list them all, and they aren't checked against the group's name or the cell's shape.
+- **Should an incomplete list of formulas be completed or refused?** Here each listed formula is applied once, and formulas aren't combined with each other. CIF requires a file to list them all, and they aren't checked against the group's name or the cell's shape. So quartz with one formula missing silently gives 8 atoms for 9, with one sign mistyped it gives 10, and without its `_cell_angle_gamma` it gets a square cell. The alternative is to refuse a list that isn't closed under combination, or that doesn't fit the cell.
+- **Should an uncertainty follow a special position?** Here an atom's coordinates count as independent. An atom at `x, x, 0` gets an uncertainty on its `x-y`, though that's exactly 0.
+- **Should more be carried into the output?** Here disorder groups and attached hydrogens are dropped, and so is an uncertainty that has a tag of its own, unless it's a coordinate's `_su`.
+- **Should a dummy site be skipped?** Here one, such as the center of a ring, makes the whole structure be refused.
 
 ## What must always hold
 1. **Exact formulas.** An atom is where its formula puts it, worked out in exact fractions and rounded only once, at the end.
@@ -14,7 +17,7 @@
 
 ## Other rules
 - A coordinate that's halfway between two values of the 15th place is rounded to the even one.
-- Positions that are exactly the tolerance apart merge.
+- Positions merge if their distance, worked out in doubles, is at most the tolerance. So a distance that equals the tolerance on paper can round either way.
 - Distances are measured between positions as they're written, to 15 places. So two that would be written the same merge even at a tolerance of 0.
 - When positions merge, the first one stays and isn't averaged. The listed position is always first, even if the file leaves out `x, y, z`, whose row is then given as 0.
 - The tolerance has to be below half the least distance between the cell's opposite faces.
@@ -25,7 +28,8 @@
 - An atom whose position is `?` or `.`, or that's flagged as a dummy site, is refused and not skipped. An angle that's left out is 90 degrees. A table with no labels uses the type symbols.
 - Only the cell and each atom's label, type, occupancy and position are carried into the output. Displacement parameters and all other tags aren't.
 - A number has at most 2,048 characters, which is CIF's longest line, and an exponent of at most 2,048 either way. It has to fit in a double.
-- The syntax is CIF 1.1, with lines of any length. Save frames, and CIF 2.0's lists and triple quotes, are refused. A table may have no rows, and a block may not have a tag twice.
+- The syntax is CIF 1.1, with lines of any length. Save frames, and CIF 2.0's lists and triple quotes, are refused. A table may have no rows, and a block may not have a tag twice. Two blocks may have the same name, and keep it in the output.
 - Tags match in any case. A structure's tags may be spelled with a dot, as in `_cell.length_a`.
 - A block that gives something under both spellings is expanded only if the values are the same text, or if one has nothing but `?` and `.`. The formulas may be under both of their names, in any order and spelling, if the two lists have the same formulas.
+- An occupancy is written as the file spelled it, but no number is written in quotes.
 - A file that isn't UTF-8 is read as Latin-1. Text that comes out is UTF-8, with lines that end in LF.

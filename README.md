@@ -67,6 +67,7 @@ These hold for the sites that `cif_UnitCell_sites` returns, whenever a block is 
 - **No atom is lost.** Every row of the table of atoms has sites of its own, and the first is where it's listed. Every listed formula either gives it a site, or puts it within the caller's tolerance of one of its own sites. So different listed atoms never merge.
 - **No atom is doubled.** No site is within the caller's tolerance of an earlier one from the same listed atom.
 - **Across the cell's edge.** "Within the tolerance" takes the short way along each axis. Moving two positions together never changes whether they merge, even if that puts an edge between them. The distance is worked out in doubles, from the block's own lengths and angles. That it's the true distance in ångströms to the nearest copy is only tested.
+- **Either spelling.** If a tag that's used is there both with a dot and without, the two have the same values, or the one that's ignored has nothing but `?` and `.`.
 
 These hold for `cif_Document_read`, given the tags, values and keywords that the text is split into:
 - **No short rows.** A file is never accepted if any table's values don't fill its last row. When one is refused for a short row, the place is the first value of the first such row. Once a table is reached, only text that can't be split is reported ahead of its short row.
@@ -78,8 +79,9 @@ Every index and sum in src/ is proved to be in range too, apart from counters of
 - That a good file is accepted. The proofs would allow it to be refused, though not for a short row.
 - That a malformed number or formula, an impossible cell and other bad input are refused.
 - Splitting the text into tags, values and keywords, with their lines and columns.
-- Finding a column by its tag, in any case and either spelling, and which tags hold the formulas.
-- Turning a cell's lengths and angles into edges, and the limit on the tolerance.
+- Finding a column by its tag, in any case and either spelling, and which tags hold the formulas. Where they're listed under both names, the proofs cover `_space_group_symop_operation_xyz`, and that the other list has to match it is only tested.
+- Which blocks list atoms, by `cif_Document_lists_atoms`.
+- Reading a cell's lengths and angles as doubles, turning them into edges, and the limit on the tolerance.
 - Uncertainties, and each site's own label, type and occupancy. The order of the sites too, apart from each atom's first.
 - **The file tells the truth.** Nothing is proved about writing it. Tests read it back, and compare each site and its origin.
 - The C caller.

@@ -39,7 +39,7 @@ pub fn Block.column(self, tag: Str) -> read Column? { @columns.get(tag.lower_asc
 pub fn Block.item(self, name: Str) -> read Column? fails Problem {
   from self
 
-  // **Nothing is passed over.** What's under either spelling is what the caller gets.
+  // **Either spelling.** What's under either spelling is what the caller gets.
   claim if succeeds and @column(name) is some(newer) { newer.is_kept_in(result) }
   claim if succeeds and @column(older_name(name)) is some(older) { older.is_kept_in(result) }
 
