@@ -18,3 +18,8 @@ test "a cell that's incomplete or impossible is refused" {
   expect cell_of("_cell_length_c 0") fails Problem { kind: :bad_cell, .. }
   expect cell_of("loop_ _cell_length_c 6 7") fails Problem { kind: :bad_cell, .. }
 }
+
+test "a flat cell is refused even if its angles aren't whole" {
+  angles = "_cell_angle_alpha 30.1 _cell_angle_beta 60.2 _cell_angle_gamma 90.3"
+  expect cell_of("_cell_length_c 6 {angles}") fails Problem { kind: :bad_cell, .. }
+}
