@@ -113,3 +113,20 @@ test "the tolerance is right to nine digits, in any direction across a corner" {
   expect Tolerance(lattice, distance * (1.0 + 1e-9)).covers(one, two)
   expect not Tolerance(lattice, distance * (1.0 - 1e-9)).covers(one, two)
 }
+
+type Hundredths = Int where 100 <= it <= 8900
+
+test "a cell is refused if it's flat as written, and not if it's nearly so" (
+  one: Hundredths,
+  other: Hundredths,
+) {
+  // One angle is the sum of the others, or the three make a full turn.
+  flat = each([one, other, one + other], [18_000 - one, 18_000 - other, one + other])
+  start = each(0..3)
+  angles = map_axes([0, 1, 2], axis => F64(flat[(start + axis) % 3]) / 100.0)
+  expect Lattice.of([1.0; 3], angles) is none
+
+  var nearly = copy angles
+  nearly[(5 - start) % 3] -= 0.0001
+  expect Lattice.of([1.0; 3], nearly) is not none
+}
