@@ -21,6 +21,7 @@
 - Distances are measured between positions as they're written, to 15 places. So two that would be written the same merge even at a tolerance of 0.
 - When positions merge, the first one stays and isn't averaged. The listed position is always first, even if the file leaves out `x, y, z`, whose row is then given as 0.
 - The tolerance has to be below half the least distance between the cell's opposite faces.
+- A cell whose angles are within a billionth of a degree of flat is refused.
 - A block with no formulas is refused, unless its Hermann-Mauguin name is P 1, under every tag that gives one. Formulas aren't looked up from a name.
 - A formula's factors are whole numbers that fit in 32 bits, and it has to keep the cell's volume. A decimal shift means what it says, so `x+0.3333` isn't `x+1/3`.
 - A coordinate that mixes axes, such as `x-y`, gets their uncertainties added in quadrature. That treats them as independent, which they aren't on some special positions.

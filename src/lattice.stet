@@ -11,12 +11,19 @@ pub type Lattice {
   thickness: F64,
 }
 
+// A cell this many degrees from flat is flat. A sum such as 30.1 + 60.2 rounds by far less, and no
+// angle is measured so finely.
+const flat_within = 1e-9
+
 // Takes a, b and c in ångströms, and alpha, beta and gamma in degrees. Returns none if no cell has
 // that shape.
 pub fn Lattice.of(lengths: [F64; 3], angles: [F64; 3]) -> Lattice? {
   // This goes by the degrees, because rounding gives a flat cell's cosines a little volume.
   total = angles[0] + angles[1] + angles[2]
-  if not (total < 360.0 and angles.all(angle => 2.0 * angle < total)) { return none }
+  if not (total < 360.0 - flat_within and angles.all(angle => 2.0 * angle < total - flat_within)) {
+    return none
+  }
+
   if not lengths.all(length => length > 0.0) { return none }
 
   [a, b, c] = lengths
