@@ -22,6 +22,16 @@ fn cubic_file(formulas: Str, atoms: Str) -> Text {
     """
 }
 
+// The same in a hexagonal cell.
+fn hexagonal_file(formulas: Str, atoms: Str) -> Text {
+  cubic_file(formulas, atoms).replace("data_cube", "data_prism _cell_angle_gamma 120")
+}
+
+// Returns the rest of a table with one half-occupied atom, whose sites may be close together.
+fn half_atom(coordinates: Str) -> Text { "_atom_site_occupancy C {coordinates} 0.5" }
+
+fn quartz_text() -> Text { quartz.utf8_lossy() }
+
 fn sites_of(file: [u8], tolerance: F64) -> List<Site> {
   Document.read(file).expand(0, tolerance).sites()
 }
@@ -55,7 +65,10 @@ test "rock salt has four of each ion" {
 test "quartz has three SiO2, once the tolerance covers its 0.6667" {
   expect sites_of(quartz, 0.01).map(site => site.type_symbol else "").join(" ")
     == "Si Si Si O O O O O O"
-  expect sites_of(quartz, 0.0).size == 12
+
+  half_occupied =
+    quartz_text().replace("Si1 Si", "_atom_site_occupancy Si1 Si").replace("0.6667", "0.6667 0.5")
+  expect sites_of("{half_occupied} 1", 0.0).size == 12
 }
 
 test "different atoms never merge, even with one label and one position" {
@@ -77,8 +90,8 @@ test "no listed atom is left out, whatever its type and occupancy" {
 
 test "the caller's tolerance is used as it's given" {
   // The two images are 0.02 ångströms apart, either inside the cell or across its edge.
-  file =
-    cubic_file("x,y,z -x,-y,-z", "C {each("0.499 0 0", "0.001 0 0", "0 0.999 0", "0 0 -0.001")}")
+  atom = half_atom(each("0.499 0 0", "0.001 0 0", "0 0.999 0", "0 0 -0.001"))
+  file = cubic_file("x,y,z -x,-y,-z", atom)
   expect sites_of(file, 0.020000000001).size == 1
   expect sites_of(file, 0.019999999999).size == 2
 }
@@ -96,7 +109,7 @@ test "the tolerance is measured with each of the cell's own lengths and angles" 
     data_slanted _cell_length_a 4.9 _cell_length_b 7.3 _cell_length_c 11.1
     _cell_angle_alpha 71.25 _cell_angle_beta 103.4 _cell_angle_gamma 58.7
     loop_ _space_group_symop_operation_xyz x,y,z -x,-y,-z
-    loop_ _atom_site_label _atom_site_fract_x _atom_site_fract_y _atom_site_fract_z C {atom}
+    loop_ _atom_site_label _atom_site_fract_x _atom_site_fract_y _atom_site_fract_z {half_atom(atom)}
     """
 
   expect sites_of(file, distance * (1.0 + 1e-9)).size == 1
@@ -105,7 +118,8 @@ test "the tolerance is measured with each of the cell's own lengths and angles" 
 
 test "every formula is applied, even past the 192 of the largest group" {
   formulas = List.filled_by(250, index => "x+{index}/250,y,z").join(" ")
-  expect sites_of(cubic_file(formulas, "C 0 0 0"), 0.01).map(site => site.position[0].value)
+  expect sites_of(cubic_file(formulas, half_atom("0 0 0")), 0.01)
+      .map(site => site.position[0].value)
     == List.filled_by(250, index => F64(index) / 250.0)
 }
 
@@ -119,21 +133,28 @@ test "an atom stays where it's listed, wherever the identity is" {
 }
 
 test "an uncertainty follows its coordinate" {
-  site = sites_of(cubic_file("z,x-y,-x+1/2", "C 0.251(3) 0.100(4) 0.3"), 0.0)[1]
-  expect site.place() == [0.3, 0.151, 0.249]
-  expect site.position.map(coordinate => coordinate.uncertainty) == [none, 0.005, 0.003]
+  atom = "C 0.251(3) 0.100(4) 0.3"
+  swapped = sites_of(cubic_file("-z+1/2,y,-x+1/2", atom), 0.0)[1]
+  expect swapped.place() == [0.2, 0.1, 0.249]
+  expect swapped.position.map(coordinate => coordinate.uncertainty) == [none, 0.004, 0.003]
+
+  mixed = sites_of(hexagonal_file("x,x-y,z", atom), 0.0)[1]
+  expect mixed.place() == [0.251, 0.151, 0.3]
+  expect mixed.position.map(coordinate => coordinate.uncertainty) == [0.003, 0.005, none]
 }
 
-expect sites_of(cubic_file("x+9y+1/2,y,z", "C 0 1e308(1) 0"), 0.0) fails Problem {
-  kind: :bad_number,
-  ..,
+test "an uncertainty that a formula makes too large for a double is refused" {
+  // In this cell, the formula is a mirror with a glide.
+  file =
+    cubic_file("x+9y+1/2,-y,z", "C 0 1e308(1) 0").replace("_b 10", "_b 90 _cell_angle_gamma 60")
+  expect sites_of(file, 0.0) fails Problem { kind: :bad_number, .. }
 }
 
 expect sites_of(quartz, -1.0) fails Problem { kind: :bad_tolerance, location: none, .. }
 
 test "the file lists every atom with its origin" {
   document =
-    Document.read(cubic_file("x,y,z '-x, y+1/2, z+1/3'", "\"C 1\" 0.251(3) 0.75 0 O 0 0 1"))
+    Document.read(cubic_file("x,y,z '-x, y+1/2, 1/3-z'", "\"C 1\" 0.251(3) 0.75 0 O 0 0 1"))
   expect document.expand(0, 0.01).write() == """
     data_cube
     _cell_length_a 10
@@ -161,9 +182,9 @@ test "the file lists every atom with its origin" {
     _atom_site_origin_formula
     _atom_site_origin_formula_row
     'C 1_1' 0.251 0.75 0 0.003 'C 1' 1 x,y,z 1
-    'C 1_2' 0.749 0.25 0.333333333333333 0.003 'C 1' 1 '-x, y+1/2, z+1/3' 2
+    'C 1_2' 0.749 0.25 0.333333333333333 0.003 'C 1' 1 '-x, y+1/2, 1/3-z' 2
     O_1 0 0 0 ? O 2 x,y,z 1
-    O_2 0 0.5 0.333333333333333 ? O 2 '-x, y+1/2, z+1/3' 2
+    O_2 0 0.5 0.333333333333333 ? O 2 '-x, y+1/2, 1/3-z' 2
 
     """
 }
@@ -211,8 +232,8 @@ type Label = Int where 0 <= it < 5
 type Extras = Int where 0 <= it < 3
 
 test "any atoms read back" (atoms: [(Label, Extras, [i32; 3], u8)]) {
-  var file =
-    cubic_file("-y,x-y,z+1/3 \n;\n-x, -y, 1/7-z\n;", "_atom_site_type_symbol _atom_site_occupancy")
+  formulas = "-y,x-y,z+1/3 -x+y,-x,z+2/3 \n;\ny, x, 1/7-z\n; x-y,-y,17/21-z -x,-x+y,10/21-z"
+  var file = hexagonal_file(formulas, "_atom_site_type_symbol _atom_site_occupancy")
   for (label, extras, [x, y, z], uncertainty) in atoms {
     file.add(["\nC", "\nC_1", "\nO5'", "\n'_ \"a'", "\n;two\nlines\n;"][label])
     file.add(" {x}e-4({uncertainty}) {y}e-17({uncertainty}) {z}e-9 ")
@@ -220,7 +241,7 @@ test "any atoms read back" (atoms: [(Label, Extras, [i32; 3], u8)]) {
   }
 
   if atoms.is_empty() { return }
-  expect_to_read_back(Document.read(file).expand(0, 0.01))
+  expect_to_read_back(Document.read(file).expand(0, 0.1))
 }
 
 test "a second table of atoms, spelled with dots, isn't passed over" {
@@ -254,7 +275,7 @@ const items = [
   ("_atom_site_fract_x_su _atom_site.fract_x_su", "0.01", "0.04"),
   ("_atom_site_fract_y_su _atom_site.fract_y_su", "0.02", "0.04"),
   ("_atom_site_fract_z_su _atom_site.fract_z_su", "0.03", "0.04"),
-  (formula_tags, "-x,y,z", "-x,y+1/2,z"),
+  (formula_tags, "-x,-y,-z", "-x,-y+1/2,-z"),
   (group_tags, "P1", "P-1"),
 ]
 

@@ -23,8 +23,10 @@ def rows(output):
 
 class Caller(unittest.TestCase):
     def test_the_tolerance_can_be_given(self):
+        text = sample("quartz").replace("Si1 Si", "_atom_site_occupancy Si1 Si")
+        text = text.replace("0.6667", "0.6667 0.5") + "1"
         for arguments, count in [([], 9), (["0"], 12)]:
-            status, output, errors = run("samples/quartz.cif", *arguments)
+            status, output, errors = run("/dev/stdin", *arguments, text=text)
             self.assertEqual((status, len(rows(output)), errors), (0, count, ""))
 
     def test_every_structure_is_written(self):

@@ -1,5 +1,6 @@
 """Compares the C caller with a slow, plain model of SPEC.md, on made-up structures."""
 
+import functools
 import itertools
 import math
 import random
@@ -11,22 +12,33 @@ from test_expand_cell import rows, run, sample
 
 CUBIC = sample("salt").split("_as_xyz\n")[1].split()
 TRIGONAL = [formula.replace(" ", "") for formula in re.findall(r"'(.*,.*)'", sample("quartz"))]
+TRICLINIC = [formula for formula in CUBIC if formula.replace("+1/2", "") in ("x,y,z", "-x,-y,-z")]
 COLUMNS = "loop_ _atom_site_label _atom_site_fract_x _atom_site_fract_y _atom_site_fract_z"
+ORIGIN, AXES = (0, 0, 0), [(1, 0, 0), (0, 1, 0), (0, 0, 1)]
 
 
 def cif_file(lengths, angles, formulas, atoms):
     lines = ["data_made_up"]
     lines += [f"_cell_length_{name} {n}" for name, n in zip("abc", lengths)]
     lines += [f"_cell_angle_{name} {n}" for name, n in zip(["alpha", "beta", "gamma"], angles)]
-    lines += ["loop_ _space_group_symop_operation_xyz", *formulas, COLUMNS]
+    lines += ["loop_ _space_group_symop_operation_xyz", *formulas, f"{COLUMNS} _atom_site_occupancy"]
     lines += [f"A{row} {' '.join(atom)}" for row, atom in enumerate(atoms, 1)]
     return "\n".join(lines)
 
 
-def apply(formula, atom):
+@functools.cache
+def apply(formula, point):
     """A formula is already Python, once its numbers are fractions."""
-    names = dict(zip("xyz", map(Fraction, atom)), Fraction=Fraction)
-    return [part % 1 for part in eval(re.sub(r"(\d+)", r"Fraction(\1)", formula), names)]
+    names = dict(zip("xyz", map(Fraction, point)), Fraction=Fraction)
+    return eval(re.sub(r"([\d.]+)", r"Fraction('\1')", formula), names)
+
+
+def wrap(point):
+    return tuple(part % 1 for part in point)
+
+
+def turn(formula, vector):
+    return [end - start for start, end in zip(apply(formula, ORIGIN), apply(formula, vector))]
 
 
 def distance(lengths, angles, one, other):
@@ -42,7 +54,7 @@ def model(lengths, angles, formulas, atoms, tolerance):
     for row, atom in enumerate(atoms, 1):
         kept = []
         for formula_row, formula in enumerate(formulas, 1):
-            place = [round(part, 15) % 1 for part in apply(formula, atom)]
+            place = [round(part, 15) % 1 for part in apply(formula, atom[:3])]
             if all(distance(lengths, angles, place, other) > tolerance for other in kept):
                 kept.append(place)
                 yield place, f"A{row}", row, formula_row
@@ -54,14 +66,44 @@ def coordinate(rng):
     return f"{special + rng.choice([0, 0, 0.002, 0.02]) * rng.uniform(-1, 1):.{rng.choice([4, 6, 20])}f}"
 
 
+def subgroup(rng, group):
+    """Returns the formulas that a few of a group's give. Each puts this point in its own place."""
+    point = (Fraction(1, 101), Fraction(10, 101), Fraction(37, 101))
+    generators = rng.sample(group, rng.randint(1, 3))
+    places = [point]
+    for place in places:
+        places += {wrap(apply(formula, place)) for formula in generators} - set(places)
+    formulas = [formula for formula in group if wrap(apply(formula, point)) in places]
+    return formulas if len(formulas) <= 48 else subgroup(rng, group)
+
+
+def fitting_cell(rng, formulas):
+    """Returns a random cell, averaged over the formulas so that they all fit it."""
+    edges = [[rng.uniform(4, 20) if i == j else rng.uniform(-1.5, 1.5) for j in range(3)] for i in range(3)]
+
+    def in_space(formula, axis):
+        return [sum(n * edge[k] for n, edge in zip(turn(formula, AXES[axis]), edges)) for k in range(3)]
+
+    def dot(i, j):
+        return sum(p * q for f in formulas for p, q in zip(in_space(f, i), in_space(f, j))) / len(formulas)
+
+    lengths = [math.sqrt(dot(i, i)) for i in range(3)]
+    cosines = [dot(i, j) / lengths[i] / lengths[j] for i, j in [(1, 2), (0, 2), (0, 1)]]
+    return [round(n, 3) for n in lengths], [round(math.degrees(math.acos(n)), 2) for n in cosines]
+
+
+def crystal(rng):
+    """Returns a complete list of formulas, after the lengths and angles of a cell that it fits."""
+    formulas = rng.choice([TRIGONAL, TRICLINIC, subgroup(rng, CUBIC), subgroup(rng, CUBIC)])
+    return *fitting_cell(rng, formulas), formulas
+
+
 class Model(unittest.TestCase):
     def test_made_up_structures(self):
         for seed in range(100):
             rng = random.Random(seed)
-            lengths = [round(rng.uniform(4, 20), 3) for _ in range(3)]
-            angles = [round(rng.uniform(65, 115), 2) for _ in range(3)]
-            formulas = rng.choice([TRIGONAL, CUBIC[:1] + rng.sample(CUBIC[1:], 23)])
-            atoms = [[coordinate(rng) for _ in range(3)] for _ in range(4)]
+            lengths, angles, formulas = crystal(rng)
+            atoms = [(*(coordinate(rng) for _ in range(3)), "0.5") for _ in range(4)]
             tolerance = rng.choice([0, 0.001, 0.05, 0.4])
 
             text = cif_file(lengths, angles, formulas, atoms)
@@ -69,15 +111,15 @@ class Model(unittest.TestCase):
             self.assertEqual((status, errors), (0, ""), text)
             found = [
                 ([Fraction(x), Fraction(y), Fraction(z)], label, int(row), int(formula_row))
-                for _, x, y, z, label, row, _, formula_row in rows(output)
+                for _, x, y, z, _, label, row, _, formula_row in rows(output)
             ]
             self.assertEqual(found, list(model(lengths, angles, formulas, atoms, tolerance)), text)
 
     def test_a_large_cell_and_its_output(self):
         # With 0 < x < y < z < 1/4, no formula of this group leaves an atom in place.
         rng = random.Random(0)
-        atoms = [[str(n / 1000) for n in sorted(rng.sample(range(1, 250), 3))] for _ in range(500)]
-        status, output, _ = run("/dev/stdin", text=cif_file([60] * 3, [90] * 3, CUBIC, atoms))
+        atoms = [[str(n / 1000) for n in sorted(rng.sample(range(1, 250), 3))] + ["1"] for _ in range(500)]
+        status, output, _ = run("/dev/stdin", text=cif_file([100] * 3, [90] * 3, CUBIC, atoms))
         self.assertEqual((status, len(rows(output))), (0, 500 * 192))
 
         status, again, _ = run("/dev/stdin", text=output)
