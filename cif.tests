@@ -1,4 +1,5 @@
 import ./src/number { parse_number }
+import ./src/problem { Location, ProblemKind }
 
 test "a tag's values are found in the block that's asked for" {
   document = Document.read("data_a _x 1 data_b loop_ _x 0.251(3) ?")
@@ -336,4 +337,35 @@ test "every number is written without quotes, however the file spelled it" {
   numbers = row.trim_suffix(" C 1 x,y,z 1\n").words().list()
   expect numbers.size == if figure.has('(') { 7 } else { 4 }
   for word in numbers { expect parse_number(word) is not none }
+}
+
+// Expects the file's first block to be refused at the start of a line, and returns the message.
+fn refusal(file: [u8], kind: ProblemKind, line: Int, tolerance: F64 = 0.01) -> Text {
+  _ = sites_of(file, tolerance) catch problem {
+    expect problem.kind == kind and problem.location == Location { line, column: 1 }
+    return problem.message
+  }
+
+  panic("the file wasn't refused")
+}
+
+fn quartz_without(line: Int) -> Text {
+  quartz_text().replace("{quartz_text().lines()[line - 1]}\n", "")
+}
+
+test "quartz is refused without any one of its formulas, apart from x, y, z" {
+  expect refusal(quartz_without(19), :incomplete_symmetry, 14)
+    == "the list of formulas is incomplete or has a mistake: '-y, x-y, z+2/3' followed by "
+      + "'x-y, -y, -z+1/3' gives '-x, -x+y, -z+2/3', which isn't listed"
+  for line in 15..19 { _ = refusal(quartz_without(line), :incomplete_symmetry, 14) }
+  expect sites_of(quartz_without(14), 0.01).size == 9
+}
+
+test "quartz is refused with one sign mistyped" {
+  _ = refusal(quartz_text().replace("y, x, -z", "y, x, z"), :incomplete_symmetry, 14)
+}
+
+test "thirds may be written as 0.333, but not as 0.33" {
+  expect sites_of(quartz_text().replace("1/3", "0.333").replace("2/3", "0.667"), 0.01).size == 9
+  _ = refusal(quartz_text().replace("1/3", "0.33").replace("2/3", "0.67"), :incomplete_symmetry, 14)
 }

@@ -26,6 +26,8 @@ pub type ProblemKind =
   | no_such_block
   // The tolerance is negative, isn't a number, or is too large for this cell.
   | bad_tolerance
+  // Two symmetry formulas give one that isn't listed. The location is the list's first formula.
+  | incomplete_symmetry
 
 // The location is none if the fault is in an argument, and not in the file.
 pub data Problem { kind: ProblemKind, location: Location?, message: Text }
