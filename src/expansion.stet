@@ -4,6 +4,7 @@ import ./atoms { Atom, read_atoms }
 import ./blocks { Block }
 import ./cell { Cell, read_cell }
 import ./formula { Formula, Part }
+import ./group { is_complete }
 import ./images { exact_place, images_of }
 import ./lattice { Lattice, Tolerance }
 import ./number { Measurement, read_measurement }
@@ -38,6 +39,9 @@ pub data Site {
 pub data Expansion { name: Text, cell: Cell, atoms: List<Atom>, sites: List<Site> }
 
 pub fn expand_block(block: Block, angstroms: F64) -> Expansion fails Problem {
+  // **A complete list.**
+  claim if succeeds { is_complete(read_symmetry(block)) }
+
   // A site belongs to one listed atom, so none can stand in for another atom's.
   claim if succeeds {
     every site in result.sites { 1 <= site.origin.row <= read_atoms(block).size }

@@ -16,6 +16,10 @@ pub spec fn Ratio.plus(self, other: Ratio) -> Ratio {
   Ratio { top: @top * other.bottom + other.top * @bottom, bottom: @bottom * other.bottom }
 }
 
+pub spec fn Ratio.times(self, factor: Int) -> Ratio {
+  Ratio { top: @top * factor, bottom: @bottom }
+}
+
 pub spec fn Ratio.over(self, other: Ratio) -> Ratio {
   Ratio { top: @top * other.bottom, bottom: @bottom * other.top }
 }

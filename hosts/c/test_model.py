@@ -1,5 +1,6 @@
 """Compares the C caller with a slow, plain model of SPEC.md, on made-up structures."""
 
+import collections
 import functools
 import itertools
 import math
@@ -14,6 +15,8 @@ CUBIC = sample("salt").split("_as_xyz\n")[1].split()
 TRIGONAL = [formula.replace(" ", "") for formula in re.findall(r"'(.*,.*)'", sample("quartz"))]
 TRICLINIC = [formula for formula in CUBIC if formula.replace("+1/2", "") in ("x,y,z", "-x,-y,-z")]
 COLUMNS = "loop_ _atom_site_label _atom_site_fract_x _atom_site_fract_y _atom_site_fract_z"
+ATOM = ("0.11", "0.23", "0.37", "0.5")
+FIRST_FORMULA_LINE = 9
 ORIGIN, AXES = (0, 0, 0), [(1, 0, 0), (0, 1, 0), (0, 0, 1)]
 
 
@@ -60,6 +63,31 @@ def model(lengths, angles, formulas, atoms, tolerance):
                 yield place, f"A{row}", row, formula_row
 
 
+def is_complete(formulas):
+    def signature(place):
+        """Returns the factors and the shifts of a function that moves points."""
+        shifts = place(ORIGIN)
+        return tuple(end - start for axis in AXES for start, end in zip(shifts, place(axis))), shifts
+
+    listed = collections.defaultdict(list)
+    for formula in ["x,y,z", *formulas]:
+        factors, shifts = signature(lambda point: apply(formula, point))
+        listed[factors].append(shifts)
+
+    for first, second in itertools.product(formulas, repeat=2):
+        factors, shifts = signature(lambda point: apply(second, apply(first, point)))
+        gaps = ([abs(p - q - round(p - q)) for p, q in zip(shifts, other)] for other in listed[factors])
+        if not any(max(gap) <= Fraction("0.002") for gap in gaps):
+            return False
+    return True
+
+
+def faults(lengths, angles, formulas, atoms, tolerance):
+    """Yields how each report that the structure deserves would begin."""
+    if not is_complete(formulas):
+        yield f"/dev/stdin:{FIRST_FORMULA_LINE}:1: the list of formulas is incomplete"
+
+
 def coordinate(rng):
     """Most are on or near a special position, where images meet."""
     special = rng.choice([0, 0, 1 / 2, 1 / 3, 2 / 3, 1 / 4, rng.random()]) + rng.randint(-2, 2)
@@ -98,22 +126,49 @@ def crystal(rng):
     return *fitting_cell(rng, formulas), formulas
 
 
+def with_a_slip(rng, formulas):
+    """Leaves out a formula, or changes a sign or a shift. Some slips leave the list complete."""
+    row, axis = rng.randrange(len(formulas)), rng.randrange(3)
+    parts = formulas[row].split(",")
+    nudge = rng.choice("+-") + rng.choice(["0.0005", "0.001", "0.002", "0.00100000000000000001", "1/3", "7"])
+    parts[axis] = rng.choice([parts[axis] + nudge, parts[axis] + nudge, f"-{parts[axis]}".replace("--", "")])
+    changed = [] if row > 0 and rng.random() < 0.25 else [",".join(parts)]
+    return formulas[:max(row, 1)] + changed + formulas[row + 1:]
+
+
 class Model(unittest.TestCase):
+    def compare(self, lengths, angles, formulas, atoms, tolerance):
+        """Returns whether the structure was accepted."""
+        text = cif_file(lengths, angles, formulas, atoms)
+        status, output, errors = run("/dev/stdin", str(tolerance), text=text)
+        if reports := tuple(faults(lengths, angles, formulas, atoms, tolerance)):
+            self.assertEqual((status, output), (1, ""), text)
+            self.assertTrue(errors.startswith(reports), f"{text}\n{errors}{reports}")
+            return False
+
+        self.assertEqual((status, errors), (0, ""), text)
+        found = [
+            ([Fraction(x), Fraction(y), Fraction(z)], label, int(row), int(formula_row))
+            for _, x, y, z, _, label, row, _, formula_row in rows(output)
+        ]
+        self.assertEqual(found, list(model(lengths, angles, formulas, atoms, tolerance)), text)
+        return True
+
     def test_made_up_structures(self):
         for seed in range(100):
             rng = random.Random(seed)
             lengths, angles, formulas = crystal(rng)
             atoms = [(*(coordinate(rng) for _ in range(3)), "0.5") for _ in range(4)]
             tolerance = rng.choice([0, 0.001, 0.05, 0.4])
+            self.assertTrue(self.compare(lengths, angles, formulas, atoms, tolerance))
 
-            text = cif_file(lengths, angles, formulas, atoms)
-            status, output, errors = run("/dev/stdin", str(tolerance), text=text)
-            self.assertEqual((status, errors), (0, ""), text)
-            found = [
-                ([Fraction(x), Fraction(y), Fraction(z)], label, int(row), int(formula_row))
-                for _, x, y, z, _, label, row, _, formula_row in rows(output)
-            ]
-            self.assertEqual(found, list(model(lengths, angles, formulas, atoms, tolerance)), text)
+    def test_lists_with_a_slip(self):
+        accepted = set()
+        for seed in range(100):
+            rng = random.Random(seed)
+            lengths, angles, formulas = crystal(rng)
+            accepted.add(self.compare(lengths, angles, with_a_slip(rng, formulas), [ATOM], 0.01))
+        self.assertEqual(accepted, {True, False})
 
     def test_a_large_cell_and_its_output(self):
         # With 0 < x < y < z < 1/4, no formula of this group leaves an atom in place.
