@@ -2,7 +2,6 @@
 ## Open questions
 - **What is the tolerance measured in?** SPEC.md doesn't say. Here it's a distance in ångströms that the caller gives, so it means the same along every axis of every cell. It takes no account of how many digits the file has. At 0.01, an atom at `0.333 0.667 0` on a threefold axis of a 12 Å cell comes out three times, 0.012 Å apart. Should sites that close be refused?
 - **What is an atom's origin?** Here it's the listed atom that it came from, and the formula that made it.
-- **Should an incomplete list of formulas be completed or refused?** Here each listed formula is applied once, and formulas aren't combined with each other. CIF requires a file to list them all, and they aren't checked against the group's name or the cell's shape. So quartz with one formula missing silently gives 8 atoms for 9, with one sign mistyped it gives 10, and without its `_cell_angle_gamma` it gets a square cell. The alternative is to refuse a list that isn't closed under combination, or that doesn't fit the cell.
 - **Should an uncertainty follow a special position?** Here an atom's coordinates count as independent. An atom at `x, x, 0` gets an uncertainty on its `x-y`, though that's exactly 0.
 - **Should more be carried into the output?** Here disorder groups and attached hydrogens are dropped, and so is an uncertainty that has a tag of its own, unless it's a coordinate's `_su`.
 - **Should a dummy site be skipped?** Here one, such as the center of a ring, makes the whole structure be refused.
@@ -14,6 +13,7 @@
 4. **No atom is doubled.** No two positions from one listed atom lie within the tolerance of each other, even across an edge of the cell.
 5. **No short rows.** A table whose values don't fill its last row is rejected, at the place where that row begins.
 6. **The file tells the truth.** What's written reads back as the same atoms, each with its origin.
+7. **A complete list.** A cell is only given if any listed formula, followed by itself or any other, gives a listed formula or `x, y, z`. Here formulas match if their factors are equal and each shift is within 0.002, apart from whole edges. A list is never completed.
 
 ## Other rules
 - A coordinate that's halfway between two values of the 15th place is rounded to the even one.
@@ -24,6 +24,7 @@
 - A cell whose angles are within a billionth of a degree of flat is refused.
 - A block with no formulas is refused, unless its Hermann-Mauguin name is P 1, under every tag that gives one. Formulas aren't looked up from a name.
 - A formula's factors are whole numbers that fit in 32 bits, and it has to keep the cell's volume. A decimal shift means what it says, so `x+0.3333` isn't `x+1/3`.
+- Shifts that are exactly 0.002 apart match. A missing formula is named with its shifts as fractions in their lowest terms, from 0 up to 1.
 - A coordinate that mixes axes, such as `x-y`, gets their uncertainties added in quadrature. That treats them as independent, which they aren't on some special positions.
 - A block lists atoms if it gives any atom's label, type or coordinate. One with only Cartesian coordinates is refused and not skipped. A template's row of `?` isn't an atom.
 - An atom whose position is `?` or `.`, or that's flagged as a dummy site, is refused and not skipped. An angle that's left out is 90 degrees. A table with no labels uses the type symbols.

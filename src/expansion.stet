@@ -4,7 +4,7 @@ import ./atoms { Atom, read_atoms }
 import ./blocks { Block }
 import ./cell { Cell, read_cell }
 import ./formula { Formula, Part }
-import ./group { is_complete }
+import ./group { check_complete, is_complete }
 import ./images { exact_place, images_of }
 import ./lattice { Lattice, Tolerance }
 import ./number { Measurement, read_measurement }
@@ -71,6 +71,7 @@ pub fn expand_block(block: Block, angstroms: F64) -> Expansion fails Problem {
   symmetry = read_symmetry(block)
   formulas = symmetry.map(listed => listed.formula)
   tolerance = Tolerance(cell.lattice, angstroms)
+  check_complete(symmetry)
 
   // The count goes by label and not by atom, since some files give several atoms one label.
   var sites = List<Site>(), label_counts = Map<Text, Int>()

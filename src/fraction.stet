@@ -61,6 +61,18 @@ pub fn Fraction.over(self, divisor: Fraction) -> Fraction? {
 
 pub fn Fraction.is_whole(self) -> Bool { @remainder().is_zero() }
 
+// Writes what's left when the fraction is rounded down, in its lowest terms, as in 2/3.
+pub fn Fraction.remainder_text(self) -> Text {
+  remainder = @remainder()
+  common = remainder.magnitude.gcd(@denominator.magnitude)
+  reduced = [remainder, @denominator].map(number => {
+    division = number.magnitude.div_rem(common) else panic("a denominator is positive")
+    division.quotient.decimal()
+  })
+
+  reduced.join("/")
+}
+
 // Returns the numerator of what's left when the fraction is rounded down.
 pub fn Fraction.remainder(self) -> Integer {
   claim result.value() == @top().floor_mod(@bottom())

@@ -2,12 +2,12 @@
 
 import ./blocks { Block, older_name }
 import ./formula { Formula, parse_formula, read_formula }
-import ./problem { Problem }
+import ./problem { Location, Problem }
 import ./tokens { Value }
 
 // `row` is the formula's place in the file's list, from 1. It's 0 for an 'x, y, z' that the file
-// leaves out.
-pub data ListedFormula { row: Size, text: Text, formula: Formula }
+// leaves out, whose location is the block's.
+pub data ListedFormula { row: Size, text: Text, location: Location, formula: Formula }
 
 const newer_formulas = "_space_group_symop.operation_xyz"
 const older_formulas = "_symmetry_equiv.pos_as_xyz"
@@ -44,7 +44,13 @@ pub fn read_symmetry(block: Block) -> List<ListedFormula> fails Problem {
     invariant listed.size == index
     invariant every done, each in listed { each.row == done + 1 and each.is_from(values) }
 
-    listed.push(ListedFormula { row: index + 1, text: value.text, formula: read_formula(value) })
+    formula = read_formula(value)
+    listed.push(ListedFormula {
+      row: index + 1,
+      text: value.text,
+      location: value.location,
+      formula,
+    })
   }
 
   // Any other group's name stands for formulas that we'd miss, and so for most of the atoms.
@@ -53,7 +59,12 @@ pub fn read_symmetry(block: Block) -> List<ListedFormula> fails Problem {
   spec moved = listed.find_where(each => each.formula.is_identity()) else listed.size
   identity = match listed.find_where(each => each.formula.is_identity()) {
     some(index) => listed.remove(index)
-    none => ListedFormula { row: 0, text: "x, y, z", formula: Formula.identity() }
+    none => ListedFormula {
+      row: 0,
+      text: "x, y, z",
+      location: block.location,
+      formula: Formula.identity(),
+    }
   }
 
   listed.insert(0, identity)
