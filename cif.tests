@@ -369,3 +369,13 @@ test "thirds may be written as 0.333, but not as 0.33" {
   expect sites_of(quartz_text().replace("1/3", "0.333").replace("2/3", "0.667"), 0.01).size == 9
   _ = refusal(quartz_text().replace("1/3", "0.33").replace("2/3", "0.67"), :incomplete_symmetry, 14)
 }
+
+test "quartz is refused in a cell that its formulas don't fit" {
+  square = quartz_text().replace("_cell_angle_gamma 120", each("_cell_angle_gamma 90", ""))
+  expect refusal(square, :symmetry_misfits_cell, 15)
+    == "'-y, x-y, z+2/3' doesn't fit the cell, since it changes the length of b "
+      + "from 4.916 Å to 6.952 Å"
+
+  _ = refusal(quartz_text().replace("_b 4.916(1)", "_b 5"), :symmetry_misfits_cell, 15)
+  expect sites_of(quartz_text().replace("_b 4.916(1)", "_b 4.92"), 0.01).size == 9
+}

@@ -28,6 +28,8 @@ pub type ProblemKind =
   | bad_tolerance
   // Two symmetry formulas give one that isn't listed. The location is the list's first formula.
   | incomplete_symmetry
+  // A symmetry formula doesn't fit the cell's lengths and angles. The location is the first such.
+  | symmetry_misfits_cell
 
 // The location is none if the fault is in an argument, and not in the file.
 pub data Problem { kind: ProblemKind, location: Location?, message: Text }
