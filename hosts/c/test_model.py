@@ -44,13 +44,18 @@ def turn(formula, vector):
     return [end - start for start, end in zip(apply(formula, ORIGIN), apply(formula, vector))]
 
 
-def distance(lengths, angles, one, other):
+def shortest(lengths, angles, vectors):
+    """Returns the least length of these vectors, in ångströms."""
     alpha, beta, gamma = (math.cos(math.radians(angle)) for angle in angles)
-    offset = [float(p - q) for p, q in zip(one, other)]
-    copies = itertools.product(*([(d + cell) * n for cell in (-1, 0, 1)] for d, n in zip(offset, lengths)))
+    scaled = ((x * lengths[0], y * lengths[1], z * lengths[2]) for x, y, z in vectors)
     return math.sqrt(min(
-        a * a + b * b + c * c + 2 * (b * c * alpha + a * c * beta + a * b * gamma) for a, b, c in copies
+        a * a + b * b + c * c + 2 * (b * c * alpha + a * c * beta + a * b * gamma) for a, b, c in scaled
     ))
+
+
+def distance(lengths, angles, one, other):
+    offset = [float(p - q) for p, q in zip(one, other)]
+    return shortest(lengths, angles, itertools.product(*([d - 1, d, d + 1] for d in offset)))
 
 
 def model(lengths, angles, formulas, atoms, tolerance):
@@ -82,10 +87,22 @@ def is_complete(formulas):
     return True
 
 
+def fits(lengths, angles, formula):
+    return all(
+        abs(shortest(lengths, angles, [turn(formula, vector)]) / shortest(lengths, angles, [vector]) - 1) <= 0.01
+        for vector in [*AXES, (1, 1, 0), (1, 0, 1), (0, 1, 1)]
+    )
+
+
 def faults(lengths, angles, formulas, atoms, tolerance):
     """Yields how each report that the structure deserves would begin."""
     if not is_complete(formulas):
         yield f"/dev/stdin:{FIRST_FORMULA_LINE}:1: the list of formulas is incomplete"
+
+    for line, formula in enumerate(formulas, FIRST_FORMULA_LINE):
+        if not fits(lengths, angles, formula):
+            yield f"/dev/stdin:{line}:1: '{formula}' doesn't fit the cell"
+            break
 
 
 def coordinate(rng):
@@ -168,6 +185,16 @@ class Model(unittest.TestCase):
             rng = random.Random(seed)
             lengths, angles, formulas = crystal(rng)
             accepted.add(self.compare(lengths, angles, with_a_slip(rng, formulas), [ATOM], 0.01))
+        self.assertEqual(accepted, {True, False})
+
+    def test_cells_with_a_slip(self):
+        accepted = set()
+        for seed in range(100):
+            rng = random.Random(seed)
+            lengths, angles, formulas = crystal(rng)
+            parameters = lengths + angles
+            parameters[seed % 6] *= 1 + rng.uniform(-0.025, 0.025)
+            accepted.add(self.compare(parameters[:3], parameters[3:], formulas, [ATOM], 0.01))
         self.assertEqual(accepted, {True, False})
 
     def test_a_large_cell_and_its_output(self):
