@@ -14,6 +14,7 @@
 5. **No short rows.** A table whose values don't fill its last row is rejected, at the place where that row begins.
 6. **The file tells the truth.** What's written reads back as the same atoms, each with its origin.
 7. **A complete list.** A cell is only given if any listed formula, followed by itself or any other, gives a listed formula or `x, y, z`. Here formulas match if their factors are equal and each shift is within 0.002, apart from whole edges. A list is never completed.
+8. **A list that fits.** A cell is only given if no listed formula changes the length of a, b, c, a+b, a+c or b+c by more than 1%.
 
 ## Other rules
 - A coordinate that's halfway between two values of the 15th place is rounded to the even one.
@@ -25,6 +26,7 @@
 - A block with no formulas is refused, unless its Hermann-Mauguin name is P 1, under every tag that gives one. Formulas aren't looked up from a name.
 - A formula's factors are whole numbers that fit in 32 bits, and it has to keep the cell's volume. A decimal shift means what it says, so `x+0.3333` isn't `x+1/3`.
 - Shifts that are exactly 0.002 apart match. A missing formula is named with its shifts as fractions in their lowest terms, from 0 up to 1.
+- A formula that changes a length by exactly 1% fits. To allow for rounding in doubles, so does one that's over by a trillionth of the length.
 - A coordinate that mixes axes, such as `x-y`, gets their uncertainties added in quadrature. That treats them as independent, which they aren't on some special positions.
 - A block lists atoms if it gives any atom's label, type or coordinate. One with only Cartesian coordinates is refused and not skipped. A template's row of `?` isn't an atom.
 - An atom whose position is `?` or `.`, or that's flagged as a dummy site, is refused and not skipped. An angle that's left out is 90 degrees. A table with no labels uses the type symbols.

@@ -23,6 +23,7 @@ Expanding a block fails if it would give a wrong crystal in one of these ways:
 | `cif_ProblemKind_…` | What's wrong | Where it's reported |
 |-|-|-|
 | `incomplete_symmetry` | A formula is missing or mistyped, so two of them give one that isn't listed. Shifts match within 0.002, so a third may be written as 0.333 | The list's first formula |
+| `symmetry_misfits_cell` | A formula changes the length of a, b, c, a+b, a+c or b+c by more than 1% | The first such formula |
 
 A list that is a complete but smaller group passes, since the group's name isn't looked up.
 
@@ -77,6 +78,7 @@ These hold for the sites that `cif_UnitCell_sites` returns, whenever a block is 
 - **No atom is doubled.** No site is within the caller's tolerance of an earlier one from the same listed atom.
 - **Across the cell's edge.** "Within the tolerance" takes the short way along each axis. Moving two positions together never changes whether they merge, even if that puts an edge between them. The distance is worked out in doubles, from the block's own lengths and angles. That it's the true distance in ångströms to the nearest copy is only tested.
 - **A complete list.** Any listed formula, followed by itself or any other, gives a listed formula or `x, y, z`, with each shift within 0.002 in exact fractions. The check passes every list that's complete.
+- **A list that fits.** Every listed formula has passed the 1% test for each of the six lengths, in the block's own cell. That test's arithmetic, which is in doubles, is only tested.
 - **Either spelling.** If a tag that's used is there both with a dot and without, the two have the same values, or the one that's ignored has nothing but `?` and `.`.
 
 These hold for `cif_Document_read`, given the tags, values and keywords that the text is split into:

@@ -3,6 +3,7 @@
 import ./atoms { Atom, read_atoms }
 import ./blocks { Block }
 import ./cell { Cell, read_cell }
+import ./fit { all_fit, check_fit }
 import ./formula { Formula, Part }
 import ./group { check_complete, is_complete }
 import ./images { exact_place, images_of }
@@ -42,6 +43,9 @@ pub fn expand_block(block: Block, angstroms: F64) -> Expansion fails Problem {
   // **A complete list.**
   claim if succeeds { is_complete(read_symmetry(block)) }
 
+  // **A list that fits.**
+  claim if succeeds { all_fit(read_symmetry(block), read_cell(block).lattice) }
+
   // A site belongs to one listed atom, so none can stand in for another atom's.
   claim if succeeds {
     every site in result.sites { 1 <= site.origin.row <= read_atoms(block).size }
@@ -72,6 +76,7 @@ pub fn expand_block(block: Block, angstroms: F64) -> Expansion fails Problem {
   formulas = symmetry.map(listed => listed.formula)
   tolerance = Tolerance(cell.lattice, angstroms)
   check_complete(symmetry)
+  check_fit(symmetry, cell.lattice)
 
   // The count goes by label and not by atom, since some files give several atoms one label.
   var sites = List<Site>(), label_counts = Map<Text, Int>()

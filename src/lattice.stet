@@ -15,6 +15,10 @@ pub type Lattice {
 // angle is measured so finely.
 const flat_within = 1e-9
 
+// A length in doubles is off by less than this share of itself. A limit allows for that, so that a
+// length which equals it on paper is always on the same side.
+pub const rounding = 1e-12
+
 // Takes a, b and c in ångströms, and alpha, beta and gamma in degrees. Returns none if no cell has
 // that shape.
 pub fn Lattice.of(lengths: [F64; 3], angles: [F64; 3]) -> Lattice? {
@@ -39,6 +43,20 @@ pub fn Lattice.of(lengths: [F64; 3], angles: [F64; 3]) -> Lattice? {
     edges: [[a, 0.0, 0.0], [b * cos_gamma, b * sin_gamma, 0.0], [c * cos_beta, c * lean, c * rise]],
     thickness: min(min(a / sin_alpha, b / sin_beta), c / sin_gamma) * sin_gamma * rise,
   }
+}
+
+// Returns the length of a sum of a, b and c, which has that much of each.
+pub fn Lattice.length_of(self, amounts: [F64; 3]) -> F64 {
+  [a, b, c] = @edges
+  [x, y, z] =
+    map_axes([0, 1, 2], at => amounts[0] * a[at] + amounts[1] * b[at] + amounts[2] * c[at])
+  x.hypot(y).hypot(z)
+}
+
+// Writes a length for a message, to four figures.
+pub fn in_angstroms(length: F64) -> Text {
+  places = (3.0 - length.log10().floor()).to_int_clamped(0, 100)
+  "{length.to_fixed(places).without_trailing_zeros()} Å"
 }
 
 // Says whether two positions are at most `angstroms` apart, going the short way along each axis.

@@ -130,3 +130,6 @@ test "a cell is refused if it's flat as written, and not if it's nearly so" (
   nearly[(5 - start) % 3] -= 0.0001
   expect Lattice.of([1.0; 3], nearly) is not none
 }
+
+expect [1200.0, 4.9164, 0.012, 0.00036036, 0.0].map(length => in_angstroms(length))
+  == ["1200 Å", "4.916 Å", "0.012 Å", "0.0003604 Å", "0 Å"]
