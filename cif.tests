@@ -379,3 +379,31 @@ test "quartz is refused in a cell that its formulas don't fit" {
   _ = refusal(quartz_text().replace("_b 4.916(1)", "_b 5"), :symmetry_misfits_cell, 15)
   expect sites_of(quartz_text().replace("_b 4.916(1)", "_b 4.92"), 0.01).size == 9
 }
+
+// An atom that's near a threefold axis.
+fn magnesium(x_and_y: Str, occupancy: Str) -> Text {
+  """
+    data_h
+    _cell_length_a 12 _cell_length_b 12 _cell_length_c 5 _cell_angle_gamma 120
+    loop_ _space_group_symop_operation_xyz x,y,z -y,x-y,z -x+y,-x,z
+    loop_ _atom_site_label _atom_site_fract_x _atom_site_fract_y _atom_site_fract_z _atom_site_occupancy
+    Mg1 {x_and_y} 0 {occupancy}
+    """
+}
+
+test "a rounded atom is refused, and doesn't come out three times" {
+  occupancy = each("1", "?", ".", "0.51", "0.50000000000000000001")
+  expect refusal(magnesium("0.333 0.667", occupancy), :crowded_atom, 5)
+    == "two sites of Mg1 are only 0.012 Å apart, so try a larger tolerance to merge them"
+  expect sites_of(magnesium("0.333 0.667", occupancy), 0.02).size == 1
+  expect sites_of(magnesium("0.34 0.67", occupancy), 0.01).size == 3
+}
+
+test "an atom that's at most half occupied may have sites close together" {
+  occupancy = each("0.33", "0.5", "0.50(3)", "5e-1", "0")
+  expect sites_of(magnesium("0.333 0.667", occupancy), 0.01).size == 3
+}
+
+test "quartz is refused if the tolerance doesn't cover its 0.6667" {
+  expect refusal(quartz, :crowded_atom, 27, tolerance: 0.0).contains("Si1 are only 0.0003604 Å")
+}

@@ -30,6 +30,9 @@ pub type ProblemKind =
   | incomplete_symmetry
   // A symmetry formula doesn't fit the cell's lengths and angles. The location is the first such.
   | symmetry_misfits_cell
+  // An atom that's more than half occupied is less than 0.1 ångströms from a copy of itself, after
+  // merging. The location is its label.
+  | crowded_atom
 
 // The location is none if the fault is in an argument, and not in the file.
 pub data Problem { kind: ProblemKind, location: Location?, message: Text }
