@@ -1,3 +1,4 @@
+import arrays
 import ./src/number { parse_number }
 import ./src/problem { Location, ProblemKind }
 
@@ -29,7 +30,7 @@ fn hexagonal_file(formulas: Str, atoms: Str) -> Text {
 }
 
 // Returns the rest of a table with one half-occupied atom, whose sites may be close together.
-fn half_atom(coordinates: Str) -> Text { "_atom_site_occupancy C {coordinates} 0.5" }
+fn half_atom(coordinates: Str) -> Text { "_atom_site_occupancy\nC {coordinates} 0.5" }
 
 fn quartz_text() -> Text { quartz.utf8_lossy() }
 
@@ -406,4 +407,53 @@ test "an atom that's at most half occupied may have sites close together" {
 
 test "quartz is refused if the tolerance doesn't cover its 0.6667" {
   expect refusal(quartz, :crowded_atom, 27, tolerance: 0.0).contains("Si1 are only 0.0003604 Å")
+}
+
+// Returns the least distance in ångströms between two sites, or between one and its copy in another
+// cell. It tries every nearby cell, and measures by the law of cosines.
+fn least_distance(cell: UnitCell) -> F64 {
+  parameters = cell.parameters()
+  cosines = parameters.angles.map(angle => angle.value.to_radians().cos())
+  var least = F64.infinity()
+  for later, one in cell.sites() {
+    for earlier, other in cell.sites()[..later + 1] {
+      for index in 0..21 * 21 * 21 {
+        cells = [index % 21 - 10, index / 21 % 21 - 10, index / 441 - 10]
+        if later == earlier and cells == [0, 0, 0] { continue }
+        [a, b, c] = arrays.map([0, 1, 2], axis => {
+          offset = one.position[axis].value - other.position[axis].value + F64(cells[axis])
+          offset * parameters.lengths[axis].value
+        })
+
+        crossed = b * c * cosines[0] + a * c * cosines[1] + a * b * cosines[2]
+        least = min(least, (a * a + b * b + c * c + 2.0 * crossed).sqrt())
+      }
+    }
+  }
+
+  least
+}
+
+type Tenths = Int where 1 <= it <= 9
+type Angle = Int where 10 <= it <= 170
+
+// These cells are tiny and slanted, so the nearest copy is often several cells away.
+test "an atom is refused just when it's within 0.1 Å of a copy, in a cell of any shape" (
+  lengths: [Tenths; 3],
+  angles: [Angle; 3],
+  place: [u8; 3],
+) {
+  cell =
+    "_cell_length_a .{lengths[0]}1 _cell_length_b .{lengths[1]}2 _cell_length_c .{lengths[2]}3 "
+      + "_cell_angle_alpha {angles[0]} _cell_angle_beta {angles[1]} _cell_angle_gamma {angles[2]}"
+  file = cubic_file("x,y,z -x,-y,-z", half_atom(place.map(n => "{F64(n) / 257.0}").join(" ")))
+    .replace("_cell_length_a 10 _cell_length_b 10 _cell_length_c 10", cell)
+  exempt = Document.read(file).expand(0, 0.0) catch Problem { kind: :bad_cell, .. } { return }
+
+  full = "{file.trim_suffix("0.5")}1"
+  if least_distance(exempt) < 0.1 {
+    _ = refusal(full, :crowded_atom, 5, tolerance: 0.0)
+  } else {
+    expect sites_of(full, 0.0).size == exempt.sites().size
+  }
 }

@@ -68,6 +68,7 @@ def model(lengths, angles, formulas, atoms, tolerance):
                 yield place, f"A{row}", row, formula_row
 
 
+@functools.cache
 def is_complete(formulas):
     def signature(place):
         """Returns the factors and the shifts of a function that moves points."""
@@ -96,13 +97,21 @@ def fits(lengths, angles, formula):
 
 def faults(lengths, angles, formulas, atoms, tolerance):
     """Yields how each report that the structure deserves would begin."""
-    if not is_complete(formulas):
+    if not is_complete(tuple(formulas)):
         yield f"/dev/stdin:{FIRST_FORMULA_LINE}:1: the list of formulas is incomplete"
 
     for line, formula in enumerate(formulas, FIRST_FORMULA_LINE):
         if not fits(lengths, angles, formula):
             yield f"/dev/stdin:{line}:1: '{formula}' doesn't fit the cell"
             break
+
+    sites = list(model(lengths, angles, formulas, atoms, tolerance))
+    for row, (*_, occupancy) in enumerate(atoms, 1):
+        if occupancy in ("?", ".") or Fraction(occupancy) > Fraction(1, 2):
+            pairs = itertools.combinations([site[0] for site in sites if site[2] == row], 2)
+            if any(distance(lengths, angles, one, other) < 0.1 for one, other in pairs):
+                yield f"/dev/stdin:{FIRST_FORMULA_LINE + len(formulas) + row}:1: two sites of A{row} "
+                break
 
 
 def coordinate(rng):
@@ -137,8 +146,10 @@ def fitting_cell(rng, formulas):
     return [round(n, 3) for n in lengths], [round(math.degrees(math.acos(n)), 2) for n in cosines]
 
 
-def crystal(rng):
+@functools.cache
+def crystal(seed):
     """Returns a complete list of formulas, after the lengths and angles of a cell that it fits."""
+    rng = random.Random(f"crystal {seed}")
     formulas = rng.choice([TRIGONAL, TRICLINIC, subgroup(rng, CUBIC), subgroup(rng, CUBIC)])
     return *fitting_cell(rng, formulas), formulas
 
@@ -174,7 +185,7 @@ class Model(unittest.TestCase):
     def test_made_up_structures(self):
         for seed in range(100):
             rng = random.Random(seed)
-            lengths, angles, formulas = crystal(rng)
+            lengths, angles, formulas = crystal(seed)
             atoms = [(*(coordinate(rng) for _ in range(3)), "0.5") for _ in range(4)]
             tolerance = rng.choice([0, 0.001, 0.05, 0.4])
             self.assertTrue(self.compare(lengths, angles, formulas, atoms, tolerance))
@@ -183,7 +194,7 @@ class Model(unittest.TestCase):
         accepted = set()
         for seed in range(100):
             rng = random.Random(seed)
-            lengths, angles, formulas = crystal(rng)
+            lengths, angles, formulas = crystal(seed)
             accepted.add(self.compare(lengths, angles, with_a_slip(rng, formulas), [ATOM], 0.01))
         self.assertEqual(accepted, {True, False})
 
@@ -191,10 +202,19 @@ class Model(unittest.TestCase):
         accepted = set()
         for seed in range(100):
             rng = random.Random(seed)
-            lengths, angles, formulas = crystal(rng)
+            lengths, angles, formulas = crystal(seed)
             parameters = lengths + angles
             parameters[seed % 6] *= 1 + rng.uniform(-0.025, 0.025)
             accepted.add(self.compare(parameters[:3], parameters[3:], formulas, [ATOM], 0.01))
+        self.assertEqual(accepted, {True, False})
+
+    def test_atoms_near_their_own_copies(self):
+        accepted = set()
+        for seed in range(100):
+            rng = random.Random(seed)
+            occupancies = ["1", "?", ".", "0.51", "0.5"]
+            atoms = [(*(coordinate(rng) for _ in range(3)), rng.choice(occupancies)) for _ in range(2)]
+            accepted.add(self.compare(*crystal(seed), atoms, rng.choice([0, 0.001, 0.01, 0.05, 0.09])))
         self.assertEqual(accepted, {True, False})
 
     def test_a_large_cell_and_its_output(self):
