@@ -1,6 +1,6 @@
 # Notes
 ## Open questions
-- **What is the tolerance measured in?** SPEC.md doesn't say. Here it's a distance in ångströms that the caller gives, so it means the same along every axis of every cell. It takes no account of how many digits the file has. At 0.01, an atom at `0.333 0.667 0` on a threefold axis of a 12 Å cell comes out three times, 0.012 Å apart. Should sites that close be refused?
+- **Does an atom's copy in another cell count as too close?** The ticket's rule 3 speaks of two sites, but what must hold speaks of any copy. Here it counts, so a cell that repeats in less than 0.1 Å is refused even if the atom has one site. No tolerance would help, so the message points to the cell instead.
 - **What is an atom's origin?** Here it's the listed atom that it came from, and the formula that made it.
 - **Should an uncertainty follow a special position?** Here an atom's coordinates count as independent. An atom at `x, x, 0` gets an uncertainty on its `x-y`, though that's exactly 0.
 - **Should more be carried into the output?** Here disorder groups and attached hydrogens are dropped, and so is an uncertainty that has a tag of its own, unless it's a coordinate's `_su`.
@@ -15,6 +15,7 @@
 6. **The file tells the truth.** What's written reads back as the same atoms, each with its origin.
 7. **A complete list.** A cell is only given if any listed formula, followed by itself or any other, gives a listed formula or `x, y, z`. Here formulas match if their factors are equal and each shift is within 0.002, apart from whole edges. A list is never completed.
 8. **A list that fits.** A cell is only given if no listed formula changes the length of a, b, c, a+b, a+c or b+c by more than 1%.
+9. **No atom is crowded.** No atom that's more than half occupied, or has no occupancy, is closer than 0.1 Å to a copy of itself, at any tolerance.
 
 ## Other rules
 - A coordinate that's halfway between two values of the 15th place is rounded to the even one.
@@ -26,7 +27,8 @@
 - A block with no formulas is refused, unless its Hermann-Mauguin name is P 1, under every tag that gives one. Formulas aren't looked up from a name.
 - A formula's factors are whole numbers that fit in 32 bits, and it has to keep the cell's volume. A decimal shift means what it says, so `x+0.3333` isn't `x+1/3`.
 - Shifts that are exactly 0.002 apart match. A missing formula is named with its shifts as fractions in their lowest terms, from 0 up to 1.
-- A formula that changes a length by exactly 1% fits. To allow for rounding in doubles, so does one that's over by a trillionth of the length.
+- A change of exactly 1% fits, and sites exactly 0.1 Å apart aren't too close. To allow for rounding in doubles, each limit gives way by a trillionth of the length.
+- An atom with sites too close is reported with the first such pair's distance, which needn't be the least.
 - A coordinate that mixes axes, such as `x-y`, gets their uncertainties added in quadrature. That treats them as independent, which they aren't on some special positions.
 - A block lists atoms if it gives any atom's label, type or coordinate. One with only Cartesian coordinates is refused and not skipped. A template's row of `?` isn't an atom.
 - An atom whose position is `?` or `.`, or that's flagged as a dummy site, is refused and not skipped. An angle that's left out is 90 degrees. A table with no labels uses the type symbols.

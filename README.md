@@ -24,8 +24,11 @@ Expanding a block fails if it would give a wrong crystal in one of these ways:
 |-|-|-|
 | `incomplete_symmetry` | A formula is missing or mistyped, so two of them give one that isn't listed. Shifts match within 0.002, so a third may be written as 0.333 | The list's first formula |
 | `symmetry_misfits_cell` | A formula changes the length of a, b, c, a+b, a+c or b+c by more than 1% | The first such formula |
+| `crowded_atom` | After merging, an atom is less than 0.1 Å from a copy of itself, as when `0.333 0.667 0` is meant to be on a threefold axis. A larger tolerance merges such sites | The atom's label |
 
-A list that is a complete but smaller group passes, since the group's name isn't looked up.
+These checks have two limits:
+- A list that is a complete but smaller group passes, since the group's name isn't looked up.
+- An atom whose occupancy is 0.5 or less can still come out several times. It's exempt, since disorder is modeled that way.
 
 ## Call it from C
 ```c
@@ -77,6 +80,7 @@ These hold for the sites that `cif_UnitCell_sites` returns, whenever a block is 
 - **No atom is lost.** Every row of the table of atoms has sites of its own, and the first is where it's listed. Every listed formula either gives it a site, or puts it within the caller's tolerance of one of its own sites. So different listed atoms never merge.
 - **No atom is doubled.** No site is within the caller's tolerance of an earlier one from the same listed atom.
 - **Across the cell's edge.** "Within the tolerance" takes the short way along each axis. Moving two positions together never changes whether they merge, even if that puts an edge between them. The distance is worked out in doubles, from the block's own lengths and angles. That it's the true distance in ångströms to the nearest copy is only tested.
+- **No atom is crowded.** Unless an atom's occupancy is 0.5 or less, none of its sites is less than 0.1 Å from an earlier one, measured in that same way. Finding its occupancy in the table is only tested. So is the search for nearer copies in a cell that's under 0.2 Å thick.
 - **A complete list.** Any listed formula, followed by itself or any other, gives a listed formula or `x, y, z`, with each shift within 0.002 in exact fractions. The check passes every list that's complete.
 - **A list that fits.** Every listed formula has passed the 1% test for each of the six lengths, in the block's own cell. That test's arithmetic, which is in doubles, is only tested.
 - **Either spelling.** If a tag that's used is there both with a dot and without, the two have the same values, or the one that's ignored has nothing but `?` and `.`.

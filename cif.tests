@@ -457,3 +457,22 @@ test "an atom is refused just when it's within 0.1 Å of a copy, in a cell of an
     expect sites_of(full, 0.0).size == exempt.sites().size
   }
 }
+
+test "sites that are exactly 0.1 Å apart aren't too close" {
+  (edge, coordinate) = each((10.0, "0.005"), (12.5, "0.496"), (25.0, "0.998"), (3.2, "0.015625"))
+  atom = each("{coordinate} 0 0", "0 {coordinate} 0", "0 0 {coordinate}")
+  file = hexagonal_file("x,y,z -x,-y,-z", "C {atom}")
+  expect sites_of(file.replace(" 10", " {edge}"), 0.01).size == 2
+  _ = refusal(file.replace(" 10", " {edge - 1e-9}"), :crowded_atom, 4)
+}
+
+test "a thin cell is refused only if it puts an atom close to a copy" {
+  thin = cubic_file("x,y,z -x,-y,-z", "C 0.25 0.25 0")
+  expect sites_of(thin.replace("_c 10", "_c {each("0.1", "0.15")}"), 0.01).size == 2
+  expect refusal(thin.replace("_c 10", "_c 0.05"), :crowded_atom, 4)
+    == "C is only 0.05 Å from its copy in another cell, so check the cell's lengths and angles"
+
+  // The sites are half of a-b apart, and going the short way along each axis gives half of a+b.
+  slanted = thin.replace("_c 10", "_c 10 _cell_angle_gamma 1")
+  expect refusal(slanted, :crowded_atom, 4).contains("only 0.08727 Å apart")
+}

@@ -11,6 +11,7 @@ import ./lattice { Lattice, Tolerance }
 import ./number { Measurement, read_measurement }
 import ./position { Position, in_edges }
 import ./problem { Problem }
+import ./spacing { check_spacing, may_be_disordered, too_close }
 import ./symmetry { ListedFormula, read_symmetry }
 
 // The listed atom that a site came from, and the formula that put it there.
@@ -92,6 +93,8 @@ pub fn expand_block(block: Block, angstroms: F64) -> Expansion fails Problem {
     // The earlier atoms' sites are left as they were.
     prove every done in 0..index {
       identical(sites_from(sites + added, done + 1), sites_from(sites, done + 1))
+    } by {
+      other_rows_add_nothing(sites, added, done + 1)
     }
 
     sites.append(added)
@@ -137,6 +140,8 @@ fn expand_atom(
   occupancy = if atom.occupancy is some(value) { read_measurement(value) } else { none }
 
   images = images_of(atom.point, formulas, tolerance)
+  check_spacing(atom, images, tolerance.lattice)
+
   var sites = List<Site>()
   for index, image in images {
     invariant sites.size == index
@@ -193,6 +198,11 @@ spec fn sites_from(sites: [Site], row: Int) -> [Site] {
   sites.filter(site => site.origin.row == row)
 }
 
+proof fn other_rows_add_nothing(sites: [Site], added: [Site], row: Int) {
+  require every site in added { site.origin.row != row }
+  claim identical(sites_from(sites + added, row), sites_from(sites, row))
+}
+
 // Says whether these sites are just the ones that a listed atom should have.
 spec fn are_all_images(
   sites: [Site],
@@ -206,6 +216,7 @@ spec fn are_all_images(
   are_in_place(sites, atom, symmetry)
     and none_is_lost(sites, atom, symmetry, lattice, angstroms)
     and none_is_doubled(sites, atom, symmetry, lattice, angstroms)
+    and none_is_crowded(sites, atom, symmetry, lattice)
 }
 
 // **Exact formulas.** Each site is where its origin says. The first comes from the first formula,
@@ -267,6 +278,20 @@ spec fn none_is_doubled(
       )
     }
   }
+}
+
+// **No atom is crowded.**
+spec fn none_is_crowded(
+  sites: [Site],
+  atom: Atom,
+  symmetry: [ListedFormula],
+  lattice: Lattice,
+) -> Bool {
+  opaque
+
+  may_be_disordered(atom)
+    or (none_is_doubled(sites, atom, symmetry, lattice, too_close)
+      and not lattice.shortest_repeat() <= too_close)
 }
 
 // Where the formula that the site names puts the atom.

@@ -3,10 +3,13 @@
 import ./axes { map_axes }
 import ./position { Position, gap, in_edges, short_way, steps_per_edge }
 import ./problem { Problem }
+import ./vectors { Vector, least_length, norm, shortest_edges }
 
 pub type Lattice {
   // The edges a, b and c as vectors, in ångströms.
-  edges: [[F64; 3]; 3],
+  edges: [Vector; 3],
+  // The shortest edges that repeat the same crystal.
+  short_edges: [Vector; 3],
   // The least distance between two opposite faces.
   thickness: F64,
 }
@@ -39,18 +42,20 @@ pub fn Lattice.of(lengths: [F64; 3], angles: [F64; 3]) -> Lattice? {
   rise = (sin_beta * sin_beta - lean * lean).sqrt()
   if not rise > 0.0 { return none }
 
+  edges = [[a, 0.0, 0.0], [b * cos_gamma, b * sin_gamma, 0.0], [c * cos_beta, c * lean, c * rise]]
   Lattice {
-    edges: [[a, 0.0, 0.0], [b * cos_gamma, b * sin_gamma, 0.0], [c * cos_beta, c * lean, c * rise]],
+    edges,
+    short_edges: shortest_edges(edges),
     thickness: min(min(a / sin_alpha, b / sin_beta), c / sin_gamma) * sin_gamma * rise,
   }
 }
 
 // Returns the length of a sum of a, b and c, which has that much of each.
-pub fn Lattice.length_of(self, amounts: [F64; 3]) -> F64 {
+pub fn Lattice.length_of(self, amounts: [F64; 3]) -> F64 { norm(@in_space(amounts)) }
+
+fn Lattice.in_space(self, amounts: [F64; 3]) -> Vector {
   [a, b, c] = @edges
-  [x, y, z] =
-    map_axes([0, 1, 2], at => amounts[0] * a[at] + amounts[1] * b[at] + amounts[2] * c[at])
-  x.hypot(y).hypot(z)
+  map_axes([0, 1, 2], at => amounts[0] * a[at] + amounts[1] * b[at] + amounts[2] * c[at])
 }
 
 // Writes a length for a message, to four figures.
@@ -73,6 +78,42 @@ pub spec fn Lattice.are_within(self, angstroms: F64, one: Position, other: Posit
 
   // The first test follows from the second, but std doesn't claim that of `hypot`.
   not z.abs() > angstroms and x.hypot(y).hypot(z) <= angstroms
+}
+
+fn Lattice.is_near(self, angstroms: F64, one: Position, other: Position) -> Bool {
+  claim result == @are_within(angstroms, one, other)
+
+  [a, b, c] = @edges
+  along_c = in_edges(gap(one[2], other[2]))
+  z = along_c * c[2]
+  if z.abs() > angstroms { return false }  // Most pairs end here.
+
+  along_a = in_edges(gap(one[0], other[0]))
+  along_b = in_edges(gap(one[1], other[1]))
+  x = along_a * a[0] + along_b * b[0] + along_c * c[0]
+  y = along_b * b[1] + along_c * c[1]
+  x.hypot(y).hypot(z) <= angstroms
+}
+
+// Returns true if `other`, or its copy in any cell, is at most `angstroms` from `one`.
+pub fn Lattice.has_copy_within(self, angstroms: F64, one: Position, other: Position) -> Bool {
+  claim if @are_within(angstroms, one, other) { result }
+
+  // Only in a cell this thin can the short way along each axis miss such a copy.
+  is_thin = not angstroms < @thickness / 2.0
+  @is_near(angstroms, one, other) or (is_thin and @distance(one, other) <= angstroms)
+}
+
+// Returns the distance from `one` to the nearest copy of `other`.
+pub fn Lattice.distance(self, one: Position, other: Position) -> F64 {
+  offset = map_axes([0, 1, 2], axis => in_edges(gap(one[axis], other[axis])))
+  least_length(@in_space(offset), @short_edges)
+}
+
+// Returns the distance from any point to its nearest copy in another cell.
+pub fn Lattice.shortest_repeat(self) -> F64 {
+  [a, b, c] = map_axes(@short_edges, edge => norm(edge))
+  min(min(a, b), c)
 }
 
 // A distance in one lattice, within which two positions count as the same.
@@ -104,16 +145,7 @@ pub fn Tolerance.new(lattice: Lattice, angstroms: F64) -> Tolerance fails Proble
 pub fn Tolerance.covers(self, one: Position, other: Position) -> Bool {
   claim result == @lattice.are_within(@angstroms, one, other)
 
-  [a, b, c] = @lattice.edges
-  along_c = in_edges(gap(one[2], other[2]))
-  z = along_c * c[2]
-  if z.abs() > @angstroms { return false }  // Most pairs end here.
-
-  along_a = in_edges(gap(one[0], other[0]))
-  along_b = in_edges(gap(one[1], other[1]))
-  x = along_a * a[0] + along_b * b[0] + along_c * c[0]
-  y = along_b * b[1] + along_c * c[1]
-  x.hypot(y).hypot(z) <= @angstroms
+  @lattice.is_near(@angstroms, one, other)
 }
 
 // **Across the cell's edge.** Moving two positions together never changes whether they merge, even

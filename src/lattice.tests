@@ -133,3 +133,11 @@ test "a cell is refused if it's flat as written, and not if it's nearly so" (
 
 expect [1200.0, 4.9164, 0.012, 0.00036036, 0.0].map(length => in_angstroms(length))
   == ["1200 Å", "4.916 Å", "0.012 Å", "0.0003604 Å", "0 Å"]
+
+test "the search for the nearest copy ends, however extreme the cell" {
+  lengths = map_axes([0, 1, 2], _ => each(5e-324, 1e-9, 0.3, 1e12, 1.7e308))
+  angles = each([90.0; 3], [90.0, 90.0, 1e-8], [119.99999999; 3], [30.1, 60.2, 90.29999999])
+  lattice = Lattice.of(lengths, angles) else panic("bad sample")
+  expect lattice.shortest_repeat() <= lengths[0]
+  expect lattice.distance([0; 3], position_of([0, 0, 400])) <= 0.4001 * lengths[2]
+}

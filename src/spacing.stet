@@ -1,0 +1,62 @@
+// Checks that an atom isn't on top of its own copies.
+
+import ./atoms { Atom }
+import ./images { Image }
+import ./lattice { Lattice, in_angstroms, rounding }
+import ./number { parse_number, read_number }
+import ./problem { Problem }
+
+// Copies that are at most this many ångströms apart are too close. Exactly 0.1 isn't.
+pub const too_close = 0.1 * (1.0 - rounding)
+
+// Says whether the atom's occupancy is given as 0.5 or less.
+pub spec fn may_be_disordered(atom: Atom) -> Bool {
+  opaque
+
+  atom.occupancy is some(value)
+    and value.kind is :given
+    and parse_number(value.text) is some(number)
+    and 2 * number.exact.top() <= number.exact.bottom()
+}
+
+// `images` are the atom's positions after merging.
+pub fn check_spacing(atom: Atom, images: [Image], lattice: Lattice) fails Problem {
+  // **No atom is crowded.**
+  claim if succeeds and not may_be_disordered(atom) {
+    not lattice.shortest_repeat() <= too_close and every later in 0..images.size {
+      every earlier in 0..later {
+        not lattice.are_within(too_close, images[earlier].position, images[later].position)
+      }
+    }
+  }
+
+  // Disorder is modeled by sites that are close together, and are never filled at once.
+  if atom.occupancy is some(value) and value.kind is :given {
+    occupancy = read_number(value).exact
+    if occupancy.numerator.mul_int(2).compare(occupancy.denominator) <= 0 { return }
+  }
+
+  // No tolerance could merge these.
+  repeat = lattice.shortest_repeat()
+  if repeat <= too_close {
+    fail Problem.at(
+      atom.location,
+      :crowded_atom,
+      "{atom.label} is only {in_angstroms(repeat)} from its copy in another cell, "
+        + "so check the cell's lengths and angles",
+    )
+  }
+
+  for later, image in images {
+    for earlier in images[..later] {
+      if not lattice.has_copy_within(too_close, earlier.position, image.position) { continue }
+      distance = lattice.distance(earlier.position, image.position)
+      fail Problem.at(
+        atom.location,
+        :crowded_atom,
+        "two sites of {atom.label} are only {in_angstroms(distance)} apart, "
+          + "so try a larger tolerance to merge them",
+      )
+    }
+  }
+}
