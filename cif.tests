@@ -476,3 +476,18 @@ test "a thin cell is refused only if it puts an atom close to a copy" {
   slanted = thin.replace("_c 10", "_c 10 _cell_angle_gamma 1")
   expect refusal(slanted, :crowded_atom, 4).contains("only 0.08727 Å apart")
 }
+
+fn written(file: [u8]) -> Text { Document.read(file).expand(0, 0.01).write() }
+
+test "a Ctrl-Z after quartz changes nothing" {
+  end = "\u{1a}{each("", "\r\n")}"
+  expect written(concat([quartz, end])) == written(quartz)
+  _ = refusal(concat([quartz, "O2 O 0.1\n", end]), :short_row, 29)
+}
+
+test "files that begin with byte-order marks can be joined" {
+  (first, second, counts) = each((quartz, salt, [9, 8]), (salt, quartz, [8, 9]))
+  document = Document.read(concat(["\u{feff}", first, "\u{feff}", second]))
+  structures = [0, 1, 2].filter(block => document.lists_atoms(block))
+  expect structures.map(block => document.expand(block, 0.01).sites().size) == counts
+}
