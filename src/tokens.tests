@@ -72,3 +72,41 @@ test "dictionaries and the new values of CIF 2.0 are refused" {
     ..,
   }
 }
+
+const mark = "\u{feff}"
+
+// Whole lines, as they may follow one another outside a text field.
+const pieces = ["", "data_a", "_x 'a b' c", "  loop_ _y", "# 'no", ";one\n two\n;", ";\n; d", "é"]
+
+type Piece = Int where 0 <= it < 8
+
+test "marks before any lines, and a Ctrl-Z at the end, change no token and no place" (
+  lines: [(Piece, Bool)],
+) {
+  end = each("\n", "\r\n", "\r")
+  var plain: List<u8> = each([], [0xc5]), marked = copy plain  // That byte makes it Latin-1.
+  for (piece, has_mark) in lines {
+    line = pieces[piece].replace("\n", end)
+    plain.extend("{end}{line}")
+    marked.extend("{end}{if has_mark { mark } else { "" }}{line}")
+  }
+
+  marked.extend(each("", "\u{1a}", "{end}\u{1a} \t\u{b}\u{c}{end}"))
+  expect tokens_of(marked) == tokens_of(plain)
+}
+
+test "any other mark is text" {
+  expect texts_of("a{mark} {mark}b '{mark}'") == ["a{mark}", "{mark}b", mark]
+  expect texts_of("{mark}{mark}a") == ["{mark}a"]
+  expect texts_of("{mark};\n{mark}a\n{mark};\n;\n{mark}b") == ["\n{mark}a\n{mark};", "b"]
+
+  // These are a mark's bytes in Latin-1, but three letters in UTF-8.
+  expect texts_of(concat([[0xc5], "\n;\n{mark}\n;"])) == ["Å", "\nï»¿"]
+  expect texts_of("a\nï»¿b") == ["a", "ï»¿b"]
+}
+
+test "a Ctrl-Z is text if more than white space follows it" {
+  expect texts_of("a \u{1a}\nb") == ["a", "\u{1a}", "b"]
+  expect texts_of("a \u{1a} # b") == ["a", "\u{1a}"]
+  expect texts_of("a \u{1a}\u{1a}") == ["a", "\u{1a}"]
+}
