@@ -38,4 +38,5 @@
 - Tags match in any case. A structure's tags may be spelled with a dot, as in `_cell.length_a`.
 - A block that gives something under both spellings is expanded only if the values are the same text, or if one has nothing but `?` and `.`. The formulas may be under both of their names, in any order and spelling, if the two lists have the same formulas.
 - An occupancy is written as the file spelled it, but no number is written in quotes.
-- A file that isn't UTF-8 is read as Latin-1. Text that comes out is UTF-8, with lines that end in LF.
+- A Ctrl-Z that has only white space after it is ignored. So is one byte-order mark at the start of a line outside a text field, even in a Latin-1 file, and it takes no column. Any others are text, such as the first of two Ctrl-Zs, or one between joined files.
+- A file that isn't all UTF-8 is read as Latin-1. Text that comes out is UTF-8, with lines that end in LF.

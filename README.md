@@ -94,7 +94,7 @@ Every index and sum in src/ is proved to be in range too, apart from counters of
 ## What's only tested
 - That a good file is accepted. The proofs would allow it to be refused, though not for a short row.
 - That a malformed number or formula, an impossible cell and other bad input are refused.
-- Splitting the text into tags, values and keywords, with their lines and columns.
+- Splitting the text into tags, values and keywords, with their lines and columns. That includes ignoring a final Ctrl-Z, and the byte-order marks of joined files.
 - Finding a column by its tag, in any case and either spelling, and which tags hold the formulas. Where they're listed under both names, the proofs cover `_space_group_symop_operation_xyz`, and that the other list has to match it is only tested.
 - Which blocks list atoms, by `cif_Document_lists_atoms`.
 - Reading a cell's lengths and angles as doubles, turning them into edges, and the limit on the tolerance.

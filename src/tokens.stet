@@ -26,14 +26,38 @@ pub fn Token.location(self) -> Location {
   }
 }
 
-const whitespace = ascii_set(" \t\n\u{b}\u{c}")
+const whitespace = ascii_set(" \t\r\n\u{b}\u{c}")
+const byte_order_mark = "\u{feff}"
 
 // Returns a file's text, with each line ending in LF. CIF 1.1 is meant to be ASCII, but real files
 // spell their authors' names in UTF-8 or in Latin-1.
 pub fn decode(file: [u8]) -> Text {
-  bytes = file.strip_prefix("\u{feff}") else file
-  text: Text = if bytes.utf8() is some(utf8) { utf8 } else { Text.from_latin1(bytes) }
-  text.replace("\r\n", "\n").replace("\r", "\n")
+  // Some Windows programs end a file with a Ctrl-Z.
+  bytes = file.trim_end_chars(whitespace).strip_suffix("\u{1a}") else file
+  (text, mark): (Text, Text) = match bytes.utf8() {
+    some(utf8) => (utf8, byte_order_mark)
+    none => (Text.from_latin1(bytes), Text.from_latin1(byte_order_mark))
+  }
+
+  without_marks(text.replace("\r\n", "\n").replace("\r", "\n"), mark)
+}
+
+// Drops a byte-order mark that begins a line outside a text field, as it does where files have been
+// joined. Quotes and comments end with their line, so each line that begins with a semicolon opens
+// or closes a text field.
+fn without_marks(take text: Text, mark: Str) -> Text {
+  if not text.contains(mark) { return text }
+
+  var kept = "", is_in_field = false
+  for whole_line in text.split('\n') {
+    line = if is_in_field { whole_line } else { whole_line.trim_prefix(mark) }
+    if line.starts_with(";") { is_in_field = not is_in_field }
+    kept.add(line)
+    kept.push('\n')
+  }
+
+  _ = kept.pop()  // The last line had no end.
+  kept
 }
 
 // `location` is where `rest` begins.
