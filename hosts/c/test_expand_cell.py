@@ -50,6 +50,16 @@ class Caller(unittest.TestCase):
         message = "/dev/stdin:37:1: data_salt has no _atom_site_fract_x\n"
         self.assertEqual(run("/dev/stdin", text=text), (1, "", message))
 
+    def test_two_structures_with_one_name_are_refused(self):
+        text = sample("quartz") + sample("quartz").replace("data_quartz", "data_QUARTZ")
+        message = "/dev/stdin:30:1: data_QUARTZ has the same name as data_quartz, on line 2\n"
+        self.assertEqual(run("/dev/stdin", text=text), (1, "", message))
+
+    def test_blocks_without_atoms_may_share_a_name(self):
+        salt = run("samples/salt.cif")[1]
+        both = run("/dev/stdin", text=sample("salt") + sample("salt").replace("data_salt", "data_salt2"))
+        self.assertEqual(both, (0, salt + "\n" + salt.replace("data_salt", "data_salt2"), ""))
+
     def test_other_failures(self):
         self.assertEqual(run("/dev/stdin"), (1, "", "/dev/stdin: no data block lists atoms\n"))
         self.assertEqual(run("absent.cif"), (1, "", "absent.cif: No such file or directory\n"))
