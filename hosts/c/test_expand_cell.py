@@ -1,6 +1,7 @@
 """Runs the C caller, whose path is in EXPAND_CELL, from the top of the project."""
 
 import os
+import random
 import subprocess
 import unittest
 
@@ -59,6 +60,22 @@ class Caller(unittest.TestCase):
         salt = run("samples/salt.cif")[1]
         both = run("/dev/stdin", text=sample("salt") + sample("salt").replace("data_salt", "data_salt2"))
         self.assertEqual(both, (0, salt + "\n" + salt.replace("data_salt", "data_salt2"), ""))
+
+    def test_a_file_is_written_just_when_its_structures_have_different_names(self):
+        structure = sample("quartz").split("data_quartz")[1]
+        for seed in range(60):
+            rng = random.Random(seed)
+            spellings = ["a", "A", "ab", "aB", "b", "α-Fe", "Α-FE"]
+            blocks = [(rng.choice(spellings), rng.choice([structure, "\n_x 1\n"])) for _ in range(4)]
+            blocks.insert(rng.randrange(5), (rng.choice(spellings), structure))
+            names = [name for name, contents in blocks if contents == structure]
+            repeats = [name for at, name in enumerate(names) if name.lower() in map(str.lower, names[:at])]
+
+            status, output, errors = run("/dev/stdin", text="".join(f"data_{n}{c}" for n, c in blocks))
+            written = [line[5:] for line in output.splitlines() if line.startswith("data_")]
+            self.assertEqual((status, written), (1, []) if repeats else (0, names))
+            if repeats:
+                self.assertIn(f": data_{repeats[0]} has the same name", errors)
 
     def test_other_failures(self):
         self.assertEqual(run("/dev/stdin"), (1, "", "/dev/stdin: no data block lists atoms\n"))
