@@ -34,7 +34,8 @@
 - An atom whose position is `?` or `.`, or that's flagged as a dummy site, is refused and not skipped. An angle that's left out is 90 degrees. A table with no labels uses the type symbols.
 - Only the cell and each atom's label, type, occupancy and position are carried into the output. Displacement parameters and all other tags aren't.
 - A number has at most 2,048 characters, which is CIF's longest line, and an exponent of at most 2,048 either way. It has to fit in a double.
-- The syntax is CIF 1.1, with lines of any length. Save frames, and CIF 2.0's lists and triple quotes, are refused. A table may have no rows, and a block may not have a tag twice. Two blocks may have the same name, and keep it in the output.
+- The syntax is CIF 1.1, with lines of any length. Save frames, and CIF 2.0's lists and triple quotes, are refused. A table may have no rows, and a block may not have a tag twice.
+- Two blocks may have the same name, but `expand_cell` refuses a file in which two that list atoms do. Names match in any case, for letters outside ASCII too.
 - Tags match in any case. A structure's tags may be spelled with a dot, as in `_cell.length_a`.
 - A block that gives something under both spellings is expanded only if the values are the same text, or if one has nothing but `?` and `.`. The formulas may be under both of their names, in any order and spelling, if the two lists have the same formulas.
 - An occupancy is written as the file spelled it, but no number is written in quotes.

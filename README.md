@@ -8,7 +8,7 @@ A CIF file lists a few atoms, and formulas such as `-x, y+1/2, z` that generate 
     cc -O2 -iquote out hosts/c/expand_cell.c out/cif_rt.c out/libcif.a -pthread -o out/expand_cell
     out/expand_cell samples/quartz.cif > out/quartz_cell.cif
 
-`expand_cell FILE [TOLERANCE]` is a small caller. It writes the complete cell of each structure in FILE, or else says what's wrong as `FILE:LINE:COLUMN: message` and exits with 1. The tolerance is in ångströms, and is 0.01 unless you give one.
+`expand_cell FILE [TOLERANCE]` is a small caller. It writes the complete cell of each structure in FILE, or else says what's wrong as `FILE:LINE:COLUMN: message` and exits with 1. It refuses a file in which two structures have the same name, in any case. The tolerance is in ångströms, and is 0.01 unless you give one.
 
 What it writes is CIF in the group P 1, with a row for every atom. Each has a label of its own, the listed atom's type and occupancy, its coordinates and their uncertainties (`_atom_site_fract_x_su` and so on), and its origin:
 
@@ -67,7 +67,7 @@ int main(void) {
   cif_drop_UnitCell(&cell.ok);
 }
 ```
-`cif_UnitCell_write` returns the text of the file. `cif_Document_values` returns the values of any tag, and `cif_measurement` reads one as a number with its uncertainty. out/cif.h describes every call.
+`cif_UnitCell_write` returns the text of the file. Before you join several, `cif_Document_check_names` checks that their names differ. `cif_Document_values` returns the values of any tag, and `cif_measurement` reads one as a number with its uncertainty. out/cif.h describes every call.
 
 Text that comes back has no zero byte after it. A bad file gives a `cif_Problem`. Running out of memory, or passing a tag that isn't UTF-8, aborts the process unless the call is inside `cif_TRY`. Leave a call a little over 1 MiB of stack.
 
@@ -96,7 +96,7 @@ Every index and sum in src/ is proved to be in range too, apart from counters of
 - That a malformed number or formula, an impossible cell and other bad input are refused.
 - Splitting the text into tags, values and keywords, with their lines and columns. That includes ignoring a final Ctrl-Z, and the byte-order marks of joined files.
 - Finding a column by its tag, in any case and either spelling, and which tags hold the formulas. Where they're listed under both names, the proofs cover `_space_group_symop_operation_xyz`, and that the other list has to match it is only tested.
-- Which blocks list atoms, by `cif_Document_lists_atoms`.
+- Which blocks list atoms, by `cif_Document_lists_atoms`, and whether their names differ.
 - Reading a cell's lengths and angles as doubles, turning them into edges, and the limit on the tolerance.
 - Uncertainties, and each site's own label, type and occupancy. The order of the sites too, apart from each atom's first.
 - **The file tells the truth.** Nothing is proved about writing it. Tests read it back, and compare each site and its origin.

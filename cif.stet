@@ -2,6 +2,8 @@
 
 must only panic explicitly
 
+import unicode
+
 import ./src/atoms { has_atoms }
 import ./src/blocks { Block, read_blocks }
 import ./src/cell { CellParameters }
@@ -45,12 +47,33 @@ export fn measurement(value: Value) -> Measurement? fails Problem { read_measure
 // often has blocks that don't.
 export fn Document.lists_atoms(self, block: Int) -> Bool fails Problem { has_atoms(@block(block)) }
 
+// Fails if two blocks that list atoms have the same name, in any case. Each can still be expanded,
+// but their cells joined into one file wouldn't be valid CIF.
+export fn Document.check_names(self) fails Problem {
+  var seen = Map<Text, (Text, Int)>()
+  for block in @blocks {
+    if not has_atoms(block) { continue }
+    name = unicode.fold_simple(block.name)
+    if seen.get(name) is some((first, line)) {
+      fail Problem.at(
+        block.location,
+        :repeated_name,
+        "data_{block.name} has the same name as data_{first}, on line {line}",
+      )
+    }
+
+    seen[name] = (block.name, block.location.line)
+  }
+}
+
 // A structure with every atom of one repeating cell. It doesn't borrow from its document.
 pub type UnitCell { expansion: Expansion }
 
 // Applies a block's symmetry formulas to each atom that it lists, and wraps the positions into one
 // cell. Positions from the same listed atom merge if they're at most `tolerance` ångströms apart.
-// 0.01 is enough for a file that writes 1/3 as 0.3333, unless its cell is very large.
+// 0.01 is enough for a file that writes 1/3 as 0.3333, unless its cell is very large. It fails if
+// the formulas are incomplete or don't fit the cell, or if an atom that's more than half occupied
+// is left less than 0.1 ångströms from a copy of itself.
 export fn Document.expand(self, block: Int, tolerance: F64) -> UnitCell fails Problem {
   // This carries the claims of `expand_block` as far as the sites that the caller gets.
   claim succeeds == (0 <= block < @blocks.size and expand_block(@blocks[block], tolerance) succeeds)
@@ -68,7 +91,7 @@ export fn UnitCell.parameters(self) -> CellParameters { @expansion.cell.paramete
 export fn UnitCell.sites(self) -> [Site] { @expansion.sites }
 
 // Returns a CIF data block that lists every atom with its origin. Blocks with different names can
-// be joined into one file.
+// be joined into one file, and `check_names` says whether a document's are.
 export fn UnitCell.write(self) -> Text { write_block(@expansion) }
 
 fn Document.block(self, index: Int) -> read Block fails Problem {

@@ -491,3 +491,13 @@ test "files that begin with byte-order marks can be joined" {
   structures = [0, 1, 2].filter(block => document.lists_atoms(block))
   expect structures.map(block => document.expand(block, 0.01).sites().size) == counts
 }
+
+test "two structures with one name are still read and expanded" {
+  document = Document.read(concat([quartz, quartz_text().replace("data_quartz", "data_QUARTZ")]))
+  expect document.expand(each(0, 1), 0.01).sites().size == 9
+  expect document.check_names() fails Problem {
+    kind: :repeated_name,
+    location: Location { line: 30, column: 1 },
+    ..,
+  }
+}

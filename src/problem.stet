@@ -33,6 +33,8 @@ pub type ProblemKind =
   // An atom that's more than half occupied is less than 0.1 ångströms from a copy of itself, after
   // merging. The location is its label.
   | crowded_atom
+  // Two blocks that list atoms have the same name. The location is the second one's `data_`.
+  | repeated_name
 
 // The location is none if the fault is in an argument, and not in the file.
 pub data Problem { kind: ProblemKind, location: Location?, message: Text }

@@ -65,12 +65,15 @@ static bool write_cells(const cif_UnitCell *cells, size_t count) {
   return false;
 }
 
-// Writes nothing unless every structure can be expanded.
+// Writes nothing unless every structure can be expanded, and has a name of its own.
 static bool expand_all(const char *path, const cif_Document *document, double tolerance) {
   int64_t block_count = cif_Document_block_count(document);
   cif_UnitCell *cells = need(calloc((size_t)block_count + 1, sizeof *cells));
   size_t count = 0;
-  bool is_ok = true;
+
+  cif_NothingOrProblem names = cif_Document_check_names(document);
+  bool is_ok = names.kind == cif_NothingOrProblem_ok;
+  if (!is_ok) report(path, &names.failed);
 
   for (int64_t block = 0; block < block_count; block++) {
     if (!cif_Document_lists_atoms(document, block).ok) continue;  // Only a bad index fails.
