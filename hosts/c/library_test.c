@@ -88,8 +88,34 @@ static void test_unit_cell(void) {
   cif_drop_UnitCell(&cell.ok);
 }
 
+static cif_ProblemKind refusal_of(const char *formulas) {
+  char text[512];
+  snprintf(text, sizeof text,
+           "data_a _cell_length_a 4 _cell_length_b 5 _cell_length_c 6\n"
+           "loop_ _symmetry_equiv_pos_as_xyz %s\n"
+           "loop_ _atom_site_label _atom_site_fract_x _atom_site_fract_y _atom_site_fract_z\n"
+           "O1 0.01 0.2 0.3\n",
+           formulas);
+  cif_DocumentOrProblem read = read_text(text);
+  EXPECT(read.kind == cif_DocumentOrProblem_ok);
+  cif_UnitCellOrProblem cell = cif_Document_expand(&read.ok, 0, 0.01);
+  EXPECT(cell.kind == cif_UnitCellOrProblem_failed && cell.failed.location.is_some);
+
+  cif_ProblemKind kind = cell.failed.kind;
+  cif_drop_Problem(&cell.failed);
+  cif_drop_Document(&read.ok);
+  return kind;
+}
+
+static void test_wrong_crystals(void) {
+  EXPECT(refusal_of("x,-y,z x,y,-z") == cif_ProblemKind_incomplete_symmetry);
+  EXPECT(refusal_of("y,x,z") == cif_ProblemKind_symmetry_misfits_cell);
+  EXPECT(refusal_of("-x,y,z") == cif_ProblemKind_crowded_atom);
+}
+
 int main(void) {
   test_values_and_uncertainties();
   test_short_row();
   test_unit_cell();
+  test_wrong_crystals();
 }
