@@ -166,6 +166,7 @@ fn has_clear_match(alike: [Rounded], first: Rounded, second: Rounded) -> Bool {
       and gap(each.shifts[2], z).abs() <= clearly_near
   }) else return false
 
+  // A clear match is an exact one too, along each axis.
   proof rounding_is_harmless(first, second, third, 0)
   proof rounding_is_harmless(first, second, third, 1)
   proof rounding_is_harmless(first, second, third, 2)

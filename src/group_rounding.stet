@@ -63,13 +63,8 @@ proof fn small_error_is_harmless(difference: Estimate) {
   require (difference.steps + clearly_near).floor_mod(steps_per_edge) <= 2 * clearly_near
   claim is_nearly_whole(difference.exact)
 
-  (top, bottom) = (difference.exact.top, difference.exact.bottom)
   more_edges = (difference.steps + clearly_near).floor_div(steps_per_edge)
-  left = difference.steps - more_edges * steps_per_edge
   whole = difference.edges + more_edges
-  prove -clearly_near * bottom <= left * bottom <= clearly_near * bottom
-  prove difference.error * bottom <= 10_000_000_000 * bottom
-  prove -bottom <= 500 * (top - whole * bottom) <= bottom
   near_a_whole_number(difference.exact, whole)
 }
 
@@ -77,9 +72,6 @@ proof fn near_a_whole_number(number: Ratio, whole: Int) {
   require number.bottom > 0
   require -number.bottom <= 500 * (number.top - whole * number.bottom) <= number.bottom
   claim is_nearly_whole(number)
-
-  prove number.top.floor_div(number.bottom)
-    == if number.top < whole * number.bottom { whole - 1 } else { whole }
 }
 
 proof fn rounding_is_harmless(first: Rounded, second: Rounded, third: Rounded, axis: Int) {
@@ -96,12 +88,15 @@ proof fn rounding_is_harmless(first: Rounded, second: Rounded, third: Rounded, a
   z = term(first, 2, factors[2])
   own = term(second, axis, 1)
   listed = term(third, axis, -1)
+
+  // Each term is off by at most as many steps as its factor.
   term_holds(first, 0, factors[0])
   term_holds(first, 1, factors[1])
   term_holds(first, 2, factors[2])
   term_holds(second, axis, 1)
   term_holds(third, axis, -1)
 
+  // The errors add up, to less than the room that `clearly_near` leaves.
   sum_holds(x, y)
   sum_holds(x.plus(y), z)
   sum_holds(x.plus(y).plus(z), own)
