@@ -9,6 +9,9 @@ import ./problem { Problem }
 // Copies that are at most this many ångströms apart are too close. Exactly 0.1 isn't.
 pub const too_close = 0.1 * (1.0 - rounding)
 
+// The other claims use this limit, so they'd hold of any other.
+claim 0.099_999_999_999 < too_close < 0.1
+
 // Says whether the atom's occupancy is given as 0.5 or less.
 pub spec fn may_be_disordered(atom: Atom) -> Bool {
   opaque
