@@ -1,10 +1,6 @@
 # Notes
 ## Open questions
-- **Does an atom's copy in another cell count as too close?** The ticket's rule 3 speaks of two sites, but what must hold speaks of any copy. Here it counts, so a cell that repeats in less than 0.1 Å is refused even if the atom has one site. No tolerance would help, so the message points to the cell instead.
-- **What is an atom's origin?** Here it's the listed atom that it came from, and the formula that made it.
-- **Should an uncertainty follow a special position?** Here an atom's coordinates count as independent. An atom at `x, x, 0` gets an uncertainty on its `x-y`, though that's exactly 0.
-- **Should more be carried into the output?** Here disorder groups and attached hydrogens are dropped, and so is an uncertainty that has a tag of its own, unless it's a coordinate's `_su`.
-- **Should a dummy site be skipped?** Here one, such as the center of a ring, makes the whole structure be refused.
+- **Does an atom's copy in another cell count as too close?** The refusal was asked for between two sites, but rule 9 below speaks of any copy. Here it counts, so a cell that repeats in less than 0.1 Å is refused even if the atom has one site. No tolerance would help, so the message points to the cell instead.
 
 ## What must always hold
 1. **Exact formulas.** An atom is where its formula puts it, worked out in exact fractions and rounded only once, at the end.

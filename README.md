@@ -71,7 +71,7 @@ int main(void) {
 
 Text that comes back has no zero byte after it. A bad file gives a `cif_Problem`. Running out of memory, or passing a tag that isn't UTF-8, aborts the process unless the call is inside `cif_TRY`. Leave a call a little over 1 MiB of stack.
 
-5,000 atoms under 192 formulas make 960,000 sites in about 5 seconds and 350 MB. The time grows with the square of the number of formulas, and reading takes about 160 bytes for each value in the file.
+5,000 atoms under 192 formulas make 960,000 sites in about 5 seconds and 350 MB. Checking that a list of 192 is complete takes about 3 ms. The time grows with the square of the number of formulas, or with its cube if they're all pure translations, of which 1,000 take under a second. Reading takes about 160 bytes for each value in the file.
 
 ## What's proved
 These hold for the sites that `cif_UnitCell_sites` returns, whenever a block is expanded:
@@ -80,7 +80,7 @@ These hold for the sites that `cif_UnitCell_sites` returns, whenever a block is 
 - **No atom is lost.** Every row of the table of atoms has sites of its own, and the first is where it's listed. Every listed formula either gives it a site, or puts it within the caller's tolerance of one of its own sites. So different listed atoms never merge.
 - **No atom is doubled.** No site is within the caller's tolerance of an earlier one from the same listed atom.
 - **Across the cell's edge.** "Within the tolerance" takes the short way along each axis. Moving two positions together never changes whether they merge, even if that puts an edge between them. The distance is worked out in doubles, from the block's own lengths and angles. That it's the true distance in ångströms to the nearest copy is only tested.
-- **No atom is crowded.** Unless an atom's occupancy is 0.5 or less, none of its sites is less than 0.1 Å from an earlier one, measured in that same way. Finding its occupancy in the table is only tested. So is the search for nearer copies in a cell that's under 0.2 Å thick.
+- **No atom is crowded.** Unless an atom's occupancy is 0.5 or less, none of its sites is less than 0.1 Å from an earlier one, measured in that same way and to within a trillionth of an ångström. Finding its occupancy in the table is only tested. So is the search for nearer copies in a cell that's under 0.2 Å thick.
 - **A complete list.** Any listed formula, followed by itself or any other, gives a listed formula or `x, y, z`, with each shift within 0.002 in exact fractions. The check passes every list that's complete.
 - **A list that fits.** Every listed formula has passed the 1% test for each of the six lengths, in the block's own cell. That test's arithmetic, which is in doubles, is only tested.
 - **Either spelling.** If a tag that's used is there both with a dot and without, the two have the same values, or the one that's ignored has nothing but `?` and `.`.
@@ -94,6 +94,7 @@ Every index and sum in src/ is proved to be in range too, apart from counters of
 ## What's only tested
 - That a good file is accepted. The proofs would allow it to be refused, though not for a short row.
 - That a malformed number or formula, an impossible cell and other bad input are refused.
+- The kind, place and message of each problem under "What's refused".
 - Splitting the text into tags, values and keywords, with their lines and columns. That includes ignoring a final Ctrl-Z, and the byte-order marks of joined files.
 - Finding a column by its tag, in any case and either spelling, and which tags hold the formulas. Where they're listed under both names, the proofs cover `_space_group_symop_operation_xyz`, and that the other list has to match it is only tested.
 - Which blocks list atoms, by `cif_Document_lists_atoms`, and whether their names differ.
