@@ -1,4 +1,4 @@
-import arrays
+import ./src/axes { map_axes }
 import ./src/number { parse_number }
 import ./src/problem { Location, ProblemKind }
 
@@ -420,7 +420,7 @@ fn least_distance(cell: UnitCell) -> F64 {
       for index in 0..21 * 21 * 21 {
         cells = [index % 21 - 10, index / 21 % 21 - 10, index / 441 - 10]
         if later == earlier and cells == [0, 0, 0] { continue }
-        [a, b, c] = arrays.map([0, 1, 2], axis => {
+        [a, b, c] = map_axes([0, 1, 2], axis => {
           offset = one.position[axis].value - other.position[axis].value + F64(cells[axis])
           offset * parameters.lengths[axis].value
         })
