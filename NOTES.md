@@ -1,17 +1,21 @@
 # Notes
 ## Open questions
-- **Does an atom's copy in another cell count as too close?** The refusal was asked for between two sites, but rule 9 below speaks of any copy. Here it counts, so a cell that repeats in less than 0.1 Å is refused even if the atom has one site. No tolerance would help, so the message points to the cell instead.
+- **Does a column of nothing but `0` name a group?** Such atoms are in no group, and a file that names none is to give its old output. But a column is to be written unless it has only `?` and `.`. Here it's written.
 
 ## What must always hold
 1. **Exact formulas.** An atom is where its formula puts it, worked out in exact fractions and rounded only once, at the end.
 2. **One cell.** Every coordinate is at least 0 and less than 1.
-3. **No atom is lost.** Every listed atom is in the cell, whatever its occupancy. A position is left out only if one from the same listed atom is kept within the tolerance of it.
+3. **No atom is lost.** Every listed atom is in the complete cell, whatever its occupancy. A position is left out only if one from the same listed atom is kept within the tolerance of it.
 4. **No atom is doubled.** No two positions from one listed atom lie within the tolerance of each other, even across an edge of the cell.
 5. **No short rows.** A table whose values don't fill its last row is rejected, at the place where that row begins.
 6. **The file tells the truth.** What's written reads back as the same atoms, each with its origin.
 7. **A complete list.** A cell is only given if any listed formula, followed by itself or any other, gives a listed formula or `x, y, z`. Here formulas match if their factors are equal and each shift is within 0.002, apart from whole edges. A list is never completed.
 8. **A list that fits.** A cell is only given if no listed formula changes the length of a, b, c, a+b, a+c or b+c by more than 1%.
-9. **No atom is crowded.** No atom that's more than half occupied, or has no occupancy, is closer than 0.1 Å to a copy of itself, at any tolerance.
+9. **No atom is crowded.** No atom that's more than half occupied, or has no occupancy, is closer than 0.1 Å to a copy of itself, at any tolerance. Its copy in another cell counts. In an ordered cell, this goes by the kept sites and their new occupancy.
+10. **Ordering only leaves sites out.** An ordered cell's sites are sites of the complete cell, in the same order. Nothing changes, except that those in a group get an occupancy of `1`. No site of an atom in no group is lost. A block whose complete cell is refused has no ordered one.
+11. **One group of each assembly.** Where the caller names groups of an assembly, just those are kept, and one that isn't there is refused. Otherwise exactly one is kept: the one whose listed atoms have the largest exact mean occupancy, or the first listed in a tie. If those means add up to more than 1.05, the block is refused instead.
+12. **Whole copies.** A kept group keeps all its sites, unless its name begins with `-`. Then its copies are taken in the formulas' order, with the listed one first. Every kept copy is whole, and a copy is left out just when it's less than 1.5 Å from a kept one of the same group.
+13. **No disorder, no change.** A file that names no assembly or group gives the same bytes, ordered or not, as it would without those columns.
 
 ## Other rules
 - A coordinate that's halfway between two values of the 15th place is rounded to the even one.
@@ -23,12 +27,16 @@
 - A block with no formulas is refused, unless its Hermann-Mauguin name is P 1, under every tag that gives one. Formulas aren't looked up from a name.
 - A formula's factors are whole numbers that fit in 32 bits, and it has to keep the cell's volume. A decimal shift means what it says, so `x+0.3333` isn't `x+1/3`.
 - Shifts that are exactly 0.002 apart match. A missing formula is named with its shifts as fractions in their lowest terms, from 0 up to 1.
-- A change of exactly 1% fits, and sites exactly 0.1 Å apart aren't too close. To allow for rounding in doubles, each limit gives way by a trillionth of the length.
-- An atom with sites too close is reported with the first such pair's distance, which needn't be the least.
+- A change of exactly 1% fits, sites exactly 0.1 Å apart aren't too close, and copies of a group exactly 1.5 Å apart are both kept. To allow for rounding in doubles, each limit gives way by a trillionth of the length.
+- An atom with sites too close is reported with the first such pair's distance, which needn't be the least. If the cell itself repeats in less than 0.1 Å, the message points to the cell.
 - A coordinate that mixes axes, such as `x-y`, gets their uncertainties added in quadrature. That treats them as independent, which they aren't on some special positions.
 - A block lists atoms if it gives any atom's label, type or coordinate. One with only Cartesian coordinates is refused and not skipped. A template's row of `?` isn't an atom.
 - An atom whose position is `?` or `.`, or that's flagged as a dummy site, is refused and not skipped. An angle that's left out is 90 degrees. A table with no labels uses the type symbols.
-- Only the cell and each atom's label, type, occupancy and position are carried into the output. Displacement parameters and all other tags aren't.
+- Only the cell and each atom's label, type, occupancy, position, assembly and group are carried into the output. Displacement parameters and all other tags aren't.
+- A column of assemblies or groups has to be in the table of atoms, unless it has only `?` and `.`. Whether it's written goes by the sites that are written.
+- An assembly of `?` is the one named `.`. In quotes, `'?'` and `'.'` are names. Only the very text `0` means no group, so `00` and `-0` are groups.
+- Copies of a group are compared where their formulas put them, before any merging. A copy isn't compared with itself in another cell.
+- `expand_cell` takes its options before FILE, in any order. Anything else there that begins with `--` is malformed. Either side of `--keep`'s `=` may be empty, as a name in a file may.
 - A number has at most 2,048 characters, which is CIF's longest line, and an exponent of at most 2,048 either way. It has to fit in a double.
 - The syntax is CIF 1.1, with lines of any length. Save frames, and CIF 2.0's lists and triple quotes, are refused. A table may have no rows, and a block may not have a tag twice.
 - Two blocks may have the same name, but `expand_cell` refuses a file in which two that list atoms do. Names match in any case, for letters outside ASCII too.
