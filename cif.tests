@@ -13,6 +13,7 @@ test "a tag's values are found in the block that's asked for" {
 
 const quartz: [u8] = embed "samples/quartz.cif"
 const salt: [u8] = embed "samples/salt.cif"
+const disordered: [u8] = embed "samples/disordered.cif"
 
 // Returns a file with a cubic cell. Each of `atoms` is a label and three coordinates.
 fn cubic_file(formulas: Str, atoms: Str) -> Text {
@@ -203,6 +204,8 @@ fn expect_to_read_back(cell: UnitCell) {
     twin = again.sites()[row]
     expect twin.origin.label == site.label and twin.position == site.position
     expect twin.type_symbol == site.type_symbol and twin.occupancy == site.occupancy
+    expect twin.disorder_assembly == site.disorder_assembly
+    expect twin.disorder_group == site.disorder_group
 
     origin = ["label", "row", "formula", "formula_row"].map(name => {
       written.values(0, "_atom_site_origin_{name}")[row].text
@@ -216,6 +219,7 @@ fn expect_to_read_back(cell: UnitCell) {
 test "the samples read back" {
   expect_to_read_back(Document.read(quartz).expand(0, 0.01))
   expect_to_read_back(Document.read(salt).expand(1, 0.01))
+  expect_to_read_back(Document.read(disordered).expand(0, 0.01))
 }
 
 test "a column is written even if only the last of many atoms has a value for it" {
@@ -270,6 +274,8 @@ const items = [
   ("_atom_site_label _atom_site.label", "C1", "c1"),
   ("_atom_site_type_symbol _atom_site.type_symbol", "C", "O"),
   ("_atom_site_occupancy _atom_site.occupancy", "1", "0.5"),
+  ("_atom_site_disorder_assembly _atom_site.disorder_assembly", "A", "a"),
+  ("_atom_site_disorder_group _atom_site.disorder_group", "1", "2"),
   ("_atom_site_calc_flag _atom_site.calc_flag", "d", "dum"),
   ("_atom_site_fract_x _atom_site.fract_x", "0.1", "0.4"),
   ("_atom_site_fract_y _atom_site.fract_y", "0.2", "0.4"),
@@ -500,4 +506,49 @@ test "two structures with one name are still read and expanded" {
     location: Location { line: 30, column: 1 },
     ..,
   }
+}
+
+fn disordered_text() -> Text { disordered.utf8_lossy() }
+
+const disorder_tags = "_atom_site_disorder_assembly _atom_site_disorder_group"
+
+// Returns the disordered sample, with `ending` in place of each row's assembly and group.
+fn with_every_ending(ending: Str) -> Text {
+  var file = disordered_text()
+  for listed in [". .", "A 1", "A 2", "B -1"] { file = file.replace("{listed}\n", "{ending}\n") }
+  file
+}
+
+test "each site has its atom's assembly and group" {
+  sites = sites_of(disordered, 0.01)
+  expect sites.size == 24
+  expect sites[0].disorder_assembly is none and sites[0].disorder_group is none
+  expect sites[12].disorder_assembly == "B" and sites[12].disorder_group == "-1"
+
+  output = written(disordered)
+  expect output.contains("_occupancy\n_atom_site_disorder_assembly\n_atom_site_disorder_group\n")
+  expect output.lines().has("Cl1_1 0.25 0.1 0.3 1 . . Cl1 1 x,y,z 1")
+  expect output.lines().has("O1B_1 0.38 0.19 0.3 0.62(1) A 2 O1B 3 x,y,z 1")
+}
+
+test "a column on disorder is written unless it has only ? and ." {
+  (ending, columns) = each(("? 0", "0"), ("A .", "A"), (". -1", "'-1'"), ("'.' '?'", "'.' '?'"))
+  expect written(with_every_ending(ending)).contains("\nCl1_1 0.25 0.1 0.3 1 {columns} Cl1 1 ")
+}
+
+test "blank columns on disorder change nothing, even outside the table of atoms" {
+  plain = with_every_ending("").replace(disorder_tags, "")
+  file = each(
+    with_every_ending(". ."),
+    with_every_ending("? ?"),
+    "{plain} _atom_site_disorder_group ?",
+    "{plain} loop_ {disorder_tags} . .",
+  )
+
+  expect written(file) == written(plain)
+}
+
+test "a group outside the table of atoms is refused" {
+  file = cubic_file("x,y,z", "C 0 0 0\nloop_ _atom_site_disorder_{each("assembly", "group")} 1")
+  _ = refusal(file, :bad_atoms, 5)
 }

@@ -12,6 +12,8 @@ pub data Atom {
   location: Location,
   type_symbol: Value?,
   occupancy: Value?,
+  disorder_assembly: Value?,
+  disorder_group: Value?,
   point: Point,
   uncertainties: [F64?; 3],
 }
@@ -80,6 +82,8 @@ pub fn read_atoms(block: Block) -> List<Atom> fails Problem {
     labels: table.column("label") else type_symbols else fail block.missing("_atom_site_label"),
     type_symbols,
     occupancies: table.column("occupancy"),
+    assemblies: table.column_unless_blank("disorder_assembly"),
+    groups: table.column_unless_blank("disorder_group"),
     flags: table.column("calc_flag"),
     x: table.axis("fract_x"),
     y: table.axis("fract_y"),
@@ -110,6 +114,11 @@ fn Table.column(self, name: Str) -> read Column? {
   column
 }
 
+// A column with only `?` and `.` says nothing, so it doesn't matter which table it's in.
+fn Table.column_unless_blank(self, name: Str) -> read Column? {
+  if @block.gives("_atom_site.{name}") { @column(name) } else { none }
+}
+
 fn Table.axis(self, name: Str) -> Axis {
   Axis {
     coordinates: @column(name) else fail @block.missing("_atom_site_{name}"),
@@ -122,6 +131,8 @@ type Columns {
   labels: read Column,
   type_symbols: read Column?,
   occupancies: read Column?,
+  assemblies: read Column?,
+  groups: read Column?,
   flags: read Column?,
   x: Axis,
   y: Axis,
@@ -151,6 +162,8 @@ fn Columns.atom(self, row: Size) -> Atom {
     location: label.location,
     type_symbol: @type_symbols.map(column => value_in(column, row)),
     occupancy: @occupancies.map(column => value_in(column, row)),
+    disorder_assembly: @assemblies.map(column => value_in(column, row)),
+    disorder_group: @groups.map(column => value_in(column, row)),
     point: Point { x, y, z },
     uncertainties: [x_uncertainty, y_uncertainty, z_uncertainty],
   }

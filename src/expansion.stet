@@ -13,6 +13,7 @@ import ./position { Position, in_edges }
 import ./problem { Problem }
 import ./spacing { check_spacing, may_be_disordered, too_close }
 import ./symmetry { ListedFormula, read_symmetry }
+import ./tokens { given_text }
 
 // The listed atom that a site came from, and the formula that put it there.
 pub data Origin {
@@ -35,6 +36,9 @@ pub data Site {
   // Fractions of the edges a, b and c. Each is at least 0 and less than 1.
   position: [Measurement; 3],
   origin: Origin,
+  // These tell alternative positions apart. Each is none if it's absent, `?` or `.`.
+  disorder_assembly: Text?,
+  disorder_group: Text?,
 }
 
 // `atoms` are those that the block lists.
@@ -131,12 +135,9 @@ fn expand_atom(
     are_all_images(result, atom, symmetry, tolerance.lattice, tolerance.angstroms)
   }
 
-  type_symbol = if atom.type_symbol is some(value) and value.kind is :given {
-    value.text
-  } else {
-    none
-  }
-
+  type_symbol = given_text(atom.type_symbol)
+  disorder_assembly = given_text(atom.disorder_assembly)
+  disorder_group = given_text(atom.disorder_group)
   occupancy = if atom.occupancy is some(value) { read_measurement(value) } else { none }
 
   images = images_of(atom.point, formulas, tolerance)
@@ -165,7 +166,15 @@ fn expand_atom(
 
     count += 1
     origin = Origin { label: atom.label, row, formula: listed.text, formula_row: listed.row }
-    sites.push(Site { label: "{atom.label}_{count}", type_symbol, occupancy, position, origin })
+    sites.push(Site {
+      label: "{atom.label}_{count}",
+      type_symbol,
+      occupancy,
+      position,
+      origin,
+      disorder_assembly,
+      disorder_group,
+    })
   }
 
   prove every index, site in sites { site.steps(atom, symmetry) == images[index].position }

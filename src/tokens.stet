@@ -13,6 +13,11 @@ pub type ValueKind =
 // One value of a tag. Its text is without the quotes or semicolons that were around it.
 pub data Value { text: Text, kind: ValueKind, location: Location }
 
+// Returns none for a value that's absent, `?` or `.`.
+pub fn given_text(value: Value?) -> Text? {
+  if value is some(found) and found.kind is :given { found.text } else { none }
+}
+
 pub type Token =
   | block_start(Text, Location)
   | table_start(Location)

@@ -23,7 +23,7 @@ pub fn write_block(expansion: Expansion) -> Text {
   out.add(no_symmetry)
 
   fields = Field.all.filter(field => {
-    expansion.sites.any(site => field.text_for(site, expansion) is not none)
+    expansion.sites.any(site => field.is_needed_by(site, expansion))
   })
 
   out.add("loop_\n")
@@ -48,10 +48,21 @@ type Field =
   | fract_y_su
   | fract_z_su
   | occupancy
+  | disorder_assembly
+  | disorder_group
   | origin_label
   | origin_row
   | origin_formula
   | origin_formula_row
+
+// A column is written if any site needs it. For the columns on disorder, `?` and `.` don't count.
+fn Field.is_needed_by(self, site: Site, expansion: Expansion) -> Bool {
+  match self {
+    :disorder_assembly => site.disorder_assembly is not none
+    :disorder_group => site.disorder_group is not none
+    else => @text_for(site, expansion) is not none
+  }
+}
 
 // Returns none if the site has no such value.
 fn Field.text_for(self, site: Site, expansion: Expansion) -> Text? {
@@ -67,6 +78,8 @@ fn Field.text_for(self, site: Site, expansion: Expansion) -> Text? {
     :fract_z_su => "{try site.position[2].uncertainty}"
     // This is a number, `?` or `.`, and quotes would make it text.
     :occupancy => (try atom.occupancy).text
+    :disorder_assembly => spell(try atom.disorder_assembly)
+    :disorder_group => spell(try atom.disorder_group)
     :origin_label => quote(site.origin.label)
     :origin_row => "{site.origin.row}"
     :origin_formula => quote(site.origin.formula)
