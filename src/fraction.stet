@@ -45,6 +45,27 @@ pub fn Fraction.plus(self, other: Fraction) -> Fraction {
   }
 }
 
+// The denominator only grows for a term whose own doesn't divide it, so that a long sum of decimals
+// stays short.
+pub fn sum_of(terms: [Fraction]) -> Fraction {
+  var total = Fraction.whole(0)
+  for term in terms {
+    division =
+      total.denominator.div_rem_floor(term.denominator) else panic("a denominator is positive")
+    if division.remainder.is_zero() {
+      total.numerator = total.numerator.add(term.numerator.mul(division.quotient))
+    } else {
+      total = total.plus(term)
+    }
+  }
+
+  total
+}
+
+pub fn Fraction.exceeds(self, other: Fraction) -> Bool {
+  @numerator.mul(other.denominator).compare(other.numerator.mul(@denominator)) > 0
+}
+
 pub fn Fraction.times(self, factor: Int) -> Fraction {
   claim result.top() == @top() * factor and result.bottom() == @bottom()
 

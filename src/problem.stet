@@ -35,6 +35,11 @@ pub type ProblemKind =
   | crowded_atom
   // Two blocks that list atoms have the same name. The location is the second one's `data_`.
   | repeated_name
+  // The caller chose a disorder group that the block doesn't have.
+  | no_such_group
+  // An assembly's shares add up to more than 1.05, and the caller chose none of its groups. The
+  // location is the label of its first atom in a group.
+  | ambiguous_disorder
 
 // The location is none if the fault is in an argument, and not in the file.
 pub data Problem { kind: ProblemKind, location: Location?, message: Text }
