@@ -10,7 +10,9 @@ pub type Lattice {
   edges: [Vector; 3],
   // The shortest edges that repeat the same crystal.
   short_edges: [Vector; 3],
-  // The least distance between two opposite faces.
+  // The distance between the two faces that each of a, b and c crosses.
+  depths: [F64; 3],
+  // The least of those.
   thickness: F64,
 }
 
@@ -43,10 +45,12 @@ pub fn Lattice.of(lengths: [F64; 3], angles: [F64; 3]) -> Lattice? {
   if not rise > 0.0 { return none }
 
   edges = [[a, 0.0, 0.0], [b * cos_gamma, b * sin_gamma, 0.0], [c * cos_beta, c * lean, c * rise]]
+  depths = map_axes([a / sin_alpha, b / sin_beta, c / sin_gamma], span => span * sin_gamma * rise)
   Lattice {
     edges,
     short_edges: shortest_edges(edges),
-    thickness: min(min(a / sin_alpha, b / sin_beta), c / sin_gamma) * sin_gamma * rise,
+    depths,
+    thickness: min(min(depths[0], depths[1]), depths[2]),
   }
 }
 
@@ -114,6 +118,18 @@ pub fn Lattice.distance(self, one: Position, other: Position) -> F64 {
 pub fn Lattice.shortest_repeat(self) -> F64 {
   [a, b, c] = map_axes(@short_edges, edge => norm(edge))
   min(min(a, b), c)
+}
+
+// A distance along one of the cell's edges, in steps.
+pub type Reach = Int where 1 <= it <= steps_per_edge
+
+// Returns how far apart two positions can be along each axis, if they're within `angstroms`.
+pub fn Lattice.reach(self, angstroms: F64) -> [Reach; 3] {
+  // The extra thousandth is for rounding. In a cell that's thinner than this, it's the whole edge.
+  map_axes(@depths, depth => {
+    steps = (1.001 * angstroms / depth * F64(steps_per_edge)).ceil()
+    Reach(steps.to_int_clamped(1, steps_per_edge))
+  })
 }
 
 // A distance in one lattice, within which two positions count as the same.
