@@ -52,7 +52,7 @@ pub fn images_of(point: Point, formulas: [Formula], tolerance: Tolerance) -> Lis
   images
 }
 
-fn place(point: Point, formula: Formula) -> Position {
+pub fn place(point: Point, formula: Formula) -> Position {
   claim every axis in 0..3 { result[axis] == wrap(formula.parts[axis].apply(point)) }
   claim result == exact_place(point, formula)
 
