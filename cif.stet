@@ -7,7 +7,9 @@ import unicode
 import ./src/atoms { has_atoms }
 import ./src/blocks { Block, read_blocks }
 import ./src/cell { CellParameters }
+import ./src/disorder { Choice }
 import ./src/number { Measurement, read_measurement }
+import ./src/ordering { order_block }
 import ./src/problem { Problem }
 import ./src/tokens { Value }
 import ./src/writer { write_block }
@@ -82,6 +84,18 @@ export fn Document.expand(self, block: Int, tolerance: F64) -> UnitCell fails Pr
   }
 
   UnitCell { expansion: expand_block(@block(block), tolerance) }
+}
+
+// Returns one arrangement of a disordered structure, made of sites that `expand` gives. Of each
+// disorder assembly, it keeps the groups that `keep` names, or else the one with the largest mean
+// occupancy. A group whose name begins with `-` loses each copy that's less than 1.5 ångströms from
+// a kept one. Each site kept from a group has an occupancy of 1, and other sites are unchanged.
+//
+// It fails if `expand` would, if `keep` names a group that isn't there, if the means of an assembly
+// that `keep` doesn't name add up to more than 1.05, or if an atom's kept sites are crowded.
+export fn Document.expand_ordered(self, block: Int, tolerance: F64, keep: [Choice]) -> UnitCell
+    fails Problem {
+  UnitCell { expansion: order_block(@block(block), tolerance, keep) }
 }
 
 export fn UnitCell.parameters(self) -> CellParameters { @expansion.cell.parameters }

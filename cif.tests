@@ -546,9 +546,128 @@ test "blank columns on disorder change nothing, even outside the table of atoms"
   )
 
   expect written(file) == written(plain)
+  expect ordered(file).write() == written(plain)
 }
 
 test "a group outside the table of atoms is refused" {
   file = cubic_file("x,y,z", "C 0 0 0\nloop_ _atom_site_disorder_{each("assembly", "group")} 1")
   _ = refusal(file, :bad_atoms, 5)
+}
+
+fn ordered(file: [u8], keep: [Choice] = [], tolerance: F64 = 0.01) -> UnitCell {
+  Document.read(file).expand_ordered(0, tolerance, keep)
+}
+
+fn choice(assembly: Str, group: Str) -> Choice {
+  Choice { assembly: assembly.bytes, group: group.bytes }
+}
+
+fn UnitCell.labels(self) -> Text { @sites().map(site => site.label).join(" ") }
+
+const ordered_labels =
+  "Cl1_1 Cl1_2 Cl1_3 Cl1_4 O1B_1 O1B_2 O1B_3 O1B_4 C1_1 C1_2 N1_1 N1_2 O9_1 O9_2 O9_3 O9_4"
+
+test "an ordered cell has one arrangement, which is fully occupied" {
+  cell = ordered(disordered)
+  expect cell.labels() == ordered_labels
+  for site in cell.sites() {
+    value = if site.origin.label == "O9" { 0.25 } else { 1.0 }
+    expect site.occupancy == Measurement { value, uncertainty: none }
+  }
+
+  expect cell.write().lines().has("O1B_1 0.38 0.19 0.3 1 A 2 O1B 3 x,y,z 1")
+  expect_to_read_back(cell)
+  expect ordered(cell.write()).write() == written(cell.write())
+}
+
+test "the caller can keep another group, if it's there" {
+  keep = List.filled(each(1, 2), choice("A", "1"))
+  expect ordered(disordered, keep).labels() == ordered_labels.replace("O1B", "O1A")
+
+  (assembly, group) = each(("A", "3"), ("a", "1"))
+  expect ordered(disordered, [choice(assembly, group)]) fails Problem(problem)
+    and problem.kind == :no_such_group
+    and problem.message == "can't keep {assembly}={group}, since data_d has no such group"
+}
+
+test "the sample's shares decide which group is kept" {
+  tied = disordered_text().replace("0.38(1)", "0.5").replace("0.62(1)", "0.5")
+  expect ordered(tied).labels() == ordered_labels.replace("O1B", "O1A")
+  expect ordered("{disordered_text()}H1A 0.5 0.15 0.33 0.38 A 1").labels() == ordered_labels
+  expect ordered(disordered_text().replace("0.38(1)", "0.43")).labels() == ordered_labels
+  expect ordered(disordered_text().replace("0.38(1)", each("0.44", "?"))) fails Problem(problem)
+    and problem.kind == :ambiguous_disorder
+    and problem.location == Location { line: 7, column: 1 }
+    and problem.message.starts_with("the groups of assembly A (1, 2) have shares")
+}
+
+test "the caller has to choose among groups that aren't all alternatives" {
+  file = disordered_text().replace(" A ", " . ").replace(" B ", " . ")
+  expect ordered(file) fails Problem(problem)
+    and problem.location == Location { line: 7, column: 1 }
+    and problem.message.starts_with("the groups of assembly . (1, 2, -1) have shares")
+
+  both = ordered(file, [choice(".", "2"), choice(".", "-1")])
+  expect both.labels() == ordered_labels
+  expect both.write().contains("_disorder_group") and not both.write().contains("_assembly")
+  expect ordered(file, [choice(".", "2")]).sites().size == 12
+}
+
+// A file with two mirrors. Each of `atoms` ends with an occupancy and a group, from line 6.
+fn mirrored(atoms: Str) -> Text {
+  cubic_file(
+    "x,y,z -x,y,z x,-y,z -x,-y,z",
+    "\n_atom_site_occupancy _atom_site_disorder_group\n{atoms}",
+  )
+}
+
+test "a kept copy keeps the site that its position had merged into" {
+  file = mirrored("S1 0.2 0 0.5 0.5 -1\nO1 0.05 0.15 0.5 0.5 -1")
+  expect sites_of(file, 0.01).size == 6
+  expect ordered(file).labels() == "S1_1 S1_2 O1_1 O1_4"
+  expect ordered(file).sites()[1].origin.formula_row == 2
+  expect ordered(file.replace("0.05", "0.075")).labels() == "S1_1 S1_2 O1_1 O1_2"
+}
+
+test "a position that's within the tolerance of two sites keeps the first" {
+  // The sites are at 0, 1 and 2 Å. The copy at 1.5 Å is the only one that's clear of the first.
+  formulas = "x,y,z x+1/3,y,z x+2/3,y,z x+1/2,y,z x+1/6,y,z x+5/6,y,z"
+  file = cubic_file(formulas, "_atom_site_disorder_group C 0 0 0 -1").replace("_a 10", "_a 3")
+  expect sites_of(file, 0.6).size == 3
+  expect ordered(file, tolerance: 0.6).labels() == "C_1 C_2"
+}
+
+test "the listed copy is kept, wherever the identity is" {
+  file = cubic_file(each("-x,y,z", "-x,y,z x,y,z"), "_atom_site_disorder_group C 0.02 0 0 -1")
+  expect ordered(file).sites().map(site => site.place()) == [[0.02, 0.0, 0.0]]
+}
+
+test "the kept sites of a group aren't exempt from the rule on crowding" {
+  atom = "O1 0.002 0 0.5 0.5"
+  expect sites_of(mirrored("{atom} 1"), 0.01).size == 2
+  expect ordered(mirrored("{atom} 1")) fails Problem {
+    kind: :crowded_atom,
+    location: Location { line: 6, column: 1 },
+    ..,
+  }
+
+  expect ordered(mirrored("{atom} -1")).sites().map(site => (site.label, site.occupancy?.value))
+    == [("O1_1", 1.0)]
+  expect ordered(mirrored("{atom} 0")).sites().map(site => site.occupancy?.value) == [0.5, 0.5]
+  expect ordered(mirrored("O2 0 0 0 0.5 2\n{atom} 1")).labels() == "O2_1"
+
+  thin = mirrored("{atom} -1").replace("_c 10", "_c 0.05")
+  expect sites_of(thin, 0.01).size == 2
+  expect ordered(thin) fails Problem { kind: :crowded_atom, .. }
+}
+
+test "a crowded atom is still refused if ordering would leave its sites out" {
+  file = mirrored("O1 0.002 0 0.5 0.6 -1\nO2 0 0 0 0.4 2")
+  expect ordered(file, [choice(".", each("-1", "2"))]) fails Problem { kind: :crowded_atom, .. }
+}
+
+test "only a group's sites get an occupancy, in a file that has none" {
+  cell = ordered(cubic_file("x,y,z", "_atom_site_disorder_group C 0 0 0 1 O 0 0 0 ."))
+  expect cell.write().ends_with("\nC_1 0 0 0 1 1 C 1 x,y,z 1\nO_1 0 0 0 ? . O 2 x,y,z 1\n")
+  expect_to_read_back(cell)
 }

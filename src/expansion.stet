@@ -26,7 +26,7 @@ pub data Origin {
   formula_row: Size,
 }
 
-// One atom of the complete cell.
+// One atom of a cell.
 pub data Site {
   // The listed atom's label and a count, as in O1_3. No two sites have the same one.
   label: Text,

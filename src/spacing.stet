@@ -22,22 +22,31 @@ pub spec fn may_be_disordered(atom: Atom) -> Bool {
     and 2 * number.exact.top() <= number.exact.bottom()
 }
 
+pub spec fn are_apart(images: [Image], lattice: Lattice) -> Bool {
+  not lattice.shortest_repeat() <= too_close and every later in 0..images.size {
+    every earlier in 0..later {
+      not lattice.are_within(too_close, images[earlier].position, images[later].position)
+    }
+  }
+}
+
 // `images` are the atom's positions after merging.
 pub fn check_spacing(atom: Atom, images: [Image], lattice: Lattice) fails Problem {
   // **No atom is crowded.**
-  claim if succeeds and not may_be_disordered(atom) {
-    not lattice.shortest_repeat() <= too_close and every later in 0..images.size {
-      every earlier in 0..later {
-        not lattice.are_within(too_close, images[earlier].position, images[later].position)
-      }
-    }
-  }
+  claim if succeeds and not may_be_disordered(atom) { are_apart(images, lattice) }
 
   // Disorder is modeled by sites that are close together, and are never filled at once.
   if atom.occupancy is some(value) and value.kind is :given {
     occupancy = read_number(value).exact
     if occupancy.numerator.mul_int(2).compare(occupancy.denominator) <= 0 { return }
   }
+
+  check_apart(atom, images, lattice)
+}
+
+// The same for sites that are all filled at once, whatever the atom's occupancy.
+pub fn check_apart(atom: Atom, images: [Image], lattice: Lattice) fails Problem {
+  claim if succeeds { are_apart(images, lattice) }
 
   // No tolerance could merge these.
   repeat = lattice.shortest_repeat()

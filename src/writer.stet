@@ -1,4 +1,4 @@
-// Writes a complete cell as a CIF data block.
+// Writes a complete or ordered cell as a CIF data block.
 
 import ./expansion { Expansion, Site }
 import ./position { places }
