@@ -1,9 +1,17 @@
-// Reads a CIF file, and writes the complete cell of each structure in it to standard output.
+// Reads a CIF file, and writes each structure's complete or ordered cell to standard output.
 #include <inttypes.h>
 #include <stdio.h>
 #include <stdlib.h>
+#include <string.h>
 
 #include "cif.h"
+
+typedef struct {
+  const char *path;
+  double tolerance;
+  bool is_ordered;
+  cif_ChoiceSlice keep;
+} Options;
 
 static void *need(void *memory) {
   if (!memory) {
@@ -66,7 +74,8 @@ static bool write_cells(const cif_UnitCell *cells, size_t count) {
 }
 
 // Writes nothing unless every structure can be expanded, and has a name of its own.
-static bool expand_all(const char *path, const cif_Document *document, double tolerance) {
+static bool expand_all(const cif_Document *document, const Options *options) {
+  const char *path = options->path;
   int64_t block_count = cif_Document_block_count(document);
   cif_UnitCell *cells = need(calloc((size_t)block_count + 1, sizeof *cells));
   size_t count = 0;
@@ -78,7 +87,10 @@ static bool expand_all(const char *path, const cif_Document *document, double to
   for (int64_t block = 0; block < block_count; block++) {
     if (!cif_Document_lists_atoms(document, block).ok) continue;  // Only a bad index fails.
 
-    cif_UnitCellOrProblem cell = cif_Document_expand(document, block, tolerance);
+    cif_UnitCellOrProblem cell =
+        options->is_ordered
+            ? cif_Document_expand_ordered(document, block, options->tolerance, options->keep)
+            : cif_Document_expand(document, block, options->tolerance);
     if (cell.kind == cif_UnitCellOrProblem_ok) {
       cells[count++] = cell.ok;
     } else {
@@ -104,26 +116,61 @@ static bool parse_double(const char *text, double *number) {
   return end != text && *end == '\0';
 }
 
-int main(int argc, char **argv) {
-  double tolerance = 0.01;
-  if (argc != 2 && !(argc == 3 && parse_double(argv[2], &tolerance))) {
-    fputs("usage: expand_cell FILE [TOLERANCE_IN_ANGSTROMS]\n", stderr);
-    return 2;
+static bool parse_choice(const char *text, cif_Choice *choice) {
+  const char *equals = strchr(text, '=');
+  if (!equals) return false;
+  choice->assembly = (cif_Bytes){(const uint8_t *)text, (size_t)(equals - text)};
+  choice->group = (cif_Bytes){(const uint8_t *)equals + 1, strlen(equals + 1)};
+  return true;
+}
+
+// Returns false if the arguments are malformed. `choices` has room for one for each argument.
+static bool parse_options(int argc, char **argv, cif_Choice *choices, Options *options) {
+  *options = (Options){.tolerance = 0.01, .keep = {choices, 0}};
+  int at = 1;
+  for (; at < argc && strncmp(argv[at], "--", 2) == 0; at++) {
+    if (strcmp(argv[at], "--keep") == 0) {
+      if (++at == argc || !parse_choice(argv[at], &choices[options->keep.size++])) return false;
+    } else if (strcmp(argv[at], "--ordered") != 0) {
+      return false;
+    }
+    options->is_ordered = true;
   }
 
-  const char *path = argv[1];
+  if (at >= argc) return false;
+  options->path = argv[at++];
+  return at == argc || (at + 1 == argc && parse_double(argv[at], &options->tolerance));
+}
+
+static bool expand_file(const Options *options) {
   size_t size;
-  uint8_t *bytes = read_file(path, &size);
-  if (!bytes) return 1;
+  uint8_t *bytes = read_file(options->path, &size);
+  if (!bytes) return false;
 
   cif_DocumentOrProblem document = cif_Document_read((cif_Bytes){bytes, size});
   free(bytes);
   if (document.kind == cif_DocumentOrProblem_failed) {
-    report(path, &document.failed);
-    return 1;
+    report(options->path, &document.failed);
+    return false;
   }
 
-  bool is_ok = expand_all(path, &document.ok, tolerance);
+  bool is_ok = expand_all(&document.ok, options);
   cif_drop_Document(&document.ok);
-  return is_ok ? 0 : 1;
+  return is_ok;
+}
+
+int main(int argc, char **argv) {
+  cif_Choice *choices = need(calloc((size_t)argc + 1, sizeof *choices));
+  Options options;
+  int status = 2;
+  if (parse_options(argc, argv, choices, &options)) {
+    status = expand_file(&options) ? 0 : 1;
+  } else {
+    fputs("usage: expand_cell [--ordered] [--keep ASSEMBLY=GROUP]... "
+          "FILE [TOLERANCE_IN_ANGSTROMS]\n",
+          stderr);
+  }
+
+  free(choices);
+  return status;
 }

@@ -113,9 +113,45 @@ static void test_wrong_crystals(void) {
   EXPECT(refusal_of("-x,y,z") == cif_ProblemKind_crowded_atom);
 }
 
+static void test_ordered_cell(void) {
+  cif_DocumentOrProblem read = read_text(
+      "data_a _cell_length_a 4 _cell_length_b 5 _cell_length_c 6 _space_group_name_H-M_alt P1\n"
+      "loop_ _atom_site_label _atom_site_fract_x _atom_site_fract_y _atom_site_fract_z\n"
+      "_atom_site_occupancy _atom_site_disorder_assembly _atom_site_disorder_group\n"
+      "O1 0.1 0 0 0.7(1) A 1 O2 0.2 0 0 0.4(1) A 2\n");
+  EXPECT(read.kind == cif_DocumentOrProblem_ok);
+
+  cif_Choice keep[] = {
+      {.assembly = {(const uint8_t *)"A", 1}, .group = {(const uint8_t *)"2", 1}},
+      {.assembly = {(const uint8_t *)"A", 1}, .group = {(const uint8_t *)"\xff", 1}},
+  };
+  cif_UnitCellOrProblem cell = cif_Document_expand_ordered(&read.ok, 0, 0.01, (cif_ChoiceSlice){0});
+  EXPECT(cell.kind == cif_UnitCellOrProblem_failed);
+  EXPECT(cell.failed.kind == cif_ProblemKind_ambiguous_disorder);
+  cif_drop_Problem(&cell.failed);
+
+  cell = cif_Document_expand_ordered(&read.ok, 0, 0.01, (cif_ChoiceSlice){keep, 2});
+  EXPECT(cell.kind == cif_UnitCellOrProblem_failed);
+  EXPECT(cell.failed.kind == cif_ProblemKind_no_such_group);
+  cif_drop_Problem(&cell.failed);
+
+  cell = cif_Document_expand_ordered(&read.ok, 0, 0.01, (cif_ChoiceSlice){keep, 1});
+  EXPECT(cell.kind == cif_UnitCellOrProblem_ok);
+  cif_drop_Document(&read.ok);
+
+  cif_SiteSlice sites = cif_UnitCell_sites(&cell.ok);
+  EXPECT(sites.size == 1);
+  const cif_Site *site = &sites.data[0];
+  EXPECT(site->disorder_assembly.is_some && TEXT_IS(site->disorder_assembly.value, "A"));
+  EXPECT(site->disorder_group.is_some && TEXT_IS(site->disorder_group.value, "2"));
+  EXPECT(site->occupancy.value.value == 1 && !site->occupancy.value.uncertainty.is_some);
+  cif_drop_UnitCell(&cell.ok);
+}
+
 int main(void) {
   test_values_and_uncertainties();
   test_short_row();
   test_unit_cell();
   test_wrong_crystals();
+  test_ordered_cell();
 }

@@ -77,6 +77,38 @@ class Caller(unittest.TestCase):
             if repeats:
                 self.assertIn(f": data_{repeats[0]} has the same name", errors)
 
+    def test_an_ordered_cell_can_be_asked_for(self):
+        def labels(*options, text=sample("disordered")):
+            status, output, errors = run(*options, "/dev/stdin", "0.01", text=text)
+            self.assertEqual((status, errors), (0, ""))
+            return " ".join(row[0] for row in rows(output))
+
+        kept = "Cl1_1 Cl1_2 Cl1_3 Cl1_4 O1B_1 O1B_2 O1B_3 O1B_4 C1_1 C1_2 N1_1 N1_2 O9_1 O9_2 O9_3 O9_4"
+        self.assertEqual(len(labels().split()), 24)
+        self.assertEqual(labels("--ordered"), kept)
+        for more in [[], ["--keep", "A=1"], ["--ordered"]]:
+            self.assertEqual(labels("--keep", "A=1", *more), kept.replace("O1B", "O1A"))
+
+        unnamed = sample("disordered").replace(" A ", " . ").replace(" B ", " . ")
+        self.assertEqual(labels("--keep", ".=2", "--keep", ".=-1", text=unnamed), kept)
+        odd = sample("disordered").replace(" A 1", " A é=1")
+        self.assertEqual(labels("--keep", "A=é=1", text=odd), kept.replace("O1B", "O1A"))
+
+    def test_a_choice_has_to_be_in_every_structure(self):
+        text = sample("disordered") + sample("quartz")
+        message = "/dev/stdin: can't keep A=1, since data_quartz has no such group\n"
+        self.assertEqual(run("--keep", "A=1", "/dev/stdin", text=text), (1, "", message))
+        for choice in [b"A=3", b"a=1", b"A=", b"\xff=1"]:
+            status, output, errors = run("--keep", choice, "samples/disordered.cif")
+            self.assertEqual((status, output), (1, ""))
+            self.assertIn(choice.decode(errors="replace"), errors)
+
+    def test_a_malformed_option_exits_with_2(self):
+        lines = ["--keep A FILE", "--keep FILE", "--keep", "--keep A=1", "--ordered", "--order FILE"]
+        for line in lines + ["--keep=A=1 FILE", "FILE --ordered", "--ordered FILE 0.01 0.01"]:
+            arguments = line.replace("FILE", "samples/disordered.cif").split()
+            self.assertEqual(run(*arguments)[:2], (2, ""), line)
+
     def test_other_failures(self):
         self.assertEqual(run("/dev/stdin"), (1, "", "/dev/stdin: no data block lists atoms\n"))
         self.assertEqual(run("absent.cif"), (1, "", "absent.cif: No such file or directory\n"))
