@@ -1,0 +1,137 @@
+"""Compares the C caller's ordered cells with a slow, plain model of the rules in NOTES.md."""
+
+import itertools
+import random
+import time
+import unittest
+from fractions import Fraction
+
+from test_expand_cell import rows, run
+from test_model import CUBIC, FIRST_FORMULA_LINE, apply, cif_file, coordinate, crystal, distance, faults, model
+
+
+class Refused(Exception):
+    """Its arguments are the ways that the report may begin."""
+
+
+def disordered_file(lengths, angles, formulas, atoms):
+    """Each atom has three coordinates, an occupancy, an assembly and a group."""
+    tags = "_occupancy _atom_site_disorder_assembly _atom_site_disorder_group"
+    return cif_file(lengths, angles, formulas, atoms).replace("_occupancy", tags)
+
+
+def share(atoms):
+    return sum(Fraction(1 if atom[3] in ("?", ".") else atom[3]) for atom in atoms) / len(atoms)
+
+
+def ordered_model(lengths, angles, formulas, atoms, tolerance, keep):
+    """Returns the atom's row and the formula's row of each site that's kept from a group."""
+    sites = list(model(lengths, angles, formulas, atoms, tolerance))
+    reports = list(faults(lengths, angles, formulas, [atom[:4] for atom in atoms], tolerance))
+
+    def apart(one, other):
+        return distance(lengths, angles, one, other)
+
+    def at(row):
+        return f"/dev/stdin:{FIRST_FORMULA_LINE + len(formulas) + row}:1:"
+
+    def sites_of_copies(members):
+        taken = []
+        for formula in formulas:
+            copy = [[round(part, 15) % 1 for part in apply(formula, atoms[row - 1][:3])] for row in members]
+            if all(apart(one, other) >= 1.5 for one in copy for other in taken):
+                taken += copy
+                for row, place in zip(members, copy):
+                    yield next(site for site in sites if site[2] == row and apart(site[0], place) <= tolerance)
+
+    assemblies = {}
+    for row, (*_, assembly, group) in enumerate(atoms, 1):
+        if group not in ("?", ".", "0"):
+            assemblies.setdefault(assembly.replace("?", "."), {}).setdefault(group, []).append(row)
+    reports += [f"/dev/stdin: can't keep {a}={g}," for a, g in keep if g not in assemblies.get(a, {})]
+
+    kept = {}
+    for assembly, groups in assemblies.items():
+        chosen = [group for group in groups if (assembly, group) in keep]
+        if not chosen:
+            shares = {group: share([atoms[row - 1] for row in members]) for group, members in groups.items()}
+            if sum(shares.values()) > Fraction("1.05"):
+                first = min(min(members) for members in groups.values())
+                reports.append(f"{at(first)} the groups of assembly {assembly} ({', '.join(groups)})")
+                continue
+            chosen = [max(shares, key=shares.get)]
+
+        for group in chosen:
+            every_site = (site for site in sites if site[2] in groups[group])
+            for place, _, row, formula_row in sites_of_copies(groups[group]) if group[0] == "-" else every_site:
+                kept[row, formula_row] = place
+
+    for one, other in itertools.combinations(kept, 2):
+        if one[0] == other[0] and apart(kept[one], kept[other]) < 0.1:
+            reports.append(f"{at(one[0])} two sites of A{one[0]} ")
+
+    if reports:
+        raise Refused(*reports)
+    return set(kept)
+
+
+def records(output):
+    """Returns each site's values by their tags, without those that are `?` or `.`."""
+    tags = [line.removeprefix("_atom_site_") for line in output.splitlines() if line.startswith("_atom_site_")]
+    return [{tag: word for tag, word in zip(tags, row) if word not in ("?", ".")} for row in rows(output)]
+
+
+def made_up_atom(rng):
+    place = [rng.choice([coordinate(rng), f"{rng.uniform(-0.2, 0.2):.4f}"]) for _ in range(3)]
+    occupancy = rng.choice(["0.1", "0.2", "0.15", "0.35", "0.35", "0.5", "0.5", "0.55", "?"])
+    return (*place, occupancy, rng.choice("AAAAa.?"), rng.choice(["1", "2", "-1", "-1", "-1", "-2", "0", "."]))
+
+
+class OrderingModel(unittest.TestCase):
+    def compare(self, structure, atoms, tolerance, keep):
+        """Returns the report, which is empty if the structure was accepted."""
+        text = disordered_file(*structure, atoms)
+        options = [word for choice in keep for word in ("--keep", "=".join(choice))]
+        status, output, errors = run("--ordered", *options, "/dev/stdin", str(tolerance), text=text)
+        context = f"{options} {tolerance}\n{text}\n{errors}"
+        try:
+            kept = ordered_model(*structure, atoms, tolerance, keep)
+        except Refused as refused:
+            self.assertEqual((status, output), (1, ""), context)
+            self.assertTrue(errors.startswith(refused.args), context)
+            return errors
+
+        expected = []
+        for site in records(run("/dev/stdin", str(tolerance), text=text)[1]):
+            if site.get("disorder_group", "0") == "0":
+                expected.append(site)
+            elif (int(site["origin_row"]), int(site["origin_formula_row"])) in kept:
+                expected.append({**site, "occupancy": "1"})
+        self.assertEqual((status, records(output), errors), (0, expected, ""), context)
+        return errors
+
+    def test_made_up_structures(self):
+        reports = []
+        for seed in range(200):
+            rng = random.Random(seed)
+            atoms = [made_up_atom(rng) for _ in range(rng.randint(1, 7))]
+            keep = [rng.choice(atoms)[4:] for _ in range(rng.choice([0, 0, 0, 1, 2]))]
+            reports.append(self.compare(crystal(seed % 50), atoms, rng.choice([0, 0.01, 0.11, 0.4, 0.9]), keep))
+
+        self.assertGreater(reports.count(""), 100)
+        for words in ["can't keep", "the groups of assembly", "two sites of"]:
+            self.assertIn(words, "".join(reports))
+
+    def test_a_large_group_whose_copies_are_all_kept(self):
+        rng = random.Random(0)
+        places = ([f"{middle + rng.uniform(-0.02, 0.02):.5f}" for middle in (0.04, 0.11, 0.19)] for _ in range(500))
+        text = disordered_file([100] * 3, [90] * 3, CUBIC, [(*place, "0.5", "A", "-1") for place in places])
+
+        def seconds(*options):
+            start = time.monotonic()
+            status, output, _ = run(*options, "/dev/stdin", text=text)
+            self.assertEqual((status, len(rows(output))), (0, 500 * 192))
+            return time.monotonic() - start
+
+        # It takes about twice as long, and this rules out trying the 4.6 billion pairs of positions.
+        self.assertLess(seconds("--ordered"), 15 * seconds())
