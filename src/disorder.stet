@@ -1,7 +1,7 @@
 // Chooses among the groups of atoms that a file lists as alternatives.
 
 import ./atoms { Atom }
-import ./fraction { Fraction, sum_of }
+import ./fraction { Fraction, Ratio, exceeds_what_is_less, plain_sum, sum_of }
 import ./number { read_number }
 import ./problem { Problem }
 import ./tokens { given_text }
@@ -26,9 +26,47 @@ fn Choice.names(self, name: GroupName) -> Bool {
 // `atoms` are in the order that they're listed.
 pub data Group { name: GroupName, atoms: List<Atom> } where not atoms.is_empty()
 
+fn Group.is_named(self, choices: [Choice]) -> Bool { choices.any(choice => choice.names(@name)) }
+
+spec fn Group.is_from(self, atoms: [Atom]) -> Bool {
+  opaque
+
+  identical(@atoms, atoms.filter(atom => group_of(atom) == some(@name)))
+}
+
+spec fn are_rivals_named(groups: [Group], choices: [Choice]) -> Bool {
+  every one in groups {
+    every other in groups {
+      one.name.assembly != other.name.assembly or one.name == other.name or one.is_named(choices)
+    }
+  }
+}
+
 // Returns the groups to keep.
 pub fn choose_groups(block_name: Str, atoms: [Atom], choices: [Choice]) -> List<Group>
     fails Problem {
+  // **One group of each assembly.** Every assembly keeps a group, and any two were both named.
+  claim if succeeds {
+    every atom in atoms {
+      if group_of(atom) is some(name) {
+        any kept in result { kept.name.assembly == name.assembly }
+      }
+    }
+  }
+
+  claim if succeeds { are_rivals_named(result, choices) }
+
+  // Each choice is kept, and a kept group has all its atoms.
+  claim if succeeds {
+    every choice in choices {
+      any kept in result { choice.names(kept.name) }
+    }
+  }
+
+  claim if succeeds {
+    every kept in result { kept.is_from(atoms) }
+  }
+
   groups = groups_in(atoms)
   for choice in choices {
     if groups.any(group => choice.names(group.name)) { continue }
@@ -40,9 +78,28 @@ pub fn choose_groups(block_name: Str, atoms: [Atom], choices: [Choice]) -> List<
     }
   }
 
+  assemblies = groups.group_by(group => group.name.assembly)
   var kept = List<Group>()
-  for _, assembly in groups.group_by(group => group.name.assembly) {
-    kept.append(choose_in_assembly(assembly, choices))
+  for assembly, members in assemblies {
+    invariant every group in kept { group.is_from(atoms) and not _rest.has(group.name.assembly) }
+    invariant are_rivals_named(kept, choices)
+    invariant every group in groups {
+      _rest.has(group.name.assembly)
+        or any other in kept { other.name.assembly == group.name.assembly }
+    }
+
+    invariant every group in groups {
+      _rest.has(group.name.assembly)
+        or not group.is_named(choices)
+        or any other in kept { other.name == group.name }
+    }
+
+    prove identical(members, groups.filter(group => group.name.assembly == assembly))
+    prove every group in members { group.is_from(atoms) }
+    chosen = choose_in_assembly(members, choices)
+    prove every group in chosen { group.is_from(atoms) and group.name.assembly == assembly }
+    prove are_rivals_named(chosen, choices)
+    kept.append(chosen)
   }
 
   kept
@@ -50,8 +107,19 @@ pub fn choose_groups(block_name: Str, atoms: [Atom], choices: [Choice]) -> List<
 
 // Returns every group, in the order of their first atoms.
 fn groups_in(atoms: [Atom]) -> List<Group> {
+  claim every atom in atoms {
+    if group_of(atom) is some(name) {
+      any group in result { group.name == name }
+    }
+  }
+
+  claim every group in result { group.is_from(atoms) }
+
   var groups = List<Group>()
   for key, members in atoms.group_by(atom => group_of(atom)) {
+    invariant every group in groups { group.is_from(atoms) }
+
+    prove identical(members, atoms.filter(atom => group_of(atom) == key))
     if key is some(name) { groups.push(Group { name, atoms: members }) }
   }
 
@@ -60,11 +128,27 @@ fn groups_in(atoms: [Atom]) -> List<Group> {
 
 fn choose_in_assembly(groups: [Group], choices: [Choice]) -> List<Group> fails Problem {
   require not groups.is_empty()
+  claim if succeeds {
+    every kept in result {
+      any group in groups { identical(group, kept) }
+    }
+  }
 
-  named = groups.filter(group => choices.any(choice => choice.names(group.name)))
+  claim if groups.any(group => group.is_named(choices)) {
+    succeeds and identical(result, groups.filter(group => group.is_named(choices)))
+  } else if shares_of(groups) returns shares {
+    succeeds == are_alternatives(shares)
+      and if succeeds {
+        result.size == 1 and identical(result[0], groups[first_largest(shares)])
+      }
+  } else {
+    fails
+  }
+
+  named = groups.filter(group => group.is_named(choices))
   if not named.is_empty() { return named }
 
-  shares = groups.map(group => group.share())
+  shares = shares_of(groups)
   if not are_alternatives(shares) {
     fail Problem.at(
       groups[0].atoms[0].location,
@@ -78,31 +162,62 @@ fn choose_in_assembly(groups: [Group], choices: [Choice]) -> List<Group> fails P
   [groups[first_largest(shares)]]
 }
 
+fn shares_of(groups: [Group]) -> List<Fraction> fails Problem { groups.map(group => group.share()) }
+
 // Returns the mean of the atoms' occupancies, with a missing one counting as 1.
 fn Group.share(self) -> Fraction fails Problem {
-  occupancies = @atoms.map(atom => {
-    if atom.occupancy is some(value) and value.kind is :given {
-      read_number(value).exact
-    } else {
-      Fraction.whole(1)
-    }
-  })
+  claim if succeeds {
+    result.ratio().times(@atoms.size).equals(plain_sum(@atoms.map(atom => occupancy_of(atom))))
+  }
 
-  sum_of(occupancies).over(Fraction.whole(@atoms.size)) else panic("a group has atoms")
+  total = sum_of(@atoms.map(atom => occupancy_of(atom)))
+  total.over(Fraction.whole(@atoms.size)) else panic("a group has atoms")
+}
+
+fn occupancy_of(atom: Atom) -> Fraction fails Problem {
+  if atom.occupancy is some(value) and value.kind is :given {
+    read_number(value).exact
+  } else {
+    Fraction.whole(1)
+  }
 }
 
 // Alternatives add up to at most 1, and rounded occupancies may make that 1.05.
 fn are_alternatives(shares: [Fraction]) -> Bool {
-  not sum_of(shares).times(100).exceeds(Fraction.whole(105))
+  claim result == (100 * plain_sum(shares).top <= 105 * plain_sum(shares).bottom)
+
+  total = sum_of(shares)
+  proof equals_have_one_limit(total.ratio(), plain_sum(shares))
+  not total.times(100).exceeds(Fraction.whole(105))
+}
+
+proof fn equals_have_one_limit(one: Ratio, other: Ratio) {
+  require one.equals(other), one.bottom > 0, other.bottom > 0
+  claim (100 * one.top <= 105 * one.bottom) == (100 * other.top <= 105 * other.bottom)
+
+  prove (105 * one.bottom - 100 * one.top) * other.bottom
+    == (105 * other.bottom - 100 * other.top) * one.bottom
 }
 
 fn first_largest(shares: [Fraction]) -> Size {
   require not shares.is_empty()
   claim result < shares.size
+  claim every share in shares { not share.is_above(shares[result]) }
+  claim every share in shares[..result] { shares[result].is_above(share) }
 
   var best = 0
   for index, share in shares {
-    if share.exceeds(shares[best]) { best = index }
+    invariant every done in 0..index { not shares[done].is_above(shares[best]) }
+    invariant best <= index and best < shares.size
+    invariant every done in 0..best { shares[best].is_above(shares[done]) }
+
+    if share.exceeds(shares[best]) {
+      prove every done in 0..index { share.is_above(shares[done]) } by {
+        exceeds_what_is_less(share, shares[best], shares[done])
+      }
+
+      best = index
+    }
   }
 
   best

@@ -24,6 +24,8 @@ pub spec fn Ratio.over(self, other: Ratio) -> Ratio {
   Ratio { top: @top * other.bottom, bottom: @bottom * other.top }
 }
 
+pub spec fn Ratio.equals(self, other: Ratio) -> Bool { @top * other.bottom == other.top * @bottom }
+
 pub spec fn Fraction.ratio(self) -> Ratio { Ratio { top: @top(), bottom: @bottom() } }
 
 pub fn Fraction.whole(number: Int) -> Fraction {
@@ -45,11 +47,22 @@ pub fn Fraction.plus(self, other: Fraction) -> Fraction {
   }
 }
 
+pub spec fn plain_sum(terms: [Fraction]) -> Ratio {
+  claim result.bottom > 0
+
+  last = terms.last() else return Ratio { top: 0, bottom: 1 }
+  plain_sum(terms[..terms.size - 1]).plus(last.ratio())
+}
+
 // The denominator only grows for a term whose own doesn't divide it, so that a long sum of decimals
 // stays short.
 pub fn sum_of(terms: [Fraction]) -> Fraction {
+  claim result.ratio().equals(plain_sum(terms))
+
   var total = Fraction.whole(0)
-  for term in terms {
+  for index, term in terms {
+    invariant total.ratio().equals(plain_sum(terms[..index]))
+
     division =
       total.denominator.div_rem_floor(term.denominator) else panic("a denominator is positive")
     if division.remainder.is_zero() {
@@ -62,8 +75,19 @@ pub fn sum_of(terms: [Fraction]) -> Fraction {
   total
 }
 
+pub spec fn Fraction.is_above(self, other: Fraction) -> Bool {
+  @top() * other.bottom() > other.top() * @bottom()
+}
+
 pub fn Fraction.exceeds(self, other: Fraction) -> Bool {
+  claim result == @is_above(other)
+
   @numerator.mul(other.denominator).compare(other.numerator.mul(@denominator)) > 0
+}
+
+pub proof fn exceeds_what_is_less(high: Fraction, middle: Fraction, low: Fraction) {
+  require high.is_above(middle) and not low.is_above(middle)
+  claim high.is_above(low)
 }
 
 pub fn Fraction.times(self, factor: Int) -> Fraction {
