@@ -95,6 +95,13 @@ export fn Document.expand(self, block: Int, tolerance: F64) -> UnitCell fails Pr
 // that `keep` doesn't name add up to more than 1.05, or if an atom's kept sites are crowded.
 export fn Document.expand_ordered(self, block: Int, tolerance: F64, keep: [Choice]) -> UnitCell
     fails Problem {
+  // This carries the claims of `order_block` as far as the sites that the caller gets.
+  claim succeeds
+    == (0 <= block < @blocks.size and order_block(@blocks[block], tolerance, keep) succeeds)
+  claim if succeeds {
+    identical(result.sites(), order_block(@blocks[block], tolerance, keep).sites)
+  }
+
   UnitCell { expansion: order_block(@block(block), tolerance, keep) }
 }
 

@@ -35,6 +35,7 @@ spec fn overlap(points: [Point], one: Formula, other: Formula, lattice: Lattice)
 // Says for each formula whether its copy of the group is kept.
 pub fn kept_copies(group: Group, formulas: [Formula], lattice: Lattice) -> List<Bool> {
   claim result.size == formulas.size
+  claim if not formulas.is_empty() { result[0] }
   claim if group.name.group.starts_with("-") {
     result == copies_apart(group.atoms.map(atom => atom.point), formulas, lattice)
   } else {

@@ -51,6 +51,11 @@ pub fn expand_block(block: Block, angstroms: F64) -> Expansion fails Problem {
   // **A list that fits.**
   claim if succeeds { all_fit(read_symmetry(block), read_cell(block).lattice) }
 
+  // An ordered cell is worked out from these.
+  claim if succeeds {
+    identical(result.atoms, read_atoms(block)) and identical(result.cell, read_cell(block))
+  }
+
   // A site belongs to one listed atom, so none can stand in for another atom's.
   claim if succeeds {
     every site in result.sites { 1 <= site.origin.row <= read_atoms(block).size }

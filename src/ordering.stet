@@ -1,16 +1,17 @@
 // Builds an ordered cell, which is one arrangement of a disordered structure.
 
+import ./atoms { Atom }
 import ./blocks { Block }
 import ./copies { kept_copies }
 import ./disorder { Choice, choose_groups, group_of }
 import ./expansion { Expansion, Site, expand_block }
 import ./formula { Formula, Point }
-import ./images { Image, images_of, place }
+import ./images { Image, exact_place, images_of, place }
 import ./lattice { Tolerance }
 import ./number { Measurement }
 import ./problem { Problem }
-import ./spacing { check_apart }
-import ./symmetry { ListedFormula, read_symmetry }
+import ./spacing { are_apart, check_apart }
+import ./symmetry { read_symmetry }
 import ./tokens { Value }
 
 // What becomes of a listed atom's sites. One in a group keeps those from these rows of the
@@ -18,21 +19,24 @@ import ./tokens { Value }
 type Fate = unchanged | ordered(List<Size>)
 
 pub fn order_block(block: Block, angstroms: F64, choices: [Choice]) -> Expansion fails Problem {
+  // **Ordering only leaves sites out.**
+  claim if succeeds {
+    expand_block(block, angstroms) returns complete
+      and fates_in(block, complete, angstroms, choices) returns fates
+      and identical(result.sites, after_fates(complete.sites, fates))
+  }
+
+  // No site of an atom in no group is lost or changed.
+  claim if succeeds {
+    expand_block(block, angstroms) returns complete and every site in complete.sites {
+      if complete.atoms.get(site.origin.row - 1) is some(atom) and group_of(atom) is none {
+        any kept in result.sites { identical(kept, site) }
+      }
+    }
+  }
+
   var expansion = expand_block(block, angstroms)
-  symmetry = read_symmetry(block)
-  formulas = symmetry.map(listed => listed.formula)
-  tolerance = Tolerance(expansion.cell.lattice, angstroms)
-
-  groups = choose_groups(block.name, expansion.atoms, choices)
-  copies = Map.of(groups, group => (group.name, kept_copies(group, formulas, tolerance.lattice)))
-  fates = expansion.atoms.map(atom => {
-    name = group_of(atom) else return Fate.unchanged
-    is_kept = copies.get(name) else return Fate.ordered([])
-    images = kept_images(atom.point, formulas, is_kept, tolerance)
-    check_apart(atom, images, tolerance.lattice)
-    Fate.ordered(images.map(image => symmetry[image.formula].row))
-  })
-
+  fates = fates_in(block, expansion, angstroms, choices)
   expansion.sites = ordered_sites(take expansion.sites, fates)
 
   // The writer spells a site's occupancy as its atom does.
@@ -45,33 +49,158 @@ pub fn order_block(block: Block, angstroms: F64, choices: [Choice]) -> Expansion
   expansion
 }
 
+// Returns the fate of each atom that the block lists.
+fn fates_in(block: Block, complete: Expansion, angstroms: F64, choices: [Choice]) -> List<Fate>
+    fails Problem {
+  claim if succeeds {
+    result.size == complete.atoms.size and every index, atom in complete.atoms {
+      (result[index] is :unchanged) == (group_of(atom) is none)
+    }
+  }
+
+  // An atom in a group keeps some sites just when that group is chosen.
+  claim if succeeds {
+    choose_groups(block.name, complete.atoms, choices) returns chosen
+      and every index, atom in complete.atoms {
+        if result[index] is :ordered(rows) {
+          rows.is_empty() == not any group in chosen { group_of(atom) == some(group.name) }
+        }
+      }
+  }
+
+  symmetry = read_symmetry(block)
+  formulas = symmetry.map(listed => listed.formula)
+  tolerance = Tolerance(complete.cell.lattice, angstroms)
+  groups = choose_groups(block.name, complete.atoms, choices)
+  copies = Map.of(groups, group => (group.name, kept_copies(group, formulas, tolerance.lattice)))
+  prove every group in groups { copies.has(group.name) }
+  prove every name, is_kept in copies {
+    is_kept.size == formulas.size and is_kept[0] and any group in groups { group.name == name }
+  }
+
+  complete.atoms.map(atom => {
+    name = group_of(atom) else return Fate.unchanged
+    is_kept = copies.get(name) else return Fate.ordered([])
+    images = kept_images(atom, formulas, is_kept, tolerance)
+    prove not images.is_empty()
+    Fate.ordered(images.map(image => symmetry[image.formula].row))
+  })
+}
+
 // Returns the images that the kept copies of an atom have, or were merged into.
 fn kept_images(
-  point: Point,
+  atom: Atom,
   formulas: [Formula],
   is_kept: [Bool],
   tolerance: Tolerance,
-) -> List<Image> {
+) -> List<Image> fails Problem {
   require is_kept.size == formulas.size
 
-  images = images_of(point, formulas, tolerance)
+  // **Whole copies.** Each kept copy has a site, which is its own if it has one.
+  claim if succeeds {
+    every index, formula in formulas {
+      if is_kept[index] {
+        any image in result { stands_for(image, atom.point, index, formula, tolerance) }
+      }
+    }
+  }
+
+  claim if succeeds {
+    every image in images_of(atom.point, formulas, tolerance) {
+      if is_kept[image.formula] { result.has(image) }
+    }
+  }
+
+  claim if succeeds and is_kept.first() == some(true) { not result.is_empty() }
+
+  // No other site is kept.
+  claim if succeeds {
+    every image in result {
+      image.formula < formulas.size and any index, formula in formulas {
+        is_kept[index] and stands_for(image, atom.point, index, formula, tolerance)
+      }
+    }
+  }
+
+  // **No atom is crowded.**
+  claim if succeeds { are_apart(result, tolerance.lattice) }
+
+  images = images_of(atom.point, formulas, tolerance)
   var needed = Set<Size>()
   for index, formula in formulas {
+    invariant every done in 0..index {
+      if is_kept[done] {
+        any image in images {
+          needed.has(image.formula)
+            and stands_for(image, atom.point, done, formulas[done], tolerance)
+        }
+      }
+    }
+
+    invariant every image in images {
+      if image.formula < index and is_kept[image.formula] { needed.has(image.formula) }
+    }
+
+    invariant every image in images {
+      if needed.has(image.formula) {
+        any done in 0..index {
+          is_kept[done] and stands_for(image, atom.point, done, formulas[done], tolerance)
+        }
+      }
+    }
+
     if not is_kept[index] { continue }
     if images.any(image => image.formula == index) {
       needed.add(index)
     } else {
-      position = place(point, formula)
+      position = place(atom.point, formula)
       merged = images.first_where(image => tolerance.covers(image.position, position))
         else panic("a position that has no image was merged into one")
       needed.add(merged.formula)
     }
   }
 
-  images.filter(image => needed.has(image.formula))
+  kept = images.filter(image => needed.has(image.formula))
+  check_apart(atom, kept, tolerance.lattice)
+  kept
+}
+
+// Says whether the image is from the formula at `index`, or is within the tolerance of its
+// position.
+spec fn stands_for(
+  image: Image,
+  point: Point,
+  index: Int,
+  formula: Formula,
+  tolerance: Tolerance,
+) -> Bool {
+  image.formula == index
+    or tolerance.lattice.are_within(
+      tolerance.angstroms,
+      image.position,
+      exact_place(point, formula),
+    )
+}
+
+// The sites that are kept, in their order, with an occupancy of 1 for those in a group.
+spec fn after_fates(sites: [Site], fates: [Fate]) -> [Site] {
+  sites
+    .filter(site => {
+      not (fates.get(site.origin.row - 1) is some(:ordered(rows))
+        and not rows.has(site.origin.formula_row))
+    })
+    .map(site => {
+      if fates.get(site.origin.row - 1) is some(:ordered(_)) {
+        Site { ..site, occupancy: Measurement { value: 1.0, uncertainty: none } }
+      } else {
+        site
+      }
+    })
 }
 
 fn ordered_sites(take sites: List<Site>, fates: [Fate]) -> List<Site> {
+  claim identical(result, after_fates(old sites, fates))
+
   sites.retain(site => {
     match fate_of(site, fates) {
       :unchanged => true
