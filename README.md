@@ -8,14 +8,41 @@ A CIF file lists a few atoms, and formulas such as `-x, y+1/2, z` that generate 
     cc -O2 -iquote out hosts/c/expand_cell.c out/cif_rt.c out/libcif.a -pthread -o out/expand_cell
     out/expand_cell samples/quartz.cif > out/quartz_cell.cif
 
-`expand_cell FILE [TOLERANCE]` is a small caller. It writes the complete cell of each structure in FILE, or else says what's wrong as `FILE:LINE:COLUMN: message` and exits with 1. It refuses a file in which two structures have the same name, in any case. The tolerance is in ångströms, and is 0.01 unless you give one.
+`expand_cell [--ordered] [--keep ASSEMBLY=GROUP]... FILE [TOLERANCE]` is a small caller. It writes the complete or ordered cell of each structure in FILE, or else says what's wrong as `FILE:LINE:COLUMN: message` and exits with 1. A malformed option exits with 2. It refuses a file in which two structures have the same name, in any case. The tolerance is in ångströms, and is 0.01 unless you give one.
 
-What it writes is CIF in the group P 1, with a row for every atom. Each has a label of its own, the listed atom's type and occupancy, its coordinates and their uncertainties (`_atom_site_fract_x_su` and so on), and its origin:
+What it writes is CIF in the group P 1, with a row for every atom. Each has a label of its own, the listed atom's type, occupancy, disorder assembly and disorder group, its coordinates and their uncertainties (`_atom_site_fract_x_su` and so on), and its origin:
 
 | Column | What it holds |
 |-|-|
 | `_atom_site_origin_label`, `_atom_site_origin_row` | The listed atom that it came from, and that atom's row |
 | `_atom_site_origin_formula`, `_atom_site_origin_formula_row` | The formula that put it there, and that formula's row |
+
+## One arrangement of a disordered structure
+Many files list alternative positions for part of a molecule, and tell them apart by `_atom_site_disorder_assembly` and `_atom_site_disorder_group`. The complete cell has them all. An ordered cell has one arrangement. In samples/disordered.cif, each row ends with an occupancy, an assembly and a group:
+
+    Cl1 0.25 0.1 0.3 1 . .
+    O1A 0.40 0.15 0.33 0.38(1) A 1
+    O1B 0.38 0.19 0.30 0.62(1) A 2
+    C1 0.04 0.01 0 0.5 B -1
+    N1 0.18 0.05 0 0.5 B -1
+    O9 0.7 0.3 0.1 0.25 . .
+
+| Command | Sites of Cl1 | O1A | O1B | C1 | N1 | O9 |
+|-|-|-|-|-|-|-|
+| `out/expand_cell samples/disordered.cif` | 4 | 4 | 4 | 4 | 4 | 4 |
+| `out/expand_cell --ordered samples/disordered.cif` | 4 | 0 | 4 | 2 | 2 | 4 |
+| `out/expand_cell --keep A=1 samples/disordered.cif` | 4 | 4 | 0 | 2 | 2 | 4 |
+
+- **Groups.** An atom is in no group if its group is absent, `?`, `.` or `0`. Groups with no assembly are in one named `.`. Names match as exact text.
+- **Choosing.** Each assembly keeps the group with the largest share, or the first listed in a tie. A share is the mean of the listed atoms' occupancies, with a missing one counting as 1. If `--keep` names any of an assembly's groups, just those are kept instead. It implies `--ordered`, splits at its first `=`, and applies to every structure in the file.
+- **Copies.** A group whose name begins with `-` overlaps its own copies, which are where each formula puts all its atoms. The listed copy comes first, and then the rest in the formulas' order. Each is kept unless it comes less than 1.5 Å from one that's already kept. So C1_3, which is 0.67 Å from C1_1 across an edge, is left out, and N1_3 goes with it. Where a kept copy's position had merged, the first site within the tolerance is kept.
+- **Occupancy.** Each site kept from a group gets an occupancy of `1`, as in `O1B_1 0.38 0.19 0.3 1 A 2 O1B 3 x,y,z 1`. Nothing else changes, so the labels' numbers may have gaps.
+
+An ordered cell has these limits:
+- Partly occupied atoms in no group stay as they are, such as O9 here, or Mg and Fe on one site.
+- 1.5 Å is a rule of thumb, and different groups aren't compared.
+- One arrangement needn't have the crystal's average composition.
+- Order the original file. A complete cell that's been written out is in P 1, so all of a `-` group's copies then count as one, and stay.
 
 ## What's refused
 Expanding a block fails if it would give a wrong crystal in one of these ways:
@@ -29,6 +56,14 @@ Expanding a block fails if it would give a wrong crystal in one of these ways:
 These checks have two limits:
 - A list that is a complete but smaller group passes, since the group's name isn't looked up.
 - An atom whose occupancy is 0.5 or less can still come out several times. It's exempt, since disorder is modeled that way.
+
+An ordered cell is refused whenever the complete one is, and in these cases too:
+
+| `cif_ProblemKind_…` | What's wrong | Where it's reported |
+|-|-|-|
+| `no_such_group` | The caller names a group that the structure doesn't have | Nowhere in the file |
+| `ambiguous_disorder` | The caller names none of an assembly's groups, and their shares add up to more than 1.05, so they aren't all alternatives | The label of the assembly's first atom in a group |
+| `crowded_atom` | The sites kept of an atom in a group are crowded. They're fully occupied, so they aren't exempt | The atom's label |
 
 ## Call it from C
 ```c
@@ -67,14 +102,21 @@ int main(void) {
   cif_drop_UnitCell(&cell.ok);
 }
 ```
+For an ordered cell, call this in place of `cif_Document_expand`. Pass `(cif_ChoiceSlice){0}` to name no group.
+```c
+cif_Choice keep = {.assembly = {(const uint8_t *)"A", 1}, .group = {(const uint8_t *)"1", 1}};
+cif_UnitCellOrProblem cell = cif_Document_expand_ordered(&document.ok, 0, 0.01, (cif_ChoiceSlice){&keep, 1});
+```
 `cif_UnitCell_write` returns the text of the file. Before you join several, `cif_Document_check_names` checks that their names differ. `cif_Document_values` returns the values of any tag, and `cif_measurement` reads one as a number with its uncertainty. out/cif.h describes every call.
 
 Text that comes back has no zero byte after it. A bad file gives a `cif_Problem`. Running out of memory, or passing a tag that isn't UTF-8, aborts the process unless the call is inside `cif_TRY`. Leave a call a little over 1 MiB of stack.
 
-5,000 atoms under 192 formulas make 960,000 sites in about 5 seconds and 350 MB. Checking that a list of 192 is complete takes about 3 ms. The time grows with the square of the number of formulas, or with its cube if they're all pure translations, of which 1,000 take under a second. Reading takes about 160 bytes for each value in the file.
+5,000 atoms under 192 formulas make 960,000 sites in about 5 seconds and 420 MB. Checking that a list of 192 is complete takes about 3 ms. The time grows with the square of the number of formulas, or with its cube if they're all pure translations, of which 1,000 take under a second. Reading takes about 160 bytes for each value in the file.
+
+Ordering a `-` group of 100 atoms under 192 formulas adds about 0.1 s, and ordering all of those 5,000 atoms doubles their time. It's much slower in a long cell that's nearly flat, with opposite faces under 3 Å apart.
 
 ## What's proved
-These hold for the sites that `cif_UnitCell_sites` returns, whenever a block is expanded:
+These hold for the sites that `cif_UnitCell_sites` returns, whenever `cif_Document_expand` gives a complete cell:
 - **Exact formulas.** A coordinate such as `0.251` is read as that very fraction, and each part of a formula as the exact sum of its written terms, so `1/3` is a third. Each site is where the formula in its origin puts the atom in its origin, moved into the cell by whole edges and rounded once to 15 places. Its double is those 15 digits divided by 10^15.
 - **One cell.** Each of those doubles is at least 0 and less than 1.
 - **No atom is lost.** Every row of the table of atoms has sites of its own, and the first is where it's listed. Every listed formula either gives it a site, or puts it within the caller's tolerance of one of its own sites. So different listed atoms never merge.
@@ -84,6 +126,15 @@ These hold for the sites that `cif_UnitCell_sites` returns, whenever a block is 
 - **A complete list.** Any listed formula, followed by itself or any other, gives a listed formula or `x, y, z`, with each shift within 0.002 in exact fractions. The check passes every list that's complete.
 - **A list that fits.** Every listed formula has passed the 1% test for each of the six lengths, in the block's own cell. That test's arithmetic, which is in doubles, is only tested.
 - **Either spelling.** If a tag that's used is there both with a dot and without, the two have the same values, or the one that's ignored has nothing but `?` and `.`.
+
+These hold for the sites of an ordered cell, given which group each atom is in:
+- **Ordering only leaves sites out.** There's an ordered cell only if there's a complete one. It has some of those sites, in the same order, with nothing changed but an occupancy of 1 for those in a group. No site of an atom in no group is lost.
+- **One group of each assembly.** Each assembly has a chosen group, and has several only if the caller named them all. Every group that the caller names is chosen. An atom of a group that isn't chosen has no site.
+
+These hold for single steps of ordering. That each step is given the right atoms and formulas, and that its answer picks the right sites, is only tested:
+- **Shares.** A share is the exact mean of the occupancies that were found. Where the caller names no group, the first with the largest share is chosen, and an assembly is refused just when its shares add up to more than 1.05.
+- **Whole copies.** A `-` group's copy is left out just when it's less than 1.5 Å from an earlier kept one, and any other group keeps every copy. That the distance is the true one to the nearest copy in any cell is only tested. Each kept copy of an atom has a site, which is its own or is within the tolerance, and each kept site stands for a kept copy in that way.
+- **No atom is crowded.** The sites kept of an atom in a group pass the test on crowding above, whatever its listed occupancy.
 
 These hold for `cif_Document_read`, given the tags, values and keywords that the text is split into:
 - **No short rows.** A file is never accepted if any table's values don't fill its last row. When one is refused for a short row, the place is the first value of the first such row. Once a table is reached, only text that can't be split is reported ahead of its short row.
@@ -99,8 +150,10 @@ Every index and sum in src/ is proved to be in range too, apart from counters of
 - Finding a column by its tag, in any case and either spelling, and which tags hold the formulas. Where they're listed under both names, the proofs cover `_space_group_symop_operation_xyz`, and that the other list has to match it is only tested.
 - Which blocks list atoms, by `cif_Document_lists_atoms`, and whether their names differ.
 - Reading a cell's lengths and angles as doubles, turning them into edges, and the limit on the tolerance.
-- Uncertainties, and each site's own label, type and occupancy. The order of the sites too, apart from each atom's first.
+- Uncertainties, and each site's own label, type, occupancy, assembly and group. The order of the sites too, apart from each atom's first.
+- Which group an atom is in, that the groups are taken in their listed order, and that a merged position keeps the first of several sites.
+- That a file with no assembly or group is written the same, ordered or not.
 - **The file tells the truth.** Nothing is proved about writing it. Tests read it back, and compare each site and its origin.
 - The C caller.
 
-test/hosts.sh runs the C programs under the address sanitizer, and compares the output with a plain model in Python. The samples were written by hand, and no other crystallography program has checked the output.
+test/hosts.sh runs the C programs under the address sanitizer, and compares the output with plain models in Python. The samples were written by hand, and no other crystallography program has checked the output.
