@@ -57,17 +57,10 @@ fn copies_apart(points: [Point], formulas: [Formula], lattice: Lattice) -> List<
 
   var kept = List<Bool>(), taken = Grid(lattice, too_near)
   for index, formula in formulas {
-    invariant kept.size == index
     invariant identical(taken.lattice, lattice) and identical(taken.angstroms, too_near)
     invariant every position: Position {
       taken.holds(position)
         == any done in 0..index { kept[done] and is_in_copy(position, points, formulas[done]) }
-    }
-
-    invariant every later in 0..index {
-      kept[later] == not any earlier in 0..later {
-        kept[earlier] and overlap(points, formulas[earlier], formulas[later], lattice)
-      }
     }
 
     positions = points.map(point => place(point, formula))

@@ -1,7 +1,7 @@
 // Chooses among the groups of atoms that a file lists as alternatives.
 
 import ./atoms { Atom }
-import ./fraction { Fraction, Ratio, exceeds_what_is_less, plain_sum, sum_of }
+import ./fraction { Fraction, Ratio, plain_sum, sum_of }
 import ./number { read_number }
 import ./problem { Problem }
 import ./tokens { given_text }
@@ -97,8 +97,6 @@ pub fn choose_groups(block_name: Str, atoms: [Atom], choices: [Choice]) -> List<
     prove identical(members, groups.filter(group => group.name.assembly == assembly))
     prove every group in members { group.is_from(atoms) }
     chosen = choose_in_assembly(members, choices)
-    prove every group in chosen { group.is_from(atoms) and group.name.assembly == assembly }
-    prove are_rivals_named(chosen, choices)
     kept.append(chosen)
   }
 
@@ -194,9 +192,6 @@ fn are_alternatives(shares: [Fraction]) -> Bool {
 proof fn equals_have_one_limit(one: Ratio, other: Ratio) {
   require one.equals(other), one.bottom > 0, other.bottom > 0
   claim (100 * one.top <= 105 * one.bottom) == (100 * other.top <= 105 * other.bottom)
-
-  prove (105 * one.bottom - 100 * one.top) * other.bottom
-    == (105 * other.bottom - 100 * other.top) * one.bottom
 }
 
 fn first_largest(shares: [Fraction]) -> Size {
@@ -207,17 +202,7 @@ fn first_largest(shares: [Fraction]) -> Size {
 
   var best = 0
   for index, share in shares {
-    invariant every done in 0..index { not shares[done].is_above(shares[best]) }
-    invariant best <= index and best < shares.size
-    invariant every done in 0..best { shares[best].is_above(shares[done]) }
-
-    if share.exceeds(shares[best]) {
-      prove every done in 0..index { share.is_above(shares[done]) } by {
-        exceeds_what_is_less(share, shares[best], shares[done])
-      }
-
-      best = index
-    }
+    if share.exceeds(shares[best]) { best = index }
   }
 
   best

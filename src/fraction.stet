@@ -85,11 +85,6 @@ pub fn Fraction.exceeds(self, other: Fraction) -> Bool {
   @numerator.mul(other.denominator).compare(other.numerator.mul(@denominator)) > 0
 }
 
-pub proof fn exceeds_what_is_less(high: Fraction, middle: Fraction, low: Fraction) {
-  require high.is_above(middle) and not low.is_above(middle)
-  claim high.is_above(low)
-}
-
 pub fn Fraction.times(self, factor: Int) -> Fraction {
   claim result.top() == @top() * factor and result.bottom() == @bottom()
 

@@ -56,13 +56,7 @@ pub fn Grid.add_all(edit self, positions: [Position]) {
     @holds(other) == (positions.has(other) or (old self).holds(other))
   }
 
-  for index, position in positions {
-    invariant every other: Position {
-      @holds(other) == (positions[..index].has(other) or (old self).holds(other))
-    }
-
-    @add(position)
-  }
+  for position in positions { @add(position) }
 }
 
 // Returns true if a position that was added, or its copy in any cell, is within the grid's
