@@ -33,7 +33,7 @@
 - A block lists atoms if it gives any atom's label, type or coordinate. One with only Cartesian coordinates is refused and not skipped. A template's row of `?` isn't an atom.
 - An atom whose position is `?` or `.`, or that's flagged as a dummy site, is refused and not skipped. An angle that's left out is 90 degrees. A table with no labels uses the type symbols.
 - Only the cell and each atom's label, type, occupancy, position, assembly and group are carried into the output. Displacement parameters and all other tags aren't.
-- A column of assemblies or groups has to be in the table of atoms, unless it has only `?` and `.`. Whether it's written goes by the sites that are written.
+- A column of assemblies or groups has to be in the table of atoms, unless it has only `?` and `.`. Whether it's written goes by the sites that are written. A name such as `-1` is written without quotes.
 - An assembly of `?` is the one named `.`. In quotes, `'?'` and `'.'` are names. Only the very text `0` means no group, so `00` and `-0` are groups.
 - Copies of a group are compared where their formulas put them, before any merging. A copy isn't compared with itself in another cell.
 - `expand_cell` takes its options before FILE, in any order. Anything else there that begins with `--` is malformed. Either side of `--keep`'s `=` may be empty, as a name in a file may.

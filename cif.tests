@@ -532,7 +532,7 @@ test "each site has its atom's assembly and group" {
 }
 
 test "a column on disorder is written unless it has only ? and ." {
-  (ending, columns) = each(("? 0", "0"), ("A .", "A"), (". -1", "'-1'"), ("'.' '?'", "'.' '?'"))
+  (ending, columns) = each(("? 0", "0"), ("A .", "A"), (". -1", "-1"), ("'.' '?'", "'.' '?'"))
   expect written(with_every_ending(ending)).contains("\nCl1_1 0.25 0.1 0.3 1 {columns} Cl1 1 ")
 }
 

@@ -78,8 +78,8 @@ fn Field.text_for(self, site: Site, expansion: Expansion) -> Text? {
     :fract_z_su => "{try site.position[2].uncertainty}"
     // This is a number, `?` or `.`, and quotes would make it text.
     :occupancy => (try atom.occupancy).text
-    :disorder_assembly => spell(try atom.disorder_assembly)
-    :disorder_group => spell(try atom.disorder_group)
+    :disorder_assembly => spell_name(try atom.disorder_assembly)
+    :disorder_group => spell_name(try atom.disorder_group)
     :origin_label => quote(site.origin.label)
     :origin_row => "{site.origin.row}"
     :origin_formula => quote(site.origin.formula)
@@ -91,6 +91,11 @@ fn coordinate_text(coordinate: F64) -> Text { coordinate.to_fixed(places).withou
 
 fn spell(value: Value) -> Text {
   if value.kind is :given { quote(value.text) } else { value.text }
+}
+
+// Other programs read a group such as -1 as a number, and quotes would make it text.
+fn spell_name(value: Value) -> Text {
+  if value.text.to_int() is none { spell(value) } else { value.text }
 }
 
 // Returns a token that reads back as `text`.
