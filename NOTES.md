@@ -1,6 +1,6 @@
 # Notes
 ## Open questions
-- **Does a column of nothing but `0` name a group?** Such atoms are in no group, and a file that names none is to give its old output. But a column is to be written unless it has only `?` and `.`. Here it's written.
+- **Should too few places be refused?** Rounding to N places can bring two sites of one atom closer than the tolerance or 0.1 Å, or even write them the same, as 3 places does to 0.0004 and 0.9996. Every site is to be written, and merging those would go against SPEC.md. So here the rules on distances (3, 4, 9 and 12) go by the cell's own sites, and every N from 3 to 15 writes them all.
 
 ## What must always hold
 1. **Exact formulas.** An atom is where its formula puts it, worked out in exact fractions and rounded only once, at the end.
@@ -16,11 +16,13 @@
 11. **One group of each assembly.** Where the caller names groups of an assembly, just those are kept, and one that isn't there is refused. Otherwise exactly one is kept: the one whose listed atoms have the largest exact mean occupancy, or the first listed in a tie. If those means add up to more than 1.05, the block is refused instead.
 12. **Whole copies.** A kept group keeps all its sites, unless its name begins with `-`. Then its copies are taken in the formulas' order, with the listed one first. Every kept copy is whole, and a copy is left out just when it's less than 1.5 Å from a kept one of the same group.
 13. **No disorder, no change.** A file that names no assembly or group gives the same bytes, ordered or not, as it would without those columns.
+14. **Chosen places.** Written to N places, every coordinate has exactly N, and each site is as near to its true place in the crystal as N places allow. Nothing else in the text changes. An N that isn't from 3 to 15 is refused.
 
 ## Other rules
-- A coordinate that's halfway between two values of the 15th place is rounded to the even one.
+- A coordinate that's halfway between two values of its last place is rounded to the even one. That's the 15th place, unless the caller chooses another.
+- By rule 1, N places are rounded from the exact coordinate, and not from its 15 places. By rule 2, one that would round up to 1 is written as 0, so 0.99996 is `0.0000` at four places.
 - Positions merge if their distance, worked out in doubles, is at most the tolerance. So a distance that equals the tolerance on paper can round either way.
-- Distances are measured between positions as they're written, to 15 places. So two that would be written the same merge even at a tolerance of 0.
+- Distances are measured between positions rounded to 15 places, however many are written. So two that are the same to 15 places merge even at a tolerance of 0.
 - When positions merge, the first one stays and isn't averaged. The listed position is always first, even if the file leaves out `x, y, z`, whose row is then given as 0.
 - The tolerance has to be below half the least distance between the cell's opposite faces.
 - A cell whose angles are within a billionth of a degree of flat is refused.
@@ -33,10 +35,11 @@
 - A block lists atoms if it gives any atom's label, type or coordinate. One with only Cartesian coordinates is refused and not skipped. A template's row of `?` isn't an atom.
 - An atom whose position is `?` or `.`, or that's flagged as a dummy site, is refused and not skipped. An angle that's left out is 90 degrees. A table with no labels uses the type symbols.
 - Only the cell and each atom's label, type, occupancy, position, assembly and group are carried into the output. Displacement parameters and all other tags aren't.
-- A column of assemblies or groups has to be in the table of atoms, unless it has only `?` and `.`. Whether it's written goes by the sites that are written. A name such as `-1` is written without quotes.
+- A column of assemblies or groups names nothing only if it has nothing but `?` and `.`. Any other has to be in the table of atoms, and is written, even a column of nothing but `0`. Whether it's written goes by the sites that are written. A name such as `-1` is written without quotes.
 - An assembly of `?` is the one named `.`. In quotes, `'?'` and `'.'` are names. Only the very text `0` means no group, so `00` and `-0` are groups.
 - Copies of a group are compared where their formulas put them, before any merging. A copy isn't compared with itself in another cell.
 - `expand_cell` takes its options before FILE, in any order. Anything else there that begins with `--` is malformed. Either side of `--keep`'s `=` may be empty, as a name in a file may.
+- `--places` may have leading zeros, as in `04`. A malformed one exits with 2 even if a good one follows it.
 - A number has at most 2,048 characters, which is CIF's longest line, and an exponent of at most 2,048 either way. It has to fit in a double.
 - The syntax is CIF 1.1, with lines of any length. Save frames, and CIF 2.0's lists and triple quotes, are refused. A table may have no rows, and a block may not have a tag twice.
 - Two blocks may have the same name, but `expand_cell` refuses a file in which two that list atoms do. Names match in any case, for letters outside ASCII too.
