@@ -33,11 +33,18 @@ pub fn wrap(exact: Fraction) -> Coordinate {
     or (result == 0 and 2 * (steps_per_edge * exact.bottom() - wanted) <= exact.bottom())
   claim result == nearest_step(exact.top(), exact.bottom())
 
-  scaled = exact.remainder().mul_int(steps_per_edge)
+  wrap_to(exact, steps_per_edge)
+}
+
+// The same, along an edge that has `step_count` steps.
+pub fn wrap_to(exact: Fraction, step_count: Int) -> Int {
+  require step_count > 0
+
+  scaled = exact.remainder().mul_int(step_count)
   steps = scaled.div_rounded(exact.denominator, :half_even)?.to_int()
     else panic("a fraction of an edge is at most an edge")
 
-  if steps == steps_per_edge { 0 } else { steps }
+  if steps == step_count { 0 } else { steps }
 }
 
 // The difference of two coordinates, give or take a whole edge, that's nearest to 0.

@@ -1,0 +1,15 @@
+// Coordinates that are written to a chosen number of decimal places.
+
+import ./fraction { Fraction }
+import ./position { wrap_to }
+
+export const min_places = 3
+export const max_places = 15
+
+pub type Places = Int where min_places <= it <= max_places
+
+// Moves an exact coordinate into the cell, and spells it to that many places. One that would round
+// up to 1 is written as 0, which is the same place in the crystal.
+pub fn rounded_text(exact: Fraction, places: Places) -> Text {
+  "0.{wrap_to(exact, 10.pow(places)).zero_pad(places)}"
+}
