@@ -10,6 +10,7 @@ import ./src/cell { CellParameters }
 import ./src/disorder { Choice }
 import ./src/number { Measurement, read_measurement }
 import ./src/ordering { order_block }
+import ./src/places { check_places }
 import ./src/problem { Problem }
 import ./src/tokens { Value }
 import ./src/writer { write_block }
@@ -113,7 +114,14 @@ export fn UnitCell.sites(self) -> [Site] { @expansion.sites }
 
 // Returns a CIF data block that lists every atom with its origin. Blocks with different names can
 // be joined into one file, and `check_names` says whether a document's are.
-export fn UnitCell.write(self) -> Text { write_block(@expansion) }
+export fn UnitCell.write(self) -> Text { write_block(@expansion, none) }
+
+// Returns the same text as `write`, but with exactly `places` decimal places in each coordinate. It
+// fails unless that's from 3 to 15. The exact coordinate is rounded, and a tie goes to the even
+// digit. One that would round up to 1 is written as 0.
+export fn UnitCell.write_rounded(self, places: Int) -> Text fails Problem {
+  write_block(@expansion, check_places(places))
+}
 
 fn Document.block(self, index: Int) -> read Block fails Problem {
   @blocks.get(index)

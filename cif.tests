@@ -671,3 +671,72 @@ test "only a group's sites get an occupancy, in a file that has none" {
   expect cell.write().ends_with("\nC_1 0 0 0 1 1 C 1 x,y,z 1\nO_1 0 0 0 ? . O 2 x,y,z 1\n")
   expect_to_read_back(cell)
 }
+
+// Returns the lines above the first row of atoms, and the rows.
+fn split_at_rows(output: Str) -> (Text, List<Text>) {
+  (above, rest) = output.cut_text("_atom_site_origin_formula_row\n")
+  rows = rest else panic("the output has a table of atoms")
+  (above, rows.lines().map(row => "{row}"))
+}
+
+fn rounded_rows(file: [u8], places: Int, block: Int = 0) -> List<Text> {
+  split_at_rows(Document.read(file).expand(block, 0.01).write_rounded(places)).1
+}
+
+test "quartz is written to five places" {
+  (above, rows) = split_at_rows(Document.read(quartz).expand(0, 0.01).write_rounded(5))
+  expect above == split_at_rows(written(quartz)).0 and rows.size == 9
+  expect rows[0] == "Si1_1 Si 0.46970 0.00000 0.66670 0.0001 ? ? Si1 1 'x, y, z' 1"
+  expect rows[1] == "Si1_2 Si 0.00000 0.46970 0.33337 ? 0.0001 ? Si1 1 '-y, x-y, z+2/3' 2"
+  expect rows[4].starts_with("O1_2 O 0.73310 0.14660 0.45247 0.0002 0.00036055512754639893 ")
+}
+
+test "quartz is written to the fewest places and the most" {
+  expect rounded_rows(quartz, 3)[3].starts_with("O1_1 O 0.414 0.267 0.786 ")
+  expect rounded_rows(quartz, 3)[5].starts_with("O1_3 O 0.853 0.586 0.119 ")
+  expect rounded_rows(quartz, 15)[1]
+    .starts_with("Si1_2 Si 0.000000000000000 0.469700000000000 0.333366666666667 ")
+}
+
+test "rock salt is written to four places" {
+  rows = rounded_rows(salt, 4, block: 1)
+  expect rows.size == 8 and rows[1] == "Na1_2 Na+ 0.0000 0.5000 0.5000 1 Na1 1 x,y+1/2,z+1/2 49"
+}
+
+test "the disordered sample is written to four places, complete or ordered" {
+  complete = rounded_rows(disordered, 4)
+  expect complete.size == 24
+  expect complete.has("O1B_1 0.3800 0.1900 0.3000 0.62(1) A 2 O1B 3 x,y,z 1")
+
+  (_, kept) = split_at_rows(ordered(disordered, [choice("A", "1")]).write_rounded(4))
+  expect kept.size == 16 and kept.has("O1A_1 0.4000 0.1500 0.3300 1 A 1 O1A 2 x,y,z 1")
+}
+
+test "any other number of places is refused" {
+  places = each(2, 16, 0, -4, Int.min_value(), Int.max_value())
+  expect rounded_rows(quartz, places) fails Problem(problem)
+    and problem.kind == :bad_places
+    and problem.location is none
+    and problem.message == "coordinates can have 3 to 15 places, but not {places}"
+}
+
+test "a site is rounded once from its own formula, wherever the identity is" {
+  // To 15 places, the second site's x is 0.1235 and its y is 0.5865.
+  formula = "1/3-x,-y,-z"
+  file = cubic_file(
+    each(formula, "{formula} x,y,z", "x,y,z {formula}"),
+    "C 0.20983333333333333334 0.41349999999999999999 0.0004",
+  )
+
+  rows = rounded_rows(file, 3)
+  expect rows[0].starts_with("C_1 0.210 0.413 0.000 ")
+  expect rows[1].starts_with("C_2 0.123 0.587 0.000 ")
+}
+
+test "sites that round to the same place are both written, and read back" {
+  file = cubic_file("x,y,z -x,y,z", half_atom("0.0004 0 0")).replace("_a 10", "_a 20")
+  output = Document.read(file).expand(0, 0.01).write_rounded(3)
+  expect split_at_rows(output).1
+    == ["C_1 0.000 0.000 0.000 0.5 C 1 x,y,z 1", "C_2 0.000 0.000 0.000 0.5 C 1 '-x,y,z' 2"]
+  expect sites_of(output, 0.01).map(site => site.origin.label) == ["C_1", "C_2"]
+}

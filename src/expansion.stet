@@ -41,8 +41,14 @@ pub data Site {
   disorder_group: Text?,
 }
 
-// `atoms` are those that the block lists.
-pub data Expansion { name: Text, cell: Cell, atoms: List<Atom>, sites: List<Site> }
+// `atoms` and `symmetry` are those that the block lists.
+pub data Expansion {
+  name: Text,
+  cell: Cell,
+  atoms: List<Atom>,
+  symmetry: List<ListedFormula>,
+  sites: List<Site>,
+}
 
 pub fn expand_block(block: Block, angstroms: F64) -> Expansion fails Problem {
   // **A complete list.**
@@ -109,7 +115,7 @@ pub fn expand_block(block: Block, angstroms: F64) -> Expansion fails Problem {
     sites.append(added)
   }
 
-  Expansion { name: block.name, cell, atoms, sites }
+  Expansion { name: block.name, cell, atoms, symmetry, sites }
 }
 
 // Returns the sites of the listed atom in `row`. `count` is how many sites have had its label.

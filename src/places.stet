@@ -2,11 +2,20 @@
 
 import ./fraction { Fraction }
 import ./position { wrap_to }
+import ./problem { Problem }
 
 export const min_places = 3
 export const max_places = 15
 
 pub type Places = Int where min_places <= it <= max_places
+
+pub fn check_places(places: Int) -> Places fails Problem {
+  Places.of(places) else fail Problem {
+    kind: :bad_places,
+    location: none,
+    message: "coordinates can have {min_places} to {max_places} places, but not {places}",
+  }
+}
 
 // Moves an exact coordinate into the cell, and spells it to that many places. One that would round
 // up to 1 is written as 0, which is the same place in the crystal.

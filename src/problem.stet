@@ -40,6 +40,8 @@ pub type ProblemKind =
   // An assembly's shares add up to more than 1.05, and the caller chose none of its groups. The
   // location is the label of its first atom in a group.
   | ambiguous_disorder
+  // The caller asked for fewer than 3 decimal places, or more than 15.
+  | bad_places
 
 // The location is none if the fault is in an argument, and not in the file.
 pub data Problem { kind: ProblemKind, location: Location?, message: Text }

@@ -1,7 +1,8 @@
 // Writes a complete or ordered cell as a CIF data block.
 
 import ./expansion { Expansion, Site }
-import ./position { places }
+import ./places { Places, rounded_text }
+import ./position
 import ./tokens { Value }
 
 // The group is P 1, so that a reader doesn't apply the symmetry a second time.
@@ -17,7 +18,8 @@ const no_symmetry = """
 
   """
 
-pub fn write_block(expansion: Expansion) -> Text {
+// Unless `places` is given, a coordinate has 15, less its trailing zeros.
+pub fn write_block(expansion: Expansion, places: Places?) -> Text {
   var out = "data_{expansion.name}\n"
   for (tag, value) in expansion.cell.written { out.add("{tag} {value}\n") }
   out.add(no_symmetry)
@@ -29,7 +31,7 @@ pub fn write_block(expansion: Expansion) -> Text {
   out.add("loop_\n")
   for field in fields { out.add("_atom_site_{field.name}\n") }
   for site in expansion.sites {
-    out.add(fields.map(field => field.text_for(site, expansion) else "?").join(" "))
+    out.add(fields.map(field => field.text_for(site, expansion, places) else "?").join(" "))
     out.add("\n")
   }
 
@@ -60,19 +62,19 @@ fn Field.is_needed_by(self, site: Site, expansion: Expansion) -> Bool {
   match self {
     :disorder_assembly => site.disorder_assembly is not none
     :disorder_group => site.disorder_group is not none
-    else => @text_for(site, expansion) is not none
+    else => @text_for(site, expansion, none) is not none
   }
 }
 
 // Returns none if the site has no such value.
-fn Field.text_for(self, site: Site, expansion: Expansion) -> Text? {
+fn Field.text_for(self, site: Site, expansion: Expansion, places: Places?) -> Text? {
   atom = expansion.atoms.get(site.origin.row - 1) else panic("a site's origin is a listed atom")
   match self {
     :label => quote(site.label)
     :type_symbol => spell(try atom.type_symbol)
-    :fract_x => coordinate_text(site.position[0].value)
-    :fract_y => coordinate_text(site.position[1].value)
-    :fract_z => coordinate_text(site.position[2].value)
+    :fract_x => coordinate_text(site, 0, expansion, places)
+    :fract_y => coordinate_text(site, 1, expansion, places)
+    :fract_z => coordinate_text(site, 2, expansion, places)
     :fract_x_su => "{try site.position[0].uncertainty}"
     :fract_y_su => "{try site.position[1].uncertainty}"
     :fract_z_su => "{try site.position[2].uncertainty}"
@@ -87,7 +89,18 @@ fn Field.text_for(self, site: Site, expansion: Expansion) -> Text? {
   }
 }
 
-fn coordinate_text(coordinate: F64) -> Text { coordinate.to_fixed(places).without_trailing_zeros() }
+type Axis = Int where 0 <= it < 3
+
+fn coordinate_text(site: Site, axis: Axis, expansion: Expansion, places: Places?) -> Text {
+  count =
+    places else return site.position[axis].value.to_fixed(position.places).without_trailing_zeros()
+
+  // The site's own coordinate has been rounded already, which can turn a near tie into a tie.
+  atom = expansion.atoms.get(site.origin.row - 1) else panic("a site's origin is a listed atom")
+  listed = expansion.symmetry.first_where(each => each.row == site.origin.formula_row)
+    else panic("a site's origin is a listed formula")
+  rounded_text(listed.formula.parts[axis].apply(atom.point), count)
+}
 
 fn spell(value: Value) -> Text {
   if value.kind is :given { quote(value.text) } else { value.text }

@@ -148,10 +148,37 @@ static void test_ordered_cell(void) {
   cif_drop_UnitCell(&cell.ok);
 }
 
+static void test_chosen_places(void) {
+  cif_DocumentOrProblem read = read_text(
+      "data_a _cell_length_a 4 _cell_length_b 5 _cell_length_c 6 _space_group_name_H-M_alt P1\n"
+      "loop_ _atom_site_label _atom_site_fract_x _atom_site_fract_y _atom_site_fract_z\n"
+      "O1 0.5 0.12345 0.99996\n");
+  EXPECT(read.kind == cif_DocumentOrProblem_ok);
+  cif_UnitCellOrProblem cell = cif_Document_expand(&read.ok, 0, 0.01);
+  EXPECT(cell.kind == cif_UnitCellOrProblem_ok);
+  cif_drop_Document(&read.ok);
+
+  const char *row = "\nO1_1 0.5000 0.1234 0.0000 O1 1 'x, y, z' 0\n";
+  cif_TextOrProblem text = cif_UnitCell_write_rounded(&cell.ok, 4);
+  EXPECT(text.kind == cif_TextOrProblem_ok && text.ok.size > strlen(row));
+  EXPECT(memcmp(text.ok.data + text.ok.size - strlen(row), row, strlen(row)) == 0);
+  cif_drop_Text(&text.ok);
+
+  const int64_t refused[] = {2, 16};
+  for (size_t i = 0; i < 2; i++) {
+    text = cif_UnitCell_write_rounded(&cell.ok, refused[i]);
+    EXPECT(text.kind == cif_TextOrProblem_failed && text.failed.kind == cif_ProblemKind_bad_places);
+    cif_drop_Problem(&text.failed);
+  }
+
+  cif_drop_UnitCell(&cell.ok);
+}
+
 int main(void) {
   test_values_and_uncertainties();
   test_short_row();
   test_unit_cell();
   test_wrong_crystals();
   test_ordered_cell();
+  test_chosen_places();
 }
