@@ -11,6 +11,7 @@ typedef struct {
   double tolerance;
   bool is_ordered;
   cif_ChoiceSlice keep;
+  int64_t places;  // This is 0 unless it's given.
 } Options;
 
 static void *need(void *memory) {
@@ -60,9 +61,11 @@ static void report(const char *path, cif_Problem *problem) {
   cif_drop_Problem(problem);
 }
 
-static bool write_cells(const cif_UnitCell *cells, size_t count) {
+static bool write_cells(const cif_UnitCell *cells, size_t count, int64_t places) {
   for (size_t i = 0; i < count; i++) {
-    cif_Text text = cif_UnitCell_write(&cells[i]);
+    // Only a number of places that parse_places refuses would fail.
+    cif_Text text =
+        places ? cif_UnitCell_write_rounded(&cells[i], places).ok : cif_UnitCell_write(&cells[i]);
     if (i > 0) putchar('\n');
     fwrite(text.data, 1, text.size, stdout);
     cif_drop_Text(&text);
@@ -103,7 +106,7 @@ static bool expand_all(const cif_Document *document, const Options *options) {
     fprintf(stderr, "%s: no data block lists atoms\n", path);
     is_ok = false;
   }
-  is_ok = is_ok && write_cells(cells, count);
+  is_ok = is_ok && write_cells(cells, count, options->places);
 
   for (size_t i = 0; i < count; i++) cif_drop_UnitCell(&cells[i]);
   free(cells);
@@ -124,6 +127,12 @@ static bool parse_choice(const char *text, cif_Choice *choice) {
   return true;
 }
 
+static bool parse_places(const char *text, int64_t *places) {
+  if (text[strspn(text, "0123456789")] != '\0') return false;
+  *places = strtoll(text, NULL, 10);  // No digits give 0, and too many give the largest number.
+  return cif_min_places <= *places && *places <= cif_max_places;
+}
+
 // Returns false if the arguments are malformed. `choices` has room for one for each argument.
 static bool parse_options(int argc, char **argv, cif_Choice *choices, Options *options) {
   *options = (Options){.tolerance = 0.01, .keep = {choices, 0}};
@@ -131,10 +140,14 @@ static bool parse_options(int argc, char **argv, cif_Choice *choices, Options *o
   for (; at < argc && strncmp(argv[at], "--", 2) == 0; at++) {
     if (strcmp(argv[at], "--keep") == 0) {
       if (++at == argc || !parse_choice(argv[at], &choices[options->keep.size++])) return false;
-    } else if (strcmp(argv[at], "--ordered") != 0) {
+      options->is_ordered = true;
+    } else if (strcmp(argv[at], "--ordered") == 0) {
+      options->is_ordered = true;
+    } else if (strcmp(argv[at], "--places") == 0) {
+      if (++at == argc || !parse_places(argv[at], &options->places)) return false;
+    } else {
       return false;
     }
-    options->is_ordered = true;
   }
 
   if (at >= argc) return false;
@@ -166,7 +179,7 @@ int main(int argc, char **argv) {
   if (parse_options(argc, argv, choices, &options)) {
     status = expand_file(&options) ? 0 : 1;
   } else {
-    fputs("usage: expand_cell [--ordered] [--keep ASSEMBLY=GROUP]... "
+    fputs("usage: expand_cell [--ordered] [--keep ASSEMBLY=GROUP]... [--places N] "
           "FILE [TOLERANCE_IN_ANGSTROMS]\n",
           stderr);
   }

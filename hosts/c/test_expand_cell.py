@@ -109,6 +109,39 @@ class Caller(unittest.TestCase):
             arguments = line.replace("FILE", "samples/disordered.cif").split()
             self.assertEqual(run(*arguments)[:2], (2, ""), line)
 
+    def test_the_last_number_of_places_applies_to_every_structure(self):
+        quartz, salt = (run("--places", "4", f"samples/{name}.cif")[1] for name in ["quartz", "salt"])
+        self.assertIn("\nSi1_2 Si 0.0000 0.4697 0.3334 ", quartz)
+        self.assertIn("\nNa1_2 Na+ 0.0000 0.5000 0.5000 1 Na1 1 x,y+1/2,z+1/2 49\n", salt)
+        for line in ["--places 4", "--places 04", "--places 6 --places 4", "--places 3 --places 15 --places 4"]:
+            both = run(*line.split(), "/dev/stdin", "0.01", text=sample("quartz") + sample("salt"))
+            self.assertEqual(both, (0, quartz + "\n" + salt, ""), line)
+
+    def test_places_go_with_the_other_options_in_any_order(self):
+        for lines, count, row in [
+            (["--places 4"], 24, "O1B_1 0.3800 0.1900 0.3000 0.62(1) A 2 O1B 3 x,y,z 1"),
+            (["--places 4 --ordered", "--ordered --places 4"], 16, "O1B_1 0.3800 0.1900 0.3000 1 A 2 O1B 3 x,y,z 1"),
+            (["--places 4 --keep A=1", "--keep A=1 --places 4"], 16, "O1A_1 0.4000 0.1500 0.3300 1 A 1 O1A 2 x,y,z 1"),
+        ]:
+            for line in lines:
+                status, output, errors = run(*line.split(), "samples/disordered.cif")
+                self.assertEqual((status, len(rows(output)), errors), (0, count, ""), line)
+                self.assertIn(row.split(), rows(output), line)
+
+    def test_a_malformed_number_of_places_exits_with_2(self):
+        path = "samples/quartz.cif"
+        numbers = ["2", "16", "-4", "4.0", "four", "", "0", "+4", " 4", "4 ", "0x4", str(2**32 + 4), str(2**64 + 4)]
+        others = [["--places"], ["--places", path], ["--places", "4"], ["--places=4", path], [path, "--places", "4"]]
+        others += [["--places", "2", "--places", "4", path], ["--places", "2", "absent.cif"]]
+        for arguments in [["--places", number, path] for number in numbers] + others:
+            status, output, errors = run(*arguments)
+            self.assertEqual((status, output), (2, ""), arguments)
+            self.assertRegex(errors, r"^usage: .* \[--places N\] FILE")
+
+    def test_a_crowded_atom_is_still_refused_with_places(self):
+        status, output, errors = run("--places", "3", "samples/quartz.cif", "0")
+        self.assertEqual((status, output, errors), (1, "", run("samples/quartz.cif", "0")[2]))
+
     def test_other_failures(self):
         self.assertEqual(run("/dev/stdin"), (1, "", "/dev/stdin: no data block lists atoms\n"))
         self.assertEqual(run("absent.cif"), (1, "", "absent.cif: No such file or directory\n"))
