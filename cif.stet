@@ -120,6 +120,9 @@ export fn UnitCell.write(self) -> Text { write_block(@expansion, none) }
 // fails unless that's from 3 to 15. The exact coordinate is rounded, and a tie goes to the even
 // digit. One that would round up to 1 is written as 0.
 export fn UnitCell.write_rounded(self, places: Int) -> Text fails Problem {
+  claim succeeds == (3 <= places <= 15)
+  claim if fails Problem(problem) { problem.kind == :bad_places }
+
   write_block(@expansion, check_places(places))
 }
 

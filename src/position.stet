@@ -36,9 +36,21 @@ pub fn wrap(exact: Fraction) -> Coordinate {
   wrap_to(exact, steps_per_edge)
 }
 
-// The same, along an edge that has `step_count` steps.
+// Says whether `steps` is inside an edge of `step_count` steps, and within half a step of the exact
+// coordinate's place there. In a tie it has to be even. The edge's far end is the same place as 0.
+pub spec fn is_nearest(steps: Int, exact: Fraction, step_count: Int) -> Bool {
+  wanted = exact.top().floor_mod(exact.bottom()) * step_count
+  twice_off = (2 * (steps * exact.bottom() - wanted)).abs()
+  0 <= steps < step_count
+    and (twice_off < exact.bottom()
+      or (twice_off == exact.bottom() and steps % 2 == 0)
+      or (steps == 0 and 2 * (step_count * exact.bottom() - wanted) <= exact.bottom()))
+}
+
+// Does what `wrap` does, along an edge of `step_count` steps.
 pub fn wrap_to(exact: Fraction, step_count: Int) -> Int {
   require step_count > 0
+  claim is_nearest(result, exact, step_count)
 
   scaled = exact.remainder().mul_int(step_count)
   steps = scaled.div_rounded(exact.denominator, :half_even)?.to_int()
