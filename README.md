@@ -8,7 +8,7 @@ A CIF file lists a few atoms, and formulas such as `-x, y+1/2, z` that generate 
     cc -O2 -iquote out hosts/c/expand_cell.c out/cif_rt.c out/libcif.a -pthread -o out/expand_cell
     out/expand_cell samples/quartz.cif > out/quartz_cell.cif
 
-`expand_cell [--ordered] [--keep ASSEMBLY=GROUP]... FILE [TOLERANCE]` is a small caller. It writes the complete or ordered cell of each structure in FILE, or else says what's wrong as `FILE:LINE:COLUMN: message` and exits with 1. A malformed option exits with 2. It refuses a file in which two structures have the same name, in any case. The tolerance is in ångströms, and is 0.01 unless you give one.
+`expand_cell [--ordered] [--keep ASSEMBLY=GROUP]... [--places N] FILE [TOLERANCE]` is a small caller. It writes the complete or ordered cell of each structure in FILE, or else says what's wrong as `FILE:LINE:COLUMN: message` and exits with 1. A malformed option exits with 2. It refuses a file in which two structures have the same name, in any case. The tolerance is in ångströms, and is 0.01 unless you give one.
 
 What it writes is CIF in the group P 1, with a row for every atom. Each has a label of its own, the listed atom's type, occupancy, disorder assembly and disorder group, its coordinates and their uncertainties (`_atom_site_fract_x_su` and so on), and its origin:
 
@@ -16,6 +16,16 @@ What it writes is CIF in the group P 1, with a row for every atom. Each has a la
 |-|-|
 | `_atom_site_origin_label`, `_atom_site_origin_row` | The listed atom that it came from, and that atom's row |
 | `_atom_site_origin_formula`, `_atom_site_origin_formula_row` | The formula that put it there, and that formula's row |
+
+## Coordinates to a chosen number of places
+A coordinate is written to 15 places, less its trailing zeros. `--places N` gives each one exactly N, from 3 to 15, so `out/expand_cell --places 5 samples/quartz.cif` has these rows:
+
+    Si1_1 Si 0.46970 0.00000 0.66670 0.0001 ? ? Si1 1 'x, y, z' 1
+    Si1_2 Si 0.00000 0.46970 0.33337 ? 0.0001 ? Si1 1 '-y, x-y, z+2/3' 2
+
+- The exact coordinate is rounded once, and a tie goes to the even digit. One that would round up to 1 is written as 0, which is the same place in the crystal. So 0.99996 is `0.0000` at four places.
+- Nothing else in the text changes. The option applies to every structure, complete or ordered, and the last one counts.
+- Sites are merged and checked before this rounding, which moves each by up to half of the last place along each axis. That's 0.01 Å on a 20 Å edge at three places. So two sites can be written closer than the tolerance or 0.1 Å, or even at the same place.
 
 ## One arrangement of a disordered structure
 Many files list alternative positions for part of a molecule, and tell them apart by `_atom_site_disorder_assembly` and `_atom_site_disorder_group`. The complete cell has them all. An ordered cell has one arrangement. In samples/disordered.cif, each row ends with an occupancy, an assembly and a group:
@@ -107,11 +117,11 @@ For an ordered cell, call this in place of `cif_Document_expand`. Pass `(cif_Cho
 cif_Choice keep = {.assembly = {(const uint8_t *)"A", 1}, .group = {(const uint8_t *)"1", 1}};
 cif_UnitCellOrProblem cell = cif_Document_expand_ordered(&document.ok, 0, 0.01, (cif_ChoiceSlice){&keep, 1});
 ```
-`cif_UnitCell_write` returns the text of the file. Before you join several, `cif_Document_check_names` checks that their names differ. `cif_Document_values` returns the values of any tag, and `cif_measurement` reads one as a number with its uncertainty. out/cif.h describes every call.
+`cif_UnitCell_write` returns the text of the file. `cif_UnitCell_write_rounded(&cell.ok, 4)` returns it with coordinates to four places, and fails with `cif_ProblemKind_bad_places` for a number that isn't from 3 to 15. Before you join several, `cif_Document_check_names` checks that their names differ. `cif_Document_values` returns the values of any tag, and `cif_measurement` reads one as a number with its uncertainty. out/cif.h describes every call.
 
 Text that comes back has no zero byte after it. A bad file gives a `cif_Problem`. Running out of memory, or passing a tag that isn't UTF-8, aborts the process unless the call is inside `cif_TRY`. Leave a call a little over 1 MiB of stack.
 
-5,000 atoms under 192 formulas make 960,000 sites in about 5 seconds and 420 MB. Checking that a list of 192 is complete takes about 3 ms. The time grows with the square of the number of formulas, or with its cube if they're all pure translations, of which 1,000 take under a second. Reading takes about 160 bytes for each value in the file.
+5,000 atoms under 192 formulas make 960,000 sites in about 5 seconds and 420 MB. Writing them to chosen places takes about a third longer. Checking that a list of 192 is complete takes about 3 ms. The time grows with the square of the number of formulas, or with its cube if they're all pure translations, of which 1,000 take under a second. Reading takes about 160 bytes for each value in the file.
 
 Ordering a `-` group of 100 atoms under 192 formulas adds about 0.1 s, and ordering all of those 5,000 atoms doubles their time. It's much slower in a long cell that's nearly flat, with opposite faces under 3 Å apart.
 
@@ -136,6 +146,10 @@ These hold for single steps of ordering. That each step is given the right atoms
 - **Whole copies.** A `-` group's copy is left out just when it's less than 1.5 Å from an earlier kept one, and any other group keeps every copy. That the distance is the true one to the nearest copy in any cell is only tested. Each kept copy of an atom has a site, which is its own or is within the tolerance, and each kept site stands for a kept copy in that way.
 - **No atom is crowded.** The sites kept of an atom in a group pass the test on crowding above, whatever its listed occupancy.
 
+These hold for `cif_UnitCell_write_rounded`:
+- It accepts every number of places from 3 to 15, and refuses any other as `bad_places`.
+- **Chosen places.** An exact coordinate is spelled as `0.` and exactly that many digits. No other such digits are nearer to its place in the crystal, and a tie goes to the even one. That each site's own exact coordinates are the ones spelled in its row is only tested.
+
 These hold for `cif_Document_read`, given the tags, values and keywords that the text is split into:
 - **No short rows.** A file is never accepted if any table's values don't fill its last row. When one is refused for a short row, the place is the first value of the first such row. Once a table is reached, only text that can't be split is reported ahead of its short row.
 - As a table is read, each of its values goes to its own row and column of the block. That the block then reaches the caller with those columns is only tested.
@@ -153,7 +167,8 @@ Every index and sum in src/ is proved to be in range too, apart from counters of
 - Uncertainties, and each site's own label, type, occupancy, assembly and group. The order of the sites too, apart from each atom's first.
 - Which group an atom is in, that the groups are taken in their listed order, and that a merged position keeps the first of several sites.
 - That a file with no assembly or group is written the same, ordered or not.
-- **The file tells the truth.** Nothing is proved about writing it. Tests read it back, and compare each site and its origin.
+- **The file tells the truth.** Nothing is proved about writing it, apart from the spelling of a coordinate to chosen places. Tests read it back, and compare each site and its origin.
+- That choosing the places changes nothing but the coordinates.
 - The C caller.
 
 test/hosts.sh runs the C programs under the address sanitizer, and compares the output with plain models in Python. The samples were written by hand, and no other crystallography program has checked the output.
