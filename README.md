@@ -129,7 +129,7 @@ Ordering a `-` group of 100 atoms under 192 formulas adds about 0.1 s, and order
 These hold for the sites that `cif_UnitCell_sites` returns, whenever `cif_Document_expand` gives a complete cell:
 - **Exact formulas.** A coordinate such as `0.251` is read as that very fraction, and each part of a formula as the exact sum of its written terms, so `1/3` is a third. Each site is where the formula in its origin puts the atom in its origin, moved into the cell by whole edges and rounded once to 15 places. Its double is those 15 digits divided by 10^15.
 - **One cell.** Each of those doubles is at least 0 and less than 1.
-- **No atom is lost.** Every row of the table of atoms has sites of its own, and the first is where it's listed. Every listed formula either gives it a site, or puts it within the caller's tolerance of one of its own sites. So different listed atoms never merge.
+- **No atom is lost.** Every listed atom has sites of its own, and the first is where it's listed. Every listed formula either gives the atom a site, or puts it within the caller's tolerance of one of its own sites. So different listed atoms never merge.
 - **No atom is doubled.** No site is within the caller's tolerance of an earlier one from the same listed atom.
 - **Across the cell's edge.** "Within the tolerance" takes the short way along each axis. Moving two positions together never changes whether they merge, even if that puts an edge between them. The distance is worked out in doubles, from the block's own lengths and angles. That it's the true distance in ångströms to the nearest copy is only tested.
 - **No atom is crowded.** Unless an atom's occupancy is 0.5 or less, none of its sites is less than 0.1 Å from an earlier one, measured in that same way and to within a trillionth of an ångström. Finding its occupancy in the table is only tested. So is the search for nearer copies in a cell that's under 0.2 Å thick.
@@ -137,21 +137,21 @@ These hold for the sites that `cif_UnitCell_sites` returns, whenever `cif_Docume
 - **A list that fits.** Every listed formula has passed the 1% test for each of the six lengths, in the block's own cell. That test's arithmetic, which is in doubles, is only tested.
 - **Either spelling.** If a tag that's used is there both with a dot and without, the two have the same values, or the one that's ignored has nothing but `?` and `.`.
 
-These hold for the sites of an ordered cell, given which group each atom is in:
+These hold for the sites of an ordered cell. Finding which group each atom is in is only tested:
 - **Ordering only leaves sites out.** There's an ordered cell only if there's a complete one. It has some of those sites, in the same order, with nothing changed but an occupancy of 1 for those in a group. No site of an atom in no group is lost.
 - **One group of each assembly.** Each assembly has a chosen group, and has several only if the caller named them all. Every group that the caller names is chosen. An atom of a group that isn't chosen has no site.
 
-These hold for single steps of ordering. That each step is given the right atoms and formulas, and that its answer picks the right sites, is only tested:
-- **Shares.** A share is the exact mean of the occupancies that were found. Where the caller names no group, the first with the largest share is chosen, and an assembly is refused just when its shares add up to more than 1.05.
-- **Whole copies.** A `-` group's copy is left out just when it's less than 1.5 Å from an earlier kept one, and any other group keeps every copy. That the distance is the true one to the nearest copy in any cell is only tested. Each kept copy of an atom has a site, which is its own or is within the tolerance, and each kept site stands for a kept copy in that way.
+The next three are proved of single steps of ordering, and joining those steps up is only tested. So it's only tested that a chosen group has the right sites in the finished cell, or any at all:
+- **Shares.** A group's share is the exact mean of its atoms' occupancies, with a missing one counting as 1. Where the caller names none of an assembly's groups, the first with the largest share is chosen, and the assembly is refused just when its shares add up to more than 1.05.
+- **Whole copies.** A `-` group's copy is left out just when it's less than 1.5 Å from an earlier kept one, and any other group keeps every copy. Each atom of a kept copy has a site at its position or within the tolerance of it, and no other site is kept. Measuring the distance between copies is only tested.
 - **No atom is crowded.** The sites kept of an atom in a group pass the test on crowding above, whatever its listed occupancy.
 
 These hold for `cif_UnitCell_write_rounded`:
 - It accepts every number of places from 3 to 15, and refuses any other as `bad_places`.
-- **Chosen places.** An exact coordinate is spelled as `0.` and exactly that many digits. No other such digits are nearer to its place in the crystal, and a tie goes to the even one. That each site's own exact coordinates are the ones spelled in its row is only tested.
+- **Chosen places.** The step that rounds one coordinate to N places gives `0.` and exactly N digits. They're the nearest to its place in the crystal, and a tie goes to the even digit. That every row is written by this step, with the caller's N and the site's own exact coordinates, is only tested.
 
-These hold for `cif_Document_read`, given the tags, values and keywords that the text is split into:
-- **No short rows.** A file is never accepted if any table's values don't fill its last row. When one is refused for a short row, the place is the first value of the first such row. Once a table is reached, only text that can't be split is reported ahead of its short row.
+These hold for `cif_Document_read`, once the text has been split into tags, values and keywords:
+- **No short rows.** A file is never accepted if any table's values don't fill its last row. When one is refused for a short row, the place is the first value of the first such row. If reading gets as far as that table, its short row is what's reported, unless the text can't be split, as when a quote isn't closed.
 - As a table is read, each of its values goes to its own row and column of the block. That the block then reaches the caller with those columns is only tested.
 
 Every index and sum in src/ is proved to be in range too, apart from counters of lines, columns and labels, and a few assumptions that are written as `panic` and checked as the code runs. The proofs are about calls that return, and rely on the claims of Stet's own libraries.
@@ -165,9 +165,9 @@ Every index and sum in src/ is proved to be in range too, apart from counters of
 - Which blocks list atoms, by `cif_Document_lists_atoms`, and whether their names differ.
 - Reading a cell's lengths and angles as doubles, turning them into edges, and the limit on the tolerance.
 - Uncertainties, and each site's own label, type, occupancy, assembly and group. The order of the sites too, apart from each atom's first.
-- Which group an atom is in, that the groups are taken in their listed order, and that a merged position keeps the first of several sites.
+- That the groups are taken in their listed order, and that a merged position keeps the first of several sites.
 - That a file with no assembly or group is written the same, ordered or not.
-- **The file tells the truth.** Nothing is proved about writing it, apart from the spelling of a coordinate to chosen places. Tests read it back, and compare each site and its origin.
+- **The file tells the truth.** Nothing is proved about writing it, apart from the step that rounds one coordinate to chosen places. Tests read it back, and compare each site and its origin.
 - That choosing the places changes nothing but the coordinates.
 - The C caller.
 
