@@ -740,3 +740,34 @@ test "sites that round to the same place are both written, and read back" {
     == ["C_1 0.000 0.000 0.000 0.5 C 1 x,y,z 1", "C_2 0.000 0.000 0.000 0.5 C 1 '-x,y,z' 2"]
   expect sites_of(output, 0.01).map(site => site.origin.label) == ["C_1", "C_2"]
 }
+
+// A file with a center of inversion. Each of `atoms` ends with an occupancy, an assembly and a
+// group, from line 6.
+fn inverted(atoms: Str) -> Text {
+  cubic_file("x,y,z -x,-y,-z", "\n_atom_site_occupancy {disorder_tags}\n{atoms}")
+}
+
+// Expects the ordered cell to be refused at the start of a line, and returns the message.
+fn ordering_refusal(file: [u8], kind: ProblemKind, line: Int, keep: [Choice] = []) -> Text {
+  _ = ordered(file, keep) catch problem {
+    expect problem.kind == kind and problem.location == Location { line, column: 1 }
+    return problem.message
+  }
+
+  panic("the file wasn't refused")
+}
+
+const solvents = "C1 0.02 0 0 0.5 . -1\nN1 0.52 0.5 0.5 0.5 . -2"
+
+test "two molecules with no assembly aren't taken for alternatives" {
+  group = each("-1", "1")
+  expect ordering_refusal(inverted(solvents.replace("-1", group)), :ambiguous_disorder, 6)
+    == "the groups of assembly . ({group}, -2) may be unrelated, since they have no named "
+      + "assembly and one begins with -: say which to keep"
+}
+
+test "two molecules are ordered once the caller or the file says how they're related" {
+  expect ordered(inverted(solvents), [choice(".", "-1"), choice(".", "-2")]).labels() == "C1_1 N1_1"
+  expect ordered(inverted(solvents.replace(" . ", " A "))).labels() == "C1_1"
+  expect ordered(inverted(solvents.replace("-2", "-1"))).labels() == "C1_1 N1_1"
+}
