@@ -67,6 +67,22 @@ pub fn choose_groups(block_name: Str, atoms: [Atom], choices: [Choice]) -> List<
     every kept in result { kept.is_from(atoms) }
   }
 
+  // **No molecule is guessed away.** Where a group that begins with `-` has no assembly, only the
+  // caller can leave out a group that has none.
+  claim if succeeds and not choices.any(choice => choice.assembly == ".".bytes) {
+    every one in atoms {
+      if group_of(one) is some(solvent)
+          and solvent.assembly == "."
+          and solvent.group.starts_with("-") {
+        every other in atoms {
+          if group_of(other) is some(name) and name.assembly == "." {
+            any kept in result { kept.name == name }
+          }
+        }
+      }
+    }
+  }
+
   groups = groups_in(atoms)
   for choice in choices {
     if groups.any(group => choice.names(group.name)) { continue }

@@ -55,7 +55,8 @@ def ordered_model(lengths, angles, formulas, atoms, tolerance, keep):
         chosen = [group for group in groups if (assembly, group) in keep]
         if not chosen:
             shares = {group: share([atoms[row - 1] for row in members]) for group, members in groups.items()}
-            if sum(shares.values()) > Fraction("1.05"):
+            may_be_unrelated = assembly == "." and len(groups) > 1 and any(group[0] == "-" for group in groups)
+            if may_be_unrelated or sum(shares.values()) > Fraction("1.05"):
                 first = min(min(members) for members in groups.values())
                 reports.append(f"{at(first)} the groups of assembly {assembly} ({', '.join(groups)})")
                 continue
@@ -119,7 +120,7 @@ class OrderingModel(unittest.TestCase):
             reports.append(self.compare(crystal(seed % 50), atoms, rng.choice([0, 0.01, 0.11, 0.4, 0.9]), keep))
 
         self.assertGreater(reports.count(""), 100)
-        for words in ["can't keep", "the groups of assembly", "two sites of"]:
+        for words in ["can't keep", "add up to", "may be unrelated", "two sites of"]:
             self.assertIn(words, "".join(reports))
 
     def test_a_large_group_whose_copies_are_all_kept(self):
