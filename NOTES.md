@@ -13,7 +13,7 @@
 8. **A list that fits.** A cell is only given if no listed formula changes the length of a, b, c, a+b, a+c or b+c by more than 1%.
 9. **No atom is crowded.** No atom that's more than half occupied, or has no occupancy, is closer than 0.1 Å to a copy of itself, at any tolerance. Its copy in another cell counts. In an ordered cell, this goes by the kept sites and their new occupancy.
 10. **Ordering only leaves sites out.** An ordered cell's sites are sites of the complete cell, in the same order. Nothing changes, except that those in a group get an occupancy of `1`. No site of an atom in no group is lost. A block whose complete cell is refused has no ordered one.
-11. **One group of each assembly.** Where the caller names groups of an assembly, just those are kept, and one that isn't there is refused. Otherwise exactly one is kept: the one whose listed atoms have the largest exact mean occupancy, or the first listed in a tie. If those means add up to more than 1.05, the block is refused instead.
+11. **One group of each assembly.** Where the caller names groups of an assembly, just those are kept, and one that isn't there is refused. Otherwise exactly one is kept: the one whose listed atoms have the largest exact mean occupancy, or the first listed in a tie. The block is refused instead if those means add up to more than 1.05, or if the assembly is `.` and has several groups, one of which begins with `-`.
 12. **Whole copies.** A kept group keeps all its sites, unless its name begins with `-`. Then its copies are taken in the formulas' order, with the listed one first. Every kept copy is whole, and a copy is left out just when it's less than 1.5 Å from a kept one of the same group.
 13. **No disorder, no change.** A file that names no assembly or group gives the same bytes, ordered or not, as it would without those columns.
 14. **Chosen places.** Written to N places, every coordinate has exactly N, and each site is as near to its true place in the crystal as N places allow. Nothing else in the text changes. An N that isn't from 3 to 15 is refused.

@@ -51,6 +51,7 @@ Many files list alternative positions for part of a molecule, and tell them apar
 An ordered cell has these limits:
 - Partly occupied atoms in no group stay as they are, such as O9 here, or Mg and Fe on one site.
 - 1.5 Å is a rule of thumb, and different groups aren't compared.
+- Separate disorders that share an assembly get one choice. So two that both use groups 1 and 2 with no assembly keep the same number, even if it's the lesser part of one.
 - One arrangement needn't have the crystal's average composition.
 - Order the original file. A complete cell that's been written out is in P 1, so all of a `-` group's copies then count as one, and stay.
 
@@ -73,6 +74,7 @@ An ordered cell is refused whenever the complete one is, and in these cases too:
 |-|-|-|
 | `no_such_group` | The caller names a group that the structure doesn't have | Nowhere in the file |
 | `ambiguous_disorder` | The caller names none of an assembly's groups, and their shares add up to more than 1.05, so they aren't all alternatives | The label of the assembly's first atom in a group |
+| `ambiguous_disorder` | The caller names no group of the assembly `.`, which has several, and one begins with `-`. They may be unrelated molecules | The same |
 | `crowded_atom` | The sites kept of an atom in a group are crowded. They're fully occupied, so they aren't exempt | The atom's label |
 
 ## Call it from C
@@ -140,9 +142,10 @@ These hold for the sites that `cif_UnitCell_sites` returns, whenever `cif_Docume
 These hold for the sites of an ordered cell. Finding which group each atom is in is only tested:
 - **Ordering only leaves sites out.** There's an ordered cell only if there's a complete one. It has some of those sites, in the same order, with nothing changed but an occupancy of 1 for those in a group. No site of an atom in no group is lost.
 - **One group of each assembly.** Each assembly has a chosen group, and has several only if the caller named them all. Every group that the caller names is chosen. An atom of a group that isn't chosen has no site.
+- **No molecule is guessed away.** If a group of the assembly `.` begins with `-`, no other group is chosen over it, nor it over another, unless the caller names one.
 
 The next three are proved of single steps of ordering, and joining those steps up is only tested. So it's only tested that a chosen group has the right sites in the finished cell, or any at all:
-- **Shares.** A group's share is the exact mean of its atoms' occupancies, with a missing one counting as 1. Where the caller names none of an assembly's groups, the first with the largest share is chosen, and the assembly is refused just when its shares add up to more than 1.05.
+- **Shares.** A group's share is the exact mean of its atoms' occupancies, with a missing one counting as 1. Where the caller names none of an assembly's groups, the first with the largest share is chosen, and the assembly is refused just when its shares add up to more than 1.05, or it's `.` with a `-` group among several.
 - **Whole copies.** A `-` group's copy is left out just when it's less than 1.5 Å from an earlier kept one, and any other group keeps every copy. Each atom of a kept copy has a site at its position or within the tolerance of it, and no other site is kept. Measuring the distance between copies is only tested.
 - **No atom is crowded.** The sites kept of an atom in a group pass the test on crowding above, whatever its listed occupancy.
 

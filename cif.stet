@@ -92,8 +92,9 @@ export fn Document.expand(self, block: Int, tolerance: F64) -> UnitCell fails Pr
 // occupancy. A group whose name begins with `-` loses each copy that's less than 1.5 ångströms from
 // a kept one. Each site kept from a group has an occupancy of 1, and other sites are unchanged.
 //
-// It fails if `expand` would, if `keep` names a group that isn't there, if the means of an assembly
-// that `keep` doesn't name add up to more than 1.05, or if an atom's kept sites are crowded.
+// It fails if `expand` would, if `keep` names a group that isn't there, or if an atom's kept sites
+// are crowded. `keep` has to name a group of an assembly whose means add up to more than 1.05, and
+// of the assembly `.` if that has several groups and one begins with `-`.
 export fn Document.expand_ordered(self, block: Int, tolerance: F64, keep: [Choice]) -> UnitCell
     fails Problem {
   // This carries the claims of `order_block` as far as the sites that the caller gets.

@@ -69,16 +69,15 @@ pub fn choose_groups(block_name: Str, atoms: [Atom], choices: [Choice]) -> List<
 
   // **No molecule is guessed away.** Where a group that begins with `-` has no assembly, only the
   // caller can leave out a group that has none.
-  claim if succeeds and not choices.any(choice => choice.assembly == ".".bytes) {
-    every one in atoms {
-      if group_of(one) is some(solvent)
-          and solvent.assembly == "."
-          and solvent.group.starts_with("-") {
-        every other in atoms {
-          if group_of(other) is some(name) and name.assembly == "." {
-            any kept in result { kept.name == name }
-          }
-        }
+  spec is_unsettled = not choices.any(choice => choice.assembly == ".".bytes)
+    and any atom in atoms {
+      group_of(atom) is some(name) and name.assembly == "." and name.group.starts_with("-")
+    }
+
+  claim if succeeds and is_unsettled {
+    every atom in atoms {
+      if group_of(atom) is some(name) and name.assembly == "." {
+        any kept in result { kept.name == name }
       }
     }
   }
@@ -106,7 +105,7 @@ pub fn choose_groups(block_name: Str, atoms: [Atom], choices: [Choice]) -> List<
 
     invariant every group in groups {
       _rest.has(group.name.assembly)
-        or not group.is_named(choices)
+        or not (group.is_named(choices) or (is_unsettled and group.name.assembly == "."))
         or any other in kept { other.name == group.name }
     }
 
@@ -151,7 +150,7 @@ fn choose_in_assembly(groups: [Group], choices: [Choice]) -> List<Group> fails P
   claim if groups.any(group => group.is_named(choices)) {
     succeeds and identical(result, groups.filter(group => group.is_named(choices)))
   } else if shares_of(groups) returns shares {
-    succeeds == are_alternatives(shares)
+    succeeds == (are_alternatives(shares) and not may_be_unrelated(groups))
       and if succeeds {
         result.size == 1 and identical(result[0], groups[first_largest(shares)])
       }
@@ -164,16 +163,38 @@ fn choose_in_assembly(groups: [Group], choices: [Choice]) -> List<Group> fails P
 
   shares = shares_of(groups)
   if not are_alternatives(shares) {
-    fail Problem.at(
-      groups[0].atoms[0].location,
-      :ambiguous_disorder,
-      "the groups of assembly {groups[0].name.assembly} "
-        + "({groups.map(group => group.name.group).join(", ")}) have shares that add up to "
-        + "more than 1.05, so they aren't all alternatives: say which to keep",
+    fail ambiguity(
+      groups,
+      "have shares that add up to more than 1.05, so they aren't all alternatives",
+    )
+  }
+
+  if may_be_unrelated(groups) {
+    fail ambiguity(
+      groups,
+      "may be unrelated, since they have no named assembly and one begins with -",
     )
   }
 
   [groups[first_largest(shares)]]
+}
+
+// A group that begins with `-` is an alternative to its own copies, so it needs no other group.
+// With no assembly, nothing says whether it has one.
+fn may_be_unrelated(groups: [Group]) -> Bool {
+  groups.size > 1
+    and groups.any(group => group.name.assembly == "." and group.name.group.starts_with("-"))
+}
+
+fn ambiguity(groups: [Group], reason: Str) -> Problem {
+  require not groups.is_empty()
+
+  names = groups.map(group => group.name.group).join(", ")
+  Problem.at(
+    groups[0].atoms[0].location,
+    :ambiguous_disorder,
+    "the groups of assembly {groups[0].name.assembly} ({names}) {reason}: say which to keep",
+  )
 }
 
 fn shares_of(groups: [Group]) -> List<Fraction> fails Problem { groups.map(group => group.share()) }

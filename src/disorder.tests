@@ -31,6 +31,19 @@ test "groups with no assembly are all in one" {
   expect chosen(["0.3 . 1", "0.4 ? 2", "0.3 '.' 3"]) == ".=2"
 }
 
+test "with no assembly, only the caller can choose between a - group and another" {
+  (first, second) = each(("-1", "-2"), ("1", "-1"), ("-", "2"))
+  rows = ["1 . 0", "0.1 {each(".", "?", "'.'")} {first}", "0.2 . {second}", "1 A -1"]
+  expect chosen(rows.map(row => row[..]), each("", "A=-1")) fails Problem {
+    kind: :ambiguous_disorder,
+    location: Location { line: 3, column: 1 },
+    ..,
+  }
+
+  expect chosen(rows.map(row => row[..]), ".={first}") == ".={first} A=-1"
+  expect chosen(["0.5 . -1", "0.5 . -1", "1 . 0", "0.4 A -1", "0.6 A -2"]) == ".=-1 A=-2"
+}
+
 test "a share is a mean, and not a sum" {
   expect chosen(["0.4 A 1", "0.6 A 2", "0.4 A 1"]) == "A=2"
   expect chosen(["0.45 A 1", "{each("?", ".")} A 2", "0 A 2"]) == "A=2"

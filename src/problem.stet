@@ -37,7 +37,8 @@ pub type ProblemKind =
   | repeated_name
   // The caller chose a disorder group that the block doesn't have.
   | no_such_group
-  // An assembly's shares add up to more than 1.05, and the caller chose none of its groups. The
+  // The caller chose none of an assembly's groups, and they may not be alternatives. Either their
+  // shares add up to more than 1.05, or the assembly `.` has several and one begins with `-`. The
   // location is the label of its first atom in a group.
   | ambiguous_disorder
   // The caller asked for fewer than 3 decimal places, or more than 15.
