@@ -771,3 +771,55 @@ test "two molecules are ordered once the caller or the file says how they're rel
   expect ordered(inverted(solvents.replace(" . ", " A "))).labels() == "C1_1"
   expect ordered(inverted(solvents.replace("-2", "-1"))).labels() == "C1_1 N1_1"
 }
+
+const shared_site = "Mg1 0.1 0.1 0.1 0.4 A 1\nFe1 0.1 0.1 0.1 0.3 A 1"
+
+test "two atoms that share a site in one group aren't both made full" {
+  keep = List.filled(each(0, 1), choice("A", "1"))
+  expect ordering_refusal(inverted(shared_site), :overlapping_sites, 7, keep)
+    == "ordering would leave a site of Fe1 only 0 Å from one of Mg1, "
+      + "so check their groups and occupancies"
+
+  expect sites_of(inverted(shared_site), 0.01).size == 4
+  expect ordered(inverted(shared_site.replace("0.3 A 1", "0.3 A 2"))).labels() == "Mg1_1 Mg1_2"
+  expect ordered(inverted(shared_site.replace("A 1", ". ."))).sites().size == 4
+}
+
+// The second oxygen has the rest of its row from the caller. Either may be listed first.
+fn oxygens(x: Str, ending: Str, is_swapped: Bool) -> Text {
+  (one, other) = ("O1 0.99 0.2 0.2 0.9 A 1", "O2 {x} 0.2 0.2 {ending}")
+  inverted(if is_swapped { "{other}\n{one}" } else { "{one}\n{other}" })
+}
+
+test "a site from a group can't be near another across an edge" {
+  ending = each("0.1 B 2", "0.51 . .", "? . .", ". A 0", "0.50000000000000000001 . .")
+  message = ordering_refusal(oxygens("0.02", ending, each(false, true)), :overlapping_sites, 7)
+  expect message.contains("O1") and message.contains("O2") and message.contains("only 0.3 Å")
+}
+
+test "the other site may be exactly 0.5 Å away, or half occupied and in no group" {
+  is_swapped = each(false, true)
+  expect ordered(oxygens("0.02", "0.5 . .", is_swapped)).sites().size == 4
+  expect ordered(oxygens("0.04", "0.1 B 2", is_swapped)).sites().size == 4
+  _ = ordering_refusal(oxygens("0.03999999999", "0.1 B 2", is_swapped), :overlapping_sites, 7)
+}
+
+test "full sites in no group aren't compared with each other" {
+  expect ordered(inverted("Mg 0 0 0 1 . .\nFe 0 0 0 1 . .\nO 0.5 0 0 1 A 1")).sites().size == 3
+}
+
+test "the other site may be of the same atom, unless that's crowded" {
+  expect ordering_refusal(inverted("O1 0.02 0 0 0.5 A 1"), :overlapping_sites, 6)
+    .contains("O1 only 0.4 Å from one of O1")
+  expect ordered(inverted("O1 0.02 0 0 0.5 A -1")).labels() == "O1_1"
+  _ = ordering_refusal(inverted("O1 0.002 0 0 0.5 A 1"), :crowded_atom, 6)
+  _ = ordering_refusal(inverted("{shared_site}\nO1 0.002 0 0 0.5 A 1"), :crowded_atom, 8)
+}
+
+test "a site from a group can't be near its own copy in another cell" {
+  file = inverted("C 0.5 0.5 0 1 . .\nO 0 0 0 1 A 1")
+  expect ordering_refusal(file.replace("_c 10", "_c 0.3"), :overlapping_sites, 7)
+    == "O is only 0.3 Å from its copy in another cell, so check the cell's lengths and angles"
+  expect ordered(file.replace("_c 10", "_c 0.5")).sites().size == 2
+  expect ordered(file.replace("_c 10", "_c 0.3").replace("A 1", ". .")).sites().size == 2
+}

@@ -43,6 +43,9 @@ pub type ProblemKind =
   | ambiguous_disorder
   // The caller asked for fewer than 3 decimal places, or more than 15.
   | bad_places
+  // An ordered cell would have a site from a group less than 0.5 ångströms from another site. The
+  // location is the label of the later listed atom.
+  | overlapping_sites
 
 // The location is none if the fault is in an argument, and not in the file.
 pub data Problem { kind: ProblemKind, location: Location?, message: Text }
