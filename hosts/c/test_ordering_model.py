@@ -4,10 +4,13 @@ import itertools
 import random
 import time
 import unittest
+from decimal import Decimal
 from fractions import Fraction
 
 from test_expand_cell import rows, run
 from test_model import CUBIC, FIRST_FORMULA_LINE, apply, cif_file, coordinate, crystal, distance, faults, model
+
+NO_GROUP = ("?", ".", "0")
 
 
 class Refused(Exception):
@@ -46,7 +49,7 @@ def ordered_model(lengths, angles, formulas, atoms, tolerance, keep):
 
     assemblies = {}
     for row, (*_, assembly, group) in enumerate(atoms, 1):
-        if group not in ("?", ".", "0"):
+        if group not in NO_GROUP:
             assemblies.setdefault(assembly.replace("?", "."), {}).setdefault(group, []).append(row)
     reports += [f"/dev/stdin: can't keep {a}={g}," for a, g in keep if g not in assemblies.get(a, {})]
 
@@ -70,6 +73,15 @@ def ordered_model(lengths, angles, formulas, atoms, tolerance, keep):
     for one, other in itertools.combinations(kept, 2):
         if one[0] == other[0] and apart(kept[one], kept[other]) < 0.1:
             reports.append(f"{at(one[0])} two sites of A{one[0]} ")
+
+    if not reports:
+        loose = {row for row, atom in enumerate(atoms, 1) if atom[5] in NO_GROUP and share([atom]) > 0.5}
+        full = kept | {(row, formula_row): place for place, _, row, formula_row in sites if row in loose}
+        for one, other in itertools.product(kept, full):
+            if one != other and (length := apart(full[one], full[other])) < 0.5:
+                earlier, later = sorted([one[0], other[0]])
+                figures = Decimal(f"{length:.4g}")
+                reports.append(f"{at(later)} ordering would leave a site of A{later} only {figures:f} Å from one of A{earlier},")
 
     if reports:
         raise Refused(*reports)
@@ -120,8 +132,19 @@ class OrderingModel(unittest.TestCase):
             reports.append(self.compare(crystal(seed % 50), atoms, rng.choice([0, 0.01, 0.11, 0.4, 0.9]), keep))
 
         self.assertGreater(reports.count(""), 100)
-        for words in ["can't keep", "add up to", "may be unrelated", "two sites of"]:
+        for words in ["can't keep", "add up to", "may be unrelated", "two sites of", "ordering would leave"]:
             self.assertIn(words, "".join(reports))
+
+    def test_atoms_near_each_other(self):
+        accepted = set()
+        for seed in range(100):
+            rng = random.Random(seed)
+            middle = [rng.choice([0, rng.random(), rng.random()]) for _ in range(3)]
+            endings = [("0.4", "A", "1"), ("0.3", "A", "2"), ("0.5", "B", "-1"), ("0.5", ".", "."), ("0.51", ".", "0")]
+            places = ([f"{part + rng.uniform(-0.04, 0.04):.4f}" for part in middle] for _ in range(3))
+            atoms = [(*place, *rng.choice(endings)) for place in places]
+            accepted.add(not self.compare(crystal(seed % 50), atoms, 0.01, []))
+        self.assertEqual(accepted, {True, False})
 
     def test_a_large_group_whose_copies_are_all_kept(self):
         rng = random.Random(0)
