@@ -1,5 +1,6 @@
 # Notes
 ## Open questions
+- **Does a site overlap its own copy in another cell?** Rule 15 speaks of another site. Here the copy counts, as it does for crowding, so a cell that repeats in less than 0.5 Å can't be ordered if it has a group.
 - **Should too few places be refused?** Rounding to N places can bring two sites of one atom closer than the tolerance or 0.1 Å, or even write them the same, as 3 places does to 0.0004 and 0.9996. Every site is to be written, and merging those would go against SPEC.md. So here the rules on distances (3, 4, 9 and 12) go by the cell's own sites, and every N from 3 to 15 writes them all.
 
 ## What must always hold
@@ -17,6 +18,7 @@
 12. **Whole copies.** A kept group keeps all its sites, unless its name begins with `-`. Then its copies are taken in the formulas' order, with the listed one first. Every kept copy is whole, and a copy is left out just when it's less than 1.5 Å from a kept one of the same group.
 13. **No disorder, no change.** A file that names no assembly or group gives the same bytes, ordered or not, as it would without those columns.
 14. **Chosen places.** Written to N places, every coordinate has exactly N, and each site is as near to its true place in the crystal as N places allow. Nothing else in the text changes. An N that isn't from 3 to 15 is refused.
+15. **No full atoms overlap.** In an ordered cell, no site kept from a group is less than 0.5 Å from another site that's more than half occupied, or has no occupancy. The cell is refused instead.
 
 ## Other rules
 - A coordinate that's halfway between two values of its last place is rounded to the even one. That's the 15th place, unless the caller chooses another.
@@ -29,8 +31,8 @@
 - A block with no formulas is refused, unless its Hermann-Mauguin name is P 1, under every tag that gives one. Formulas aren't looked up from a name.
 - A formula's factors are whole numbers that fit in 32 bits, and it has to keep the cell's volume. A decimal shift means what it says, so `x+0.3333` isn't `x+1/3`.
 - Shifts that are exactly 0.002 apart match. A missing formula is named with its shifts as fractions in their lowest terms, from 0 up to 1.
-- A change of exactly 1% fits, sites exactly 0.1 Å apart aren't too close, and copies of a group exactly 1.5 Å apart are both kept. To allow for rounding in doubles, each limit gives way by a trillionth of the length.
-- An atom with sites too close is reported with the first such pair's distance, which needn't be the least. If the cell itself repeats in less than 0.1 Å, the message points to the cell.
+- A change of exactly 1% fits, sites exactly 0.1 Å apart aren't too close, those exactly 0.5 Å apart don't overlap, and copies of a group exactly 1.5 Å apart are both kept. To allow for rounding in doubles, each limit gives way by a trillionth of the length.
+- Crowded or overlapping sites are reported with one such pair's distance, which needn't be the least. If the cell itself repeats in less than the limit, the message points to the cell.
 - A coordinate that mixes axes, such as `x-y`, gets their uncertainties added in quadrature. That treats them as independent, which they aren't on some special positions.
 - A block lists atoms if it gives any atom's label, type or coordinate. One with only Cartesian coordinates is refused and not skipped. A template's row of `?` isn't an atom.
 - An atom whose position is `?` or `.`, or that's flagged as a dummy site, is refused and not skipped. An angle that's left out is 90 degrees. A table with no labels uses the type symbols.

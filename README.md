@@ -50,7 +50,8 @@ Many files list alternative positions for part of a molecule, and tell them apar
 
 An ordered cell has these limits:
 - Partly occupied atoms in no group stay as they are, such as O9 here, or Mg and Fe on one site.
-- 1.5 Å is a rule of thumb, and different groups aren't compared.
+- 1.5 Å is a rule of thumb, and is only for copies of one group.
+- 0.5 Å, below which an ordered cell is refused for overlapping sites, is a rule of thumb too. Sites that are further apart can still be too close for a real crystal.
 - Separate disorders that share an assembly get one choice. So two that both use groups 1 and 2 with no assembly keep the same number, even if it's the lesser part of one.
 - One arrangement needn't have the crystal's average composition.
 - Order the original file. A complete cell that's been written out is in P 1, so all of a `-` group's copies then count as one, and stay.
@@ -76,6 +77,7 @@ An ordered cell is refused whenever the complete one is, and in these cases too:
 | `ambiguous_disorder` | The caller names none of an assembly's groups, and their shares add up to more than 1.05, so they aren't all alternatives | The label of the assembly's first atom in a group |
 | `ambiguous_disorder` | The caller names no group of the assembly `.`, which has several, and one begins with `-`. They may be unrelated molecules | The same |
 | `crowded_atom` | The sites kept of an atom in a group are crowded. They're fully occupied, so they aren't exempt | The atom's label |
+| `overlapping_sites` | No atom is crowded, but a site kept from a group is less than 0.5 Å from another kept site, even of the same atom, or from its copy in another cell. The other is exempt if it's in no group and its occupancy is 0.5 or less | The label of the later listed atom |
 
 ## Call it from C
 ```c

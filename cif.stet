@@ -92,9 +92,10 @@ export fn Document.expand(self, block: Int, tolerance: F64) -> UnitCell fails Pr
 // occupancy. A group whose name begins with `-` loses each copy that's less than 1.5 ångströms from
 // a kept one. Each site kept from a group has an occupancy of 1, and other sites are unchanged.
 //
-// It fails if `expand` would, if `keep` names a group that isn't there, or if an atom's kept sites
-// are crowded. `keep` has to name a group of an assembly whose means add up to more than 1.05, and
-// of the assembly `.` if that has several groups and one begins with `-`.
+// It fails if `expand` would, if `keep` names a group that isn't there, or if a site from a group
+// is less than 0.5 ångströms from another that's more than half occupied. `keep` has to name a
+// group of an assembly whose means add up to more than 1.05, and of the assembly `.` if that has
+// several groups and one begins with `-`.
 export fn Document.expand_ordered(self, block: Int, tolerance: F64, keep: [Choice]) -> UnitCell
     fails Problem {
   // This carries the claims of `order_block` as far as the sites that the caller gets.

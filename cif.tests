@@ -667,8 +667,8 @@ test "a crowded atom is still refused if ordering would leave its sites out" {
 }
 
 test "only a group's sites get an occupancy, in a file that has none" {
-  cell = ordered(cubic_file("x,y,z", "_atom_site_disorder_group C 0 0 0 1 O 0 0 0 ."))
-  expect cell.write().ends_with("\nC_1 0 0 0 1 1 C 1 x,y,z 1\nO_1 0 0 0 ? . O 2 x,y,z 1\n")
+  cell = ordered(cubic_file("x,y,z", "_atom_site_disorder_group C 0 0 0 1 O 0.5 0 0 ."))
+  expect cell.write().ends_with("\nC_1 0 0 0 1 1 C 1 x,y,z 1\nO_1 0.5 0 0 ? . O 2 x,y,z 1\n")
   expect_to_read_back(cell)
 }
 

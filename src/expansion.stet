@@ -41,6 +41,13 @@ pub data Site {
   disorder_group: Text?,
 }
 
+// Returns the site's item of a list that has one for each listed atom.
+pub fn Site.look_up<T>(self, items: [T]) -> read T {
+  from items
+
+  items.get(@origin.row - 1) else panic("a site's origin is a listed atom")
+}
+
 // `atoms` and `symmetry` are those that the block lists.
 pub data Expansion {
   name: Text,

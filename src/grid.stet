@@ -43,7 +43,7 @@ pub fn Grid.new(lattice: Lattice, angstroms: F64) -> Grid {
   Grid { lattice, angstroms, widths: lattice.reach(angstroms) }
 }
 
-fn Grid.add(edit self, position: Position) {
+pub fn Grid.add(edit self, position: Position) {
   claim every other: Position {
     @holds(other) == (other == position or (old self).holds(other))
   }
@@ -80,7 +80,7 @@ fn Grid.box_has_near(self, box: [Int; 3], position: Position) -> Bool {
   @boxes.get(box) is some(others) and others.any(other => @is_near(other, position))
 }
 
-fn Grid.is_near(self, one: Position, other: Position) -> Bool {
+pub fn Grid.is_near(self, one: Position, other: Position) -> Bool {
   claim result == are_near(@lattice, @angstroms, one, other)
 
   // Most pairs end at the first test, which is much faster.

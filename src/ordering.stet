@@ -9,6 +9,7 @@ import ./formula { Formula, Point }
 import ./images { Image, exact_place, images_of, place }
 import ./lattice { Tolerance }
 import ./number { Measurement }
+import ./overlap { check_overlap }
 import ./problem { Problem }
 import ./spacing { are_apart, check_apart }
 import ./symmetry { read_symmetry }
@@ -38,6 +39,7 @@ pub fn order_block(block: Block, angstroms: F64, choices: [Choice]) -> Expansion
   var expansion = expand_block(block, angstroms)
   fates = fates_in(block, expansion, angstroms, choices)
   expansion.sites = ordered_sites(take expansion.sites, fates)
+  check_overlap(expansion.sites, expansion.atoms, expansion.cell.lattice)
 
   // The writer spells a site's occupancy as its atom does.
   for edit atom in expansion.atoms {
@@ -202,23 +204,17 @@ fn ordered_sites(take sites: List<Site>, fates: [Fate]) -> List<Site> {
   claim identical(result, after_fates(old sites, fates))
 
   sites.retain(site => {
-    match fate_of(site, fates) {
+    match site.look_up(fates) {
       :unchanged => true
       :ordered(formula_rows) => formula_rows.has(site.origin.formula_row)
     }
   })
 
   for edit site in sites {
-    if fate_of(site, fates) is :ordered(_) {
+    if site.look_up(fates) is :ordered(_) {
       site.occupancy = Measurement { value: 1.0, uncertainty: none }
     }
   }
 
   sites
-}
-
-fn fate_of(site: Site, fates: [Fate]) -> read Fate {
-  from fates
-
-  fates.get(site.origin.row - 1) else panic("a site's origin is a listed atom")
 }

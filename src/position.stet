@@ -90,3 +90,9 @@ pub fn in_edges(steps: Int) -> F64 {
 
   F64(steps) / F64(steps_per_edge)
 }
+
+// Undoes `in_edges`, which loses nothing.
+pub fn in_steps(edges: F64) -> Coordinate {
+  (edges * F64(steps_per_edge)).round().to_int(0, steps_per_edge - 1)
+    else panic("a site is inside the cell")
+}

@@ -4,7 +4,7 @@ import ./atoms { Atom }
 import ./images { Image }
 import ./lattice { Lattice, in_angstroms, rounding }
 import ./number { parse_number, read_number }
-import ./problem { Problem }
+import ./problem { Problem, ProblemKind }
 
 // Copies that are at most this many ångströms apart are too close. Exactly 0.1 isn't.
 pub const too_close = 0.1 * (1.0 - rounding)
@@ -36,12 +36,16 @@ pub fn check_spacing(atom: Atom, images: [Image], lattice: Lattice) fails Proble
   claim if succeeds and not may_be_disordered(atom) { are_apart(images, lattice) }
 
   // Disorder is modeled by sites that are close together, and are never filled at once.
-  if atom.occupancy is some(value) and value.kind is :given {
-    occupancy = read_number(value).exact
-    if occupancy.numerator.mul_int(2).compare(occupancy.denominator) <= 0 { return }
-  }
+  if not is_at_most_half_occupied(atom) { check_apart(atom, images, lattice) }
+}
 
-  check_apart(atom, images, lattice)
+pub fn is_at_most_half_occupied(atom: Atom) -> Bool fails Problem {
+  claim if succeeds { result == may_be_disordered(atom) }
+
+  value = atom.occupancy else return false
+  if value.kind is not :given { return false }
+  occupancy = read_number(value).exact
+  occupancy.numerator.mul_int(2).compare(occupancy.denominator) <= 0
 }
 
 // The same for sites that are all filled at once, whatever the atom's occupancy.
@@ -49,15 +53,7 @@ pub fn check_apart(atom: Atom, images: [Image], lattice: Lattice) fails Problem 
   claim if succeeds { are_apart(images, lattice) }
 
   // No tolerance could merge these.
-  repeat = lattice.shortest_repeat()
-  if repeat <= too_close {
-    fail Problem.at(
-      atom.location,
-      :crowded_atom,
-      "{atom.label} is only {in_angstroms(repeat)} from its copy in another cell, "
-        + "so check the cell's lengths and angles",
-    )
-  }
+  if lattice.shortest_repeat() <= too_close { fail too_near_its_copy(atom, :crowded_atom, lattice) }
 
   for later, image in images {
     for earlier in images[..later] {
@@ -71,4 +67,14 @@ pub fn check_apart(atom: Atom, images: [Image], lattice: Lattice) fails Problem 
       )
     }
   }
+}
+
+// The problem with an atom in a cell that repeats too soon.
+pub fn too_near_its_copy(atom: Atom, kind: ProblemKind, lattice: Lattice) -> Problem {
+  Problem.at(
+    atom.location,
+    kind,
+    "{atom.label} is only {in_angstroms(lattice.shortest_repeat())} from its copy in another cell, "
+      + "so check the cell's lengths and angles",
+  )
 }

@@ -68,7 +68,7 @@ fn Field.is_needed_by(self, site: Site, expansion: Expansion) -> Bool {
 
 // Returns none if the site has no such value.
 fn Field.text_for(self, site: Site, expansion: Expansion, places: Places?) -> Text? {
-  atom = expansion.atoms.get(site.origin.row - 1) else panic("a site's origin is a listed atom")
+  atom = site.look_up(expansion.atoms)
   match self {
     :label => quote(site.label)
     :type_symbol => spell(try atom.type_symbol)
@@ -96,7 +96,7 @@ fn coordinate_text(site: Site, axis: Axis, expansion: Expansion, places: Places?
     places else return site.position[axis].value.to_fixed(position.places).without_trailing_zeros()
 
   // The site's own coordinate has been rounded already, which can turn a near tie into a tie.
-  atom = expansion.atoms.get(site.origin.row - 1) else panic("a site's origin is a listed atom")
+  atom = site.look_up(expansion.atoms)
   listed = expansion.symmetry.first_where(each => each.row == site.origin.formula_row)
     else panic("a site's origin is a listed formula")
   rounded_text(listed.formula.parts[axis].apply(atom.point), count)

@@ -147,8 +147,9 @@ class OrderingModel(unittest.TestCase):
         self.assertEqual(accepted, {True, False})
 
     def test_a_large_group_whose_copies_are_all_kept(self):
-        rng = random.Random(0)
-        places = ([f"{middle + rng.uniform(-0.02, 0.02):.5f}" for middle in (0.04, 0.11, 0.19)] for _ in range(500))
+        # The atoms are 0.55 Å apart, so that none overlaps another.
+        axes = ([f"{start + 0.0055 * step:.4f}" for step in range(8)] for start in (0.02, 0.09, 0.17))
+        places = list(itertools.product(*axes))[:500]
         text = disordered_file([100] * 3, [90] * 3, CUBIC, [(*place, "0.5", "A", "-1") for place in places])
 
         def seconds(*options):
@@ -157,5 +158,5 @@ class OrderingModel(unittest.TestCase):
             self.assertEqual((status, len(rows(output))), (0, 500 * 192))
             return time.monotonic() - start
 
-        # It takes about twice as long, and this rules out trying the 4.6 billion pairs of positions.
+        # It takes a few times as long, and this rules out trying the 4.6 billion pairs of positions.
         self.assertLess(seconds("--ordered"), 15 * seconds())
