@@ -145,6 +145,7 @@ These hold for the sites of an ordered cell. Finding which group each atom is in
 - **Ordering only leaves sites out.** There's an ordered cell only if there's a complete one. It has some of those sites, in the same order, with nothing changed but an occupancy of 1 for those in a group. No site of an atom in no group is lost.
 - **One group of each assembly.** Each assembly has a chosen group, and has several only if the caller named them all. Every group that the caller names is chosen. An atom of a group that isn't chosen has no site.
 - **No molecule is guessed away.** If a group of the assembly `.` begins with `-`, no other group is chosen over it, nor it over another, unless the caller names one.
+- **No full atoms overlap.** No site from a group is less than 0.5 Å from another site, unless that one is in no group and has an occupancy of 0.5 or less. This rule is checked on every call, and what's proved is that the check misses no pair. Measuring a pair's distance is only tested.
 
 The next three are proved of single steps of ordering, and joining those steps up is only tested. So it's only tested that a chosen group has the right sites in the finished cell, or any at all:
 - **Shares.** A group's share is the exact mean of its atoms' occupancies, with a missing one counting as 1. Where the caller names none of an assembly's groups, the first with the largest share is chosen, and the assembly is refused just when its shares add up to more than 1.05, or it's `.` with a `-` group among several.

@@ -9,7 +9,7 @@ import ./formula { Formula, Point }
 import ./images { Image, exact_place, images_of, place }
 import ./lattice { Tolerance }
 import ./number { Measurement }
-import ./overlap { check_overlap }
+import ./overlap { check_overlap, none_overlaps }
 import ./problem { Problem }
 import ./spacing { are_apart, check_apart }
 import ./symmetry { read_symmetry }
@@ -34,6 +34,12 @@ pub fn order_block(block: Block, angstroms: F64, choices: [Choice]) -> Expansion
         any kept in result.sites { identical(kept, site) }
       }
     }
+  }
+
+  // **No full atoms overlap.**
+  claim if succeeds {
+    expand_block(block, angstroms) returns complete
+      and none_overlaps(result.sites, complete.atoms, complete.cell.lattice)
   }
 
   var expansion = expand_block(block, angstroms)

@@ -91,8 +91,17 @@ pub fn in_edges(steps: Int) -> F64 {
   F64(steps) / F64(steps_per_edge)
 }
 
+// The step that's nearest to a double in the cell.
+pub spec fn steps_of(edges: F64) -> Coordinate {
+  opaque
+
+  (edges * 1e15).round().to_int(0, steps_per_edge - 1) else 0
+}
+
 // Undoes `in_edges`, which loses nothing.
 pub fn in_steps(edges: F64) -> Coordinate {
+  claim result == steps_of(edges)
+
   (edges * F64(steps_per_edge)).round().to_int(0, steps_per_edge - 1)
     else panic("a site is inside the cell")
 }
