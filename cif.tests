@@ -823,3 +823,29 @@ test "a site from a group can't be near its own copy in another cell" {
   expect ordered(file.replace("_c 10", "_c 0.5")).sites().size == 2
   expect ordered(file.replace("_c 10", "_c 0.3").replace("A 1", ". .")).sites().size == 2
 }
+
+// Returns the first lines of the salt sample, with this in place of its group's name.
+fn salt_named(name: Str, line_count: Size) -> Text {
+  salt.utf8_lossy().replace("'F m -3 m'", name).lines().first_items(line_count).join("\n")
+}
+
+test "rock salt that's cut short doesn't lose most of its atoms" {
+  name = each("'F m -3 m'", "Fm-3m", "' f m -3 m'", "'I m -3 m'", "'C m m m'")
+  document = Document.read(salt_named(name, 38))
+  expect document.expand(1, 0.01) fails Problem(problem)
+    and problem.kind == :missing_centering
+    and problem.location == Location { line: 13, column: 32 }
+  expect document.expand_ordered(1, 0.01, []) fails Problem { kind: :missing_centering, .. }
+}
+
+test "a name that isn't centered needs no more formulas" {
+  name = each("'P m -3 m'", "'R -3 m'", "?", ".", "''")
+  expect Document.read(salt_named(name, 38)).expand(1, 0.01).sites().size == 2
+}
+
+test "a list may have more centering than its name, but not another" {
+  expect Document.read(salt_named("'A m m m'", 74)).expand(1, 0.01).sites().size == 8
+  expect Document.read(salt_named("'I m -3 m'", 74)).expand(1, 0.01) fails Problem(problem)
+    and problem.message
+      == "the group's name 'I m -3 m' needs the formula 'x+1/2, y+1/2, z+1/2', which isn't listed"
+}

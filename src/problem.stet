@@ -46,6 +46,9 @@ pub type ProblemKind =
   // An ordered cell would have a site from a group less than 0.5 ångströms from another site. The
   // location is the label of the later listed atom.
   | overlapping_sites
+  // The group's Hermann-Mauguin name begins with A, B, C, F or I, and the list lacks a formula that
+  // the letter stands for. The location is the name.
+  | missing_centering
 
 // The location is none if the fault is in an argument, and not in the file.
 pub data Problem { kind: ProblemKind, location: Location?, message: Text }
