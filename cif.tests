@@ -849,3 +849,39 @@ test "a list may have more centering than its name, but not another" {
     and problem.message
       == "the group's name 'I m -3 m' needs the formula 'x+1/2, y+1/2, z+1/2', which isn't listed"
 }
+
+// Complete lists of formulas, after the letters whose centering each has.
+const centered_lists = [
+  ("", "x,y,z"),
+  ("", "x+1/2,y,z -x,y+1/2,z+1/2 -x+1/2,y+1/2,z+1/2"),
+  ("A", "x,y+1/2,z+1/2"),
+  ("B", "x,y,z '1/2+X, Y, Z-1/2'"),
+  ("C", "x+0.5,y+3/2,z+1"),
+  ("I", "x+0.499,y+0.501,z+1/2"),
+  ("AI", "x+1/2,y,z x,y+1/2,z+1/2 x+1/2,y+1/2,z+1/2"),
+  ("ABCF", "x,y+1/2,z+1/2 x+1/2,y,z+1/2 x+1/2,y+1/2,z"),
+]
+
+const name_tags = group_tags
+  + " _space_group_name_H-M_full _space_group.name_H-M_full"
+  + " _space_group_name_H-M_ref _space_group.name_H-M_ref"
+
+test "a block is refused just when its list lacks the centering of any of its names" {
+  (letters, formulas) = centered_lists[each(0..centered_lists.size)]
+  file = cubic_file(formulas, "C 0.1 0.2 0.3")
+  for letter in "A B C F I P R H".words() {
+    for name in ["{letter}2", "' \t{letter.lower_ascii()} 2'", "\n;\n{letter} 2\n;"] {
+      for tag in name_tags.words() {
+        // The other tags have names that need nothing, and may disagree with this one.
+        others = name_tags.words().filter(other => other != tag).map(other => "{other} P1")
+        for item in ["{tag} {name}", "{others.join(" ")} {tag} {name}", "loop_ {tag} ? {name}"] {
+          if "ABCFI".contains(letter) and not letters.contains(letter) {
+            expect written("{file} {item}") fails Problem { kind: :missing_centering, .. }
+          } else {
+            expect written("{file} {item}") == written(file)
+          }
+        }
+      }
+    }
+  }
+}
