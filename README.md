@@ -63,10 +63,11 @@ Expanding a block fails if it would give a wrong crystal in one of these ways:
 |-|-|-|
 | `incomplete_symmetry` | A formula is missing or mistyped, so two of them give one that isn't listed. Shifts match within 0.002, so a third may be written as 0.333 | The list's first formula |
 | `symmetry_misfits_cell` | A formula changes the length of a, b, c, a+b, a+c or b+c by more than 1% | The first such formula |
+| `missing_centering` | A Hermann-Mauguin name begins with A, B, C, F or I, in either case, and the list lacks one of that letter's formulas. A needs `x, y+1/2, z+1/2`, B `x+1/2, y, z+1/2`, C `x+1/2, y+1/2, z`, F all three, and I `x+1/2, y+1/2, z+1/2` | The name |
 | `crowded_atom` | After merging, an atom is less than 0.1 Å from a copy of itself, as when `0.333 0.667 0` is meant to be on a threefold axis. A larger tolerance merges such sites | The atom's label |
 
 These checks have two limits:
-- A list that is a complete but smaller group passes, since the group's name isn't looked up.
+- Only those five first letters of a name are checked, and R isn't one. So a list that is a complete but smaller group passes, if it has that centering.
 - An atom whose occupancy is 0.5 or less can still come out several times. It's exempt, since disorder is modeled that way.
 
 An ordered cell is refused whenever the complete one is, and in these cases too:
@@ -166,6 +167,7 @@ Every index and sum in src/ is proved to be in range too, apart from counters of
 - That a good file is accepted. The proofs would allow it to be refused, though not for a short row.
 - That a malformed number or formula, an impossible cell and other bad input are refused.
 - The kind, place and message of each problem under "What's refused".
+- That a list has the centering of its group's name.
 - Splitting the text into tags, values and keywords, with their lines and columns. That includes ignoring a final Ctrl-Z, and the byte-order marks of joined files.
 - Finding a column by its tag, in any case and either spelling, and which tags hold the formulas. Where they're listed under both names, the proofs cover `_space_group_symop_operation_xyz`, and that the other list has to match it is only tested.
 - Which blocks list atoms, by `cif_Document_lists_atoms`, and whether their names differ.

@@ -75,8 +75,8 @@ pub type UnitCell { expansion: Expansion }
 // Applies a block's symmetry formulas to each atom that it lists, and wraps the positions into one
 // cell. Positions from the same listed atom merge if they're at most `tolerance` ångströms apart.
 // 0.01 is enough for a file that writes 1/3 as 0.3333, unless its cell is very large. It fails if
-// the formulas are incomplete or don't fit the cell, or if an atom that's more than half occupied
-// is left less than 0.1 ångströms from a copy of itself.
+// the formulas are incomplete, don't fit the cell or lack the centering in the group's name, or if
+// an atom that's more than half occupied is left less than 0.1 ångströms from a copy of itself.
 export fn Document.expand(self, block: Int, tolerance: F64) -> UnitCell fails Problem {
   // This carries the claims of `expand_block` as far as the sites that the caller gets.
   claim succeeds == (0 <= block < @blocks.size and expand_block(@blocks[block], tolerance) succeeds)

@@ -3,6 +3,7 @@
 import ./atoms { Atom, read_atoms }
 import ./blocks { Block }
 import ./cell { Cell, read_cell }
+import ./centering { check_centering }
 import ./fit { all_fit, check_fit }
 import ./formula { Formula, Part }
 import ./group { check_complete, is_complete }
@@ -100,6 +101,7 @@ pub fn expand_block(block: Block, angstroms: F64) -> Expansion fails Problem {
   tolerance = Tolerance(cell.lattice, angstroms)
   check_complete(symmetry)
   check_fit(symmetry, cell.lattice)
+  check_centering(block, symmetry)
 
   // The count goes by label and not by atom, since some files give several atoms one label.
   var sites = List<Site>(), label_counts = Map<Text, Int>()

@@ -116,6 +116,15 @@ fn has_exact_match(symmetry: [ListedFormula], first: Formula, second: Formula) -
     has_factors(listed.formula, factors) == gives_factors(first, second, listed.formula)
   }
 
+  has_match(symmetry, factors, shifts)
+}
+
+// Returns true if a listed formula matches this one, as it would have to for a complete list.
+pub fn has_formula(symmetry: [ListedFormula], formula: Formula) -> Bool {
+  has_match(symmetry, factors_of(formula), map_axes(formula.parts, part => part.shift))
+}
+
+fn has_match(symmetry: [ListedFormula], factors: Factors, shifts: [Fraction; 3]) -> Bool {
   symmetry.any(
     listed => has_factors(listed.formula, factors) and has_shifts(listed.formula, shifts)
   )

@@ -1,4 +1,5 @@
 import ./blocks { read_blocks }
+import ./formula { parse_formula }
 import ./problem { Location }
 import ./symmetry { read_symmetry }
 
@@ -36,6 +37,13 @@ test "shifts match up to exactly 0.002, apart from whole edges" {
 
   formula = "x,y,z".replace(axis, "{axis}{each("+", "-")}{shift}")
   expect (missing_from(formula) is none) == is_close
+}
+
+test "a single formula is looked for with that same slack" {
+  (shift, is_close) = each(("0.502", true), ("-0.502", true), ("0.50200000000000000001", false))
+  block = read_blocks("data_a _symmetry_equiv_pos_as_xyz x+1/2,y+{shift},z".replace("+-", "-"))[0]
+  wanted = parse_formula("x+1/2, y+1/2, z") else panic("bad sample")
+  expect has_formula(read_symmetry(block), wanted) == is_close
 }
 
 test "the missing formula is written in its lowest terms" {

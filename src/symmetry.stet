@@ -11,7 +11,7 @@ pub data ListedFormula { row: Size, text: Text, location: Location, formula: For
 
 const newer_formulas = "_space_group_symop.operation_xyz"
 const older_formulas = "_symmetry_equiv.pos_as_xyz"
-const group_name_items = ["_space_group.name_H-M_alt", "_symmetry.space_group_name_H-M"]
+pub const group_name_items = ["_space_group.name_H-M_alt", "_symmetry.space_group_name_H-M"]
 
 spec fn ListedFormula.is_from(self, values: [Value]) -> Bool {
   if @row == 0 { return @text == "x, y, z" and @formula.moves_nothing() }
