@@ -885,3 +885,62 @@ test "a block is refused just when its list lacks the centering of any of its na
     }
   }
 }
+
+// One atom near a mirror, in a cell whose edge a has this length. It's on line 6.
+fn near_mirror(edge: Int, x: Str, ending: Str) -> Text {
+  inverted("O1 {x} 0.2 0.3 {ending}").replace("-x,-y,-z", "-x,y,z").replace("_a 10", "_a {edge}")
+}
+
+fn UnitCell.written_xs(self, places: Int) -> Text {
+  split_at_rows(@write_rounded(places)).1.map(row => "{row.words().get(1) else ""}").join(" ")
+}
+
+fn complete(file: [u8], tolerance: F64 = 0.01) -> UnitCell {
+  Document.read(file).expand(0, tolerance)
+}
+
+test "too few places don't write an atom twice" {
+  cell = complete(near_mirror(30, "0.0004", "0.5 . ."))
+  expect cell.write_rounded(3) fails Problem(problem)
+    and problem.kind == :too_few_places
+    and problem.location == Location { line: 6, column: 1 }
+    and problem.message == "3 places would write two sites of O1 only 0 Å apart, so try more places"
+  expect cell.written_xs(4) == "0.0004 0.9996"
+}
+
+test "too few places don't crowd an atom" {
+  cell = complete(near_mirror(40, "0.00149", "{each("1", "?", "0.51")} . ."))
+  expect cell.write_rounded(3) fails Problem(problem)
+    and problem.kind == :too_few_places
+    and problem.message.contains("O1 only 0.08 Å apart")
+  expect cell.written_xs(4) == "0.0015 0.9985"
+  expect complete(near_mirror(40, "0.00149", "0.5 . .")).written_xs(3) == "0.001 0.999"
+  expect complete(near_mirror(50, "0.00149", "1 . .")).written_xs(3) == "0.001 0.999"
+}
+
+test "written sites are compared at the caller's own tolerance" {
+  file = near_mirror(40, "0.00149", "0.5 . .")
+  expect complete(file, 0.081).write_rounded(3) fails Problem { kind: :too_few_places, .. }
+  expect complete(file, 0.079).written_xs(3) == "0.001 0.999"
+  expect complete(near_mirror(40, "0.0001", "0.5 . ."), 0.0).write_rounded(3) fails Problem {
+    kind: :too_few_places,
+    ..,
+  }
+}
+
+test "an ordered cell's written sites are just the kept ones" {
+  expect ordered(near_mirror(30, "0.0004", "0.5 A -1")).written_xs(3) == "0.000"
+  expect ordered(near_mirror(1000, "0.0004", "0.5 A 1")).write_rounded(3) fails Problem {
+    kind: :too_few_places,
+    ..,
+  }
+}
+
+test "the other rules on distances go by the cell's own sites" {
+  // These are 0.508 Å apart, and are written 0.48 Å apart.
+  expect ordered(near_mirror(40, "0.00635", "0.5 A 1")).written_xs(3) == "0.006 0.994"
+
+  // Different atoms may be written at one place, even if they have one label.
+  file = cubic_file("x,y,z", "O 0.0004 0 0 O 0.9996 0 0")
+  expect complete(file).written_xs(3) == "0.000 0.000"
+}

@@ -49,6 +49,9 @@ pub type ProblemKind =
   // The group's Hermann-Mauguin name begins with A, B, C, F or I, and the list lacks a formula that
   // the letter stands for. The location is the name.
   | missing_centering
+  // The chosen places would write two sites of one atom within the tolerance, or crowd that atom.
+  // The location is its label.
+  | too_few_places
 
 // The location is none if the fault is in an argument, and not in the file.
 pub data Problem { kind: ProblemKind, location: Location?, message: Text }

@@ -142,6 +142,18 @@ class Caller(unittest.TestCase):
         status, output, errors = run("--places", "3", "samples/quartz.cif", "0")
         self.assertEqual((status, output, errors), (1, "", run("samples/quartz.cif", "0")[2]))
 
+    def test_nothing_is_written_if_a_later_structure_has_too_few_places(self):
+        near_mirror = (
+            "data_t _cell_length_a 30 _cell_length_b 10 _cell_length_c 10\n"
+            "loop_ _space_group_symop_operation_xyz x,y,z -x,y,z\n"
+            "loop_ _atom_site_label _atom_site_fract_x _atom_site_fract_y _atom_site_fract_z _atom_site_occupancy\n"
+            "O1 0.0004 0.2 0.3 0.5\n"
+        )
+        text = sample("quartz") + near_mirror + sample("salt")
+        message = "/dev/stdin:32:1: 3 places would write two sites of O1 only 0 Å apart, so try more places\n"
+        self.assertEqual(run("--places", "3", "/dev/stdin", text=text), (1, "", message))
+        self.assertEqual(run("--places", "4", "/dev/stdin", text=text)[0], 0)
+
     def test_other_failures(self):
         self.assertEqual(run("/dev/stdin"), (1, "", "/dev/stdin: no data block lists atoms\n"))
         self.assertEqual(run("absent.cif"), (1, "", "absent.cif: No such file or directory\n"))
