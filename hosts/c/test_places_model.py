@@ -1,10 +1,12 @@
 """Compares the C caller's --places with exact fractions, on made-up structures."""
 
+import itertools
 import random
 import unittest
+from fractions import Fraction
 
 from test_expand_cell import rows, run
-from test_model import CUBIC, apply, cif_file, crystal
+from test_model import CUBIC, FIRST_FORMULA_LINE, apply, cif_file, crystal, distance, faults
 from test_ordering_model import disordered_file
 
 
@@ -21,9 +23,21 @@ def hard_coordinate(rng, places):
     return f"{near + nudge + rng.choice([0, 0, 0, 1, 2, -3]) * 10**30 // 3}e-30"
 
 
+def spoiled_rows(lengths, angles, lines, tolerance):
+    """Yields the row of each listed atom that these lines of output would double or crowd."""
+    for row, sites in itertools.groupby((line.split() for line in lines), lambda words: int(words[-3])):
+        for one, other in itertools.combinations(sites, 2):
+            apart = distance(lengths, angles, map(float, one[1:4]), map(float, other[1:4]))
+            if apart <= tolerance or (apart < 0.1 and (one[4] == "?" or Fraction(one[4]) > 0.5)):
+                yield row
+
+
 class PlacesModel(unittest.TestCase):
-    def compare(self, text, formulas, atoms, places, *options):
-        status, plain, _ = run(*options, "/dev/stdin", text=text)
+    def compare(self, structure, atoms, places, *options, tolerance=0.01):
+        """Returns whether the structure was written."""
+        lengths, angles, formulas = structure
+        text = disordered_file(*structure, atoms)
+        status, plain, _ = run(*options, "/dev/stdin", str(tolerance), text=text)
         self.assertEqual(status, 0, text)
 
         expected = plain.splitlines()[: -len(rows(plain))]
@@ -32,9 +46,16 @@ class PlacesModel(unittest.TestCase):
             exact = apply(formulas[int(formula_row) - 1], atoms[int(row) - 1][:3])
             expected.append(" ".join([label, *(spelled(part, places) for part in exact), *rest]))
 
-        status, output, errors = run(*options, "--places", str(places), "/dev/stdin", text=text)
+        status, output, errors = run(*options, "--places", str(places), "/dev/stdin", str(tolerance), text=text)
+        if row := next(spoiled_rows(lengths, angles, expected[-len(rows(plain)) :], tolerance), None):
+            self.assertEqual((status, output), (1, ""), text)
+            line = FIRST_FORMULA_LINE + len(formulas) + row
+            self.assertRegex(errors, f"^/dev/stdin:{line}:1: {places} places would write two sites of A{row} ")
+            return False
+
         self.assertEqual((status, errors), (0, ""), text)
         self.assertTrue(output == "\n".join(expected) + "\n", f"{options} {places}\n{text}")
+        return True
 
     def test_made_up_structures(self):
         for seed in range(78):
@@ -44,8 +65,24 @@ class PlacesModel(unittest.TestCase):
             formulas = rng.sample(formulas, len(formulas))
             groups = [".", "-1", "-2", "-2"]
             atoms = [(*(hard_coordinate(rng, places) for _ in range(3)), "0.5", "A", group) for group in groups]
-            text = disordered_file(lengths, angles, formulas, atoms)
-            self.compare(text, formulas, atoms, places, *["--ordered"] * (seed % 2))
+            self.compare((lengths, angles, formulas), atoms, places, *["--ordered"] * (seed % 2))
+
+    def test_atoms_that_are_a_few_steps_from_their_copies(self):
+        written = []
+        for seed in range(100):
+            rng = random.Random(seed)
+            lengths, angles, formulas = crystal(seed % 50)
+            places = rng.choice([3, 3, 4])
+            scale = rng.uniform(2, 12) * 10 ** (places - 3)
+            structure = [round(length * scale, 2) for length in lengths], angles, formulas
+            place = [f"{rng.choice([0, 0.5]) + rng.uniform(-2.5, 2.5) / 10**places:.7f}" for _ in range(3)]
+            atoms = [(*place, rng.choice(["0.5", "0.51", "?"]), ".", ".")]
+            tolerance = rng.choice([0, 0.01, 0.07, 0.15])
+            if not any(faults(*structure, [atoms[0][:4]], tolerance)):
+                written.append(self.compare(structure, atoms, places, tolerance=tolerance))
+
+        self.assertGreater(written.count(True), 10)
+        self.assertGreater(written.count(False), 10)
 
     def test_a_large_cell(self):
         rng = random.Random(0)
