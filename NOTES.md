@@ -2,7 +2,6 @@
 ## Open questions
 - **Should `_space_group_name_H-M_ref` count for rule 16?** It names the group's reference setting, so a correct file in I 2/a may have `C 2/c` there. Here it counts, since any tag that gives a name does, and such a file is refused.
 - **Does a site overlap its own copy in another cell?** Rule 15 speaks of another site. Here the copy counts, as it does for crowding, so a cell that repeats in less than 0.5 Å can't be ordered if it has a group.
-- **Should too few places be refused?** Rounding to N places can bring two sites of one atom closer than the tolerance or 0.1 Å, or even write them the same, as 3 places does to 0.0004 and 0.9996. Every site is to be written, and merging those would go against SPEC.md. So here the rules on distances (3, 4, 9 and 12) go by the cell's own sites, and every N from 3 to 15 writes them all.
 
 ## What must always hold
 1. **Exact formulas.** An atom is where its formula puts it, worked out in exact fractions and rounded only once, at the end.
@@ -18,7 +17,7 @@
 11. **One group of each assembly.** Where the caller names groups of an assembly, just those are kept, and one that isn't there is refused. Otherwise exactly one is kept: the one whose listed atoms have the largest exact mean occupancy, or the first listed in a tie. The block is refused instead if those means add up to more than 1.05, or if the assembly is `.` and has several groups, one of which begins with `-`.
 12. **Whole copies.** A kept group keeps all its sites, unless its name begins with `-`. Then its copies are taken in the formulas' order, with the listed one first. Every kept copy is whole, and a copy is left out just when it's less than 1.5 Å from a kept one of the same group.
 13. **No disorder, no change.** A file that names no assembly or group gives the same bytes, ordered or not, as it would without those columns.
-14. **Chosen places.** Written to N places, every coordinate has exactly N, and each site is as near to its true place in the crystal as N places allow. Nothing else in the text changes. An N that isn't from 3 to 15 is refused.
+14. **Chosen places.** Written to N places, every coordinate has exactly N, and each site is as near to its true place in the crystal as N places allow. Nothing else in the text changes. An N that isn't from 3 to 15 is refused. Rules 4 and 9 hold of the written coordinates too, and where N places would break either, nothing is written. Sites are never merged instead, and the other rules on distances go by the cell's own sites.
 15. **No full atoms overlap.** In an ordered cell, no site kept from a group is less than 0.5 Å from another site that's more than half occupied, or has no occupancy. The cell is refused instead.
 16. **A name's centering.** A cell is only given if, for each Hermann-Mauguin name that begins with A, B, C, F or I, the list has that letter's formulas. They match as in rule 7, and none is ever added.
 
@@ -26,7 +25,7 @@
 - A coordinate that's halfway between two values of its last place is rounded to the even one. That's the 15th place, unless the caller chooses another.
 - By rule 1, N places are rounded from the exact coordinate, and not from its 15 places. By rule 2, one that would round up to 1 is written as 0, so 0.99996 is `0.0000` at four places.
 - Positions merge if their distance, worked out in doubles, is at most the tolerance. So a distance that equals the tolerance on paper can round either way.
-- Distances are measured between positions rounded to 15 places, however many are written. So two that are the same to 15 places merge even at a tolerance of 0.
+- A cell's own distances are measured between positions rounded to 15 places. So two that are the same to 15 places merge even at a tolerance of 0.
 - When positions merge, the first one stays and isn't averaged. The listed position is always first, even if the file leaves out `x, y, z`, whose row is then given as 0.
 - The tolerance has to be below half the least distance between the cell's opposite faces.
 - A cell whose angles are within a billionth of a degree of flat is refused.

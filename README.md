@@ -25,7 +25,8 @@ A coordinate is written to 15 places, less its trailing zeros. `--places N` give
 
 - The exact coordinate is rounded once, and a tie goes to the even digit. One that would round up to 1 is written as 0, which is the same place in the crystal. So 0.99996 is `0.0000` at four places.
 - Nothing else in the text changes. The option applies to every structure, complete or ordered, and the last one counts.
-- Sites are merged and checked before this rounding, which moves each by up to half of the last place along each axis. That's 0.01 Å on a 20 Å edge at three places. So two sites can be written closer than the tolerance or 0.1 Å, or even at the same place.
+- Rounding moves each site by up to half of the last place along each axis. That's 0.01 Å on a 20 Å edge at three places. If it would double or crowd an atom, nothing is written, and you need more places. That's when two of its sites would be within the tolerance, or less than 0.1 Å apart if they're more than half occupied.
+- The other rules on distances go by the sites before this rounding. So an ordered cell's sites can be written a little less than 0.5 Å apart.
 
 ## One arrangement of a disordered structure
 Many files list alternative positions for part of a molecule, and tell them apart by `_atom_site_disorder_assembly` and `_atom_site_disorder_group`. The complete cell has them all. An ordered cell has one arrangement. In samples/disordered.cif, each row ends with an occupancy, an assembly and a group:
@@ -122,11 +123,11 @@ For an ordered cell, call this in place of `cif_Document_expand`. Pass `(cif_Cho
 cif_Choice keep = {.assembly = {(const uint8_t *)"A", 1}, .group = {(const uint8_t *)"1", 1}};
 cif_UnitCellOrProblem cell = cif_Document_expand_ordered(&document.ok, 0, 0.01, (cif_ChoiceSlice){&keep, 1});
 ```
-`cif_UnitCell_write` returns the text of the file. `cif_UnitCell_write_rounded(&cell.ok, 4)` returns it with coordinates to four places, and fails with `cif_ProblemKind_bad_places` for a number that isn't from 3 to 15. Before you join several, `cif_Document_check_names` checks that their names differ. `cif_Document_values` returns the values of any tag, and `cif_measurement` reads one as a number with its uncertainty. out/cif.h describes every call.
+`cif_UnitCell_write` returns the text of the file. `cif_UnitCell_write_rounded(&cell.ok, 4)` returns it with coordinates to four places, and fails with `cif_ProblemKind_bad_places` for a number that isn't from 3 to 15. If that many would double or crowd an atom, it fails with `cif_ProblemKind_too_few_places`, at the atom's label. Before you join several, `cif_Document_check_names` checks that their names differ. `cif_Document_values` returns the values of any tag, and `cif_measurement` reads one as a number with its uncertainty. out/cif.h describes every call.
 
 Text that comes back has no zero byte after it. A bad file gives a `cif_Problem`. Running out of memory, or passing a tag that isn't UTF-8, aborts the process unless the call is inside `cif_TRY`. Leave a call a little over 1 MiB of stack.
 
-5,000 atoms under 192 formulas make 960,000 sites in about 5 seconds and 420 MB. Writing them to chosen places takes about a third longer. Checking that a list of 192 is complete takes about 3 ms. The time grows with the square of the number of formulas, or with its cube if they're all pure translations, of which 1,000 take under a second. Reading takes about 160 bytes for each value in the file.
+5,000 atoms under 192 formulas make 960,000 sites in about 5 seconds and 420 MB. Writing them to chosen places takes about 40% longer. Checking that a list of 192 is complete takes about 3 ms. The time grows with the square of the number of formulas, or with its cube if they're all pure translations, of which 1,000 take under a second. Reading takes about 160 bytes for each value in the file.
 
 Ordering a `-` group of 100 atoms under 192 formulas adds about 0.1 s, and ordering all of those 5,000 atoms doubles their time. It's much slower in a long cell that's nearly flat, with opposite faces under 3 Å apart.
 
@@ -154,8 +155,9 @@ The next three are proved of single steps of ordering, and joining those steps u
 - **No atom is crowded.** The sites kept of an atom in a group pass the test on crowding above, whatever its listed occupancy.
 
 These hold for `cif_UnitCell_write_rounded`:
-- It accepts every number of places from 3 to 15, and refuses any other as `bad_places`.
+- It refuses any number of places that isn't from 3 to 15 as `bad_places`. It accepts any other, unless the step that rounds and checks the sites fails.
 - **Chosen places.** The step that rounds one coordinate to N places gives `0.` and exactly N digits. They're the nearest to its place in the crystal, and a tie goes to the even digit. That every row is written by this step, with the caller's N and the site's own exact coordinates, is only tested.
+- **No atom is doubled or crowded.** One atom's rounded positions are checked on every call, and pass only if no two are within the tolerance, or less than 0.1 Å apart if it's more than half occupied. That this check is given each atom's written positions and the caller's tolerance is only tested, and so is that it refuses nothing else.
 
 These hold for `cif_Document_read`, once the text has been split into tags, values and keywords:
 - **No short rows.** A file is never accepted if any table's values don't fill its last row. When one is refused for a short row, the place is the first value of the first such row. If reading gets as far as that table, its short row is what's reported, unless the text can't be split, as when a quote isn't closed.
@@ -175,7 +177,7 @@ Every index and sum in src/ is proved to be in range too, apart from counters of
 - Uncertainties, and each site's own label, type, occupancy, assembly and group. The order of the sites too, apart from each atom's first.
 - That the groups are taken in their listed order, and that a merged position keeps the first of several sites.
 - That a file with no assembly or group is written the same, ordered or not.
-- **The file tells the truth.** Nothing is proved about writing it, apart from the step that rounds one coordinate to chosen places. Tests read it back, and compare each site and its origin.
+- **The file tells the truth.** Nothing is proved about writing it, apart from the steps that round to chosen places and check the result. Tests read it back, and compare each site and its origin.
 - That choosing the places changes nothing but the coordinates.
 - The C caller.
 

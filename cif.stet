@@ -10,7 +10,7 @@ import ./src/cell { CellParameters }
 import ./src/disorder { Choice }
 import ./src/number { Measurement, read_measurement }
 import ./src/ordering { order_block }
-import ./src/places { check_places }
+import ./src/places { check_places, round_sites }
 import ./src/problem { Problem }
 import ./src/tokens { Value }
 import ./src/writer { write_block }
@@ -121,11 +121,14 @@ export fn UnitCell.write(self) -> Text { write_block(@expansion, none) }
 // Returns the same text as `write`, but with exactly `places` decimal places in each coordinate. It
 // fails unless that's from 3 to 15. The exact coordinate is rounded, and a tie goes to the even
 // digit. One that would round up to 1 is written as 0.
+//
+// It also fails if that would write two sites of one listed atom within the tolerance of each
+// other, or less than 0.1 ångströms apart if they're more than half occupied.
 export fn UnitCell.write_rounded(self, places: Int) -> Text fails Problem {
-  claim succeeds == (3 <= places <= 15)
-  claim if fails Problem(problem) { problem.kind == :bad_places }
+  claim succeeds == (3 <= places <= 15 and round_sites(@expansion, places) succeeds)
+  claim if not 3 <= places <= 15 { fails Problem { kind: :bad_places, .. } }
 
-  write_block(@expansion, check_places(places))
+  write_block(@expansion, round_sites(@expansion, check_places(places)))
 }
 
 fn Document.block(self, index: Int) -> read Block fails Problem {

@@ -733,12 +733,11 @@ test "a site is rounded once from its own formula, wherever the identity is" {
   expect rows[1].starts_with("C_2 0.123 0.587 0.000 ")
 }
 
-test "sites that round to the same place are both written, and read back" {
+test "sites that round to the same place are refused, and not merged" {
   file = cubic_file("x,y,z -x,y,z", half_atom("0.0004 0 0")).replace("_a 10", "_a 20")
-  output = Document.read(file).expand(0, 0.01).write_rounded(3)
-  expect split_at_rows(output).1
-    == ["C_1 0.000 0.000 0.000 0.5 C 1 x,y,z 1", "C_2 0.000 0.000 0.000 0.5 C 1 '-x,y,z' 2"]
-  expect sites_of(output, 0.01).map(site => site.origin.label) == ["C_1", "C_2"]
+  cell = Document.read(file).expand(0, 0.01)
+  expect cell.write_rounded(3) fails Problem { kind: :too_few_places, .. }
+  expect sites_of(cell.write_rounded(4), 0.01).map(site => site.origin.label) == ["C_1", "C_2"]
 }
 
 // A file with a center of inversion. Each of `atoms` ends with an occupancy, an assembly and a

@@ -55,6 +55,7 @@ pub data Expansion {
   cell: Cell,
   atoms: List<Atom>,
   symmetry: List<ListedFormula>,
+  tolerance: Tolerance,
   sites: List<Site>,
 }
 
@@ -124,7 +125,7 @@ pub fn expand_block(block: Block, angstroms: F64) -> Expansion fails Problem {
     sites.append(added)
   }
 
-  Expansion { name: block.name, cell, atoms, symmetry, sites }
+  Expansion { name: block.name, cell, atoms, symmetry, tolerance, sites }
 }
 
 // Returns the sites of the listed atom in `row`. `count` is how many sites have had its label.

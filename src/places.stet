@@ -1,8 +1,13 @@
 // Coordinates that are written to a chosen number of decimal places.
 
+import ./atoms { Atom }
+import ./axes { map_axes }
+import ./expansion { Expansion }
 import ./fraction { Fraction }
-import ./position { is_nearest, wrap_to }
+import ./lattice { Tolerance, in_angstroms }
+import ./position { Coordinate, Position, is_nearest, wrap_to }
 import ./problem { Problem }
+import ./spacing { is_at_most_half_occupied, may_be_disordered, too_close }
 
 export const min_places = 3
 export const max_places = 15
@@ -17,13 +22,95 @@ pub fn check_places(places: Int) -> Places fails Problem {
   }
 }
 
-// Moves an exact coordinate into the cell, and spells it to that many places. One that would round
-// up to 1 is written as 0, which is the same place in the crystal.
-pub fn rounded_text(exact: Fraction, places: Places) -> Text {
-  // **Chosen places.** It's `0.` and that many digits, which are the nearest ones in the cell.
-  claim result.size == 2 + places and result.starts_with("0.")
-  claim every digit in result.bytes[2..] { '0' <= digit <= '9' }
-  claim is_nearest(value_of_digits(result.bytes[2..], 10), exact, 10.power(places))
+// A coordinate to that many places. Other modules only get one from `round_sites`, so the digits
+// that are written are those that were checked.
+pub type Rounded { places: Places, digits: Int }
+  claim 0 <= @digits < 10.power(@places)
 
-  "0.{wrap_to(exact, 10.pow(places)).zero_pad(places)}"
+// Moves an exact coordinate into the cell, and rounds it. One that would round up to 1 becomes 0,
+// which is the same place in the crystal.
+fn round_to(exact: Fraction, places: Places) -> Rounded {
+  Rounded { places, digits: wrap_to(exact, 10.pow(places)) }
+}
+
+pub fn Rounded.text(self) -> Text { "0.{@digits.zero_pad(@places)}" }
+
+fn Rounded.steps(self) -> Coordinate { @digits * 10.pow(max_places - @places) }
+
+// **Chosen places.** It's `0.` and that many digits, which are the nearest ones in the cell.
+pub proof fn text_is_nearest(exact: Fraction, places: Places) {
+  spec text = round_to(exact, places).text()
+
+  claim text.size == 2 + places and text.starts_with("0.")
+  claim every digit in text.bytes[2..] { '0' <= digit <= '9' }
+  claim is_nearest(value_of_digits(text.bytes[2..], 10), exact, 10.power(places))
+}
+
+// Returns the coordinates to write for each site. It fails if they would double or crowd an atom.
+pub fn round_sites(expansion: Expansion, places: Places) -> List<[Rounded; 3]> fails Problem {
+  var all = List<[Rounded; 3]>()
+  for sites in expansion.sites.chunks_by(site => site.origin.row) {
+    atom = sites[0].look_up(expansion.atoms)
+
+    // A site's own coordinates have been rounded already, which can turn a near tie into a tie.
+    coordinates = sites.map(site => {
+      listed = expansion.symmetry.first_where(each => each.row == site.origin.formula_row)
+        else panic("a site's origin is a listed formula")
+      map_axes(listed.formula.parts, part => round_to(part.apply(atom.point), places))
+    })
+
+    positions = coordinates.map(three => map_axes(three, each => each.steps()))
+    check_written(atom, positions, expansion.tolerance, places)
+    all.extend(coordinates)
+  }
+
+  all
+}
+
+spec fn are_distinct(atom: Atom, one: Position, other: Position, tolerance: Tolerance) -> Bool {
+  opaque
+
+  not tolerance.lattice.are_within(tolerance.angstroms, one, other)
+    and (may_be_disordered(atom) or not tolerance.lattice.are_within(too_close, one, other))
+}
+
+// Returns the distance within which two of the atom's sites would double or crowd it.
+fn limit_for(atom: Atom, tolerance: Tolerance) -> F64 fails Problem {
+  claim if succeeds {
+    every one: Position {
+      every other: Position {
+        tolerance.lattice.are_within(result, one, other)
+          or are_distinct(atom, one, other, tolerance)
+      }
+    }
+  }
+
+  cant_be_crowded = is_at_most_half_occupied(atom) or tolerance.angstroms >= too_close
+  if cant_be_crowded { tolerance.angstroms } else { too_close }
+}
+
+// `positions` are where the atom's sites would be written.
+fn check_written(atom: Atom, positions: [Position], tolerance: Tolerance, places: Places)
+    fails Problem {
+  // **No atom is doubled or crowded.**
+  claim if succeeds {
+    every later in 0..positions.size {
+      every earlier in 0..later {
+        are_distinct(atom, positions[earlier], positions[later], tolerance)
+      }
+    }
+  }
+
+  (lattice, limit) = (tolerance.lattice, limit_for(atom, tolerance))
+  for later, position in positions {
+    for earlier in positions[..later] {
+      if not lattice.has_copy_within(limit, earlier, position) { continue }
+      fail Problem.at(
+        atom.location,
+        :too_few_places,
+        "{places} places would write two sites of {atom.label} only "
+          + "{in_angstroms(lattice.distance(earlier, position))} apart, so try more places",
+      )
+    }
+  }
 }

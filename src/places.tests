@@ -1,7 +1,7 @@
 import ./number { parse_number }
 
 fn rounded(text: Str, places: Places) -> Text? {
-  rounded_text((try parse_number(text)).exact, places)
+  round_to((try parse_number(text)).exact, places).text()
 }
 
 test "zeros stay at both ends" {

@@ -1,7 +1,7 @@
 // Writes a complete or ordered cell as a CIF data block.
 
 import ./expansion { Expansion, Site }
-import ./places { Places, rounded_text }
+import ./places { Rounded }
 import ./position
 import ./tokens { Value }
 
@@ -18,8 +18,9 @@ const no_symmetry = """
 
   """
 
-// Unless `places` is given, a coordinate has 15, less its trailing zeros.
-pub fn write_block(expansion: Expansion, places: Places?) -> Text {
+// `rounded` has each site's coordinates. Without it, they have 15 places, less their trailing
+// zeros.
+pub fn write_block(expansion: Expansion, rounded: [[Rounded; 3]]?) -> Text {
   var out = "data_{expansion.name}\n"
   for (tag, value) in expansion.cell.written { out.add("{tag} {value}\n") }
   out.add(no_symmetry)
@@ -30,8 +31,9 @@ pub fn write_block(expansion: Expansion, places: Places?) -> Text {
 
   out.add("loop_\n")
   for field in fields { out.add("_atom_site_{field.name}\n") }
-  for site in expansion.sites {
-    out.add(fields.map(field => field.text_for(site, expansion, places) else "?").join(" "))
+  for index, site in expansion.sites {
+    coordinates = rounded.map(all => all.get(index) else panic("every site was rounded"))
+    out.add(fields.map(field => field.text_for(site, expansion, coordinates) else "?").join(" "))
     out.add("\n")
   }
 
@@ -67,14 +69,14 @@ fn Field.is_needed_by(self, site: Site, expansion: Expansion) -> Bool {
 }
 
 // Returns none if the site has no such value.
-fn Field.text_for(self, site: Site, expansion: Expansion, places: Places?) -> Text? {
+fn Field.text_for(self, site: Site, expansion: Expansion, rounded: [Rounded; 3]?) -> Text? {
   atom = site.look_up(expansion.atoms)
   match self {
     :label => quote(site.label)
     :type_symbol => spell(try atom.type_symbol)
-    :fract_x => coordinate_text(site, 0, expansion, places)
-    :fract_y => coordinate_text(site, 1, expansion, places)
-    :fract_z => coordinate_text(site, 2, expansion, places)
+    :fract_x => coordinate_text(site, 0, rounded)
+    :fract_y => coordinate_text(site, 1, rounded)
+    :fract_z => coordinate_text(site, 2, rounded)
     :fract_x_su => "{try site.position[0].uncertainty}"
     :fract_y_su => "{try site.position[1].uncertainty}"
     :fract_z_su => "{try site.position[2].uncertainty}"
@@ -91,15 +93,9 @@ fn Field.text_for(self, site: Site, expansion: Expansion, places: Places?) -> Te
 
 type Axis = Int where 0 <= it < 3
 
-fn coordinate_text(site: Site, axis: Axis, expansion: Expansion, places: Places?) -> Text {
-  count =
-    places else return site.position[axis].value.to_fixed(position.places).without_trailing_zeros()
-
-  // The site's own coordinate has been rounded already, which can turn a near tie into a tie.
-  atom = site.look_up(expansion.atoms)
-  listed = expansion.symmetry.first_where(each => each.row == site.origin.formula_row)
-    else panic("a site's origin is a listed formula")
-  rounded_text(listed.formula.parts[axis].apply(atom.point), count)
+fn coordinate_text(site: Site, axis: Axis, rounded: [Rounded; 3]?) -> Text {
+  if rounded is some(coordinates) { return coordinates[axis].text() }
+  site.position[axis].value.to_fixed(position.places).without_trailing_zeros()
 }
 
 fn spell(value: Value) -> Text {

@@ -61,14 +61,29 @@ static void report(const char *path, cif_Problem *problem) {
   cif_drop_Problem(problem);
 }
 
-static bool write_cells(const cif_UnitCell *cells, size_t count, int64_t places) {
+// Returns the text of one structure's cell.
+static cif_TextOrProblem cell_text(const cif_Document *document, int64_t block,
+                                   const Options *options) {
+  cif_UnitCellOrProblem cell =
+      options->is_ordered
+          ? cif_Document_expand_ordered(document, block, options->tolerance, options->keep)
+          : cif_Document_expand(document, block, options->tolerance);
+  if (cell.kind == cif_UnitCellOrProblem_failed) {
+    return (cif_TextOrProblem){.kind = cif_TextOrProblem_failed, .failed = cell.failed};
+  }
+
+  cif_TextOrProblem text =
+      options->places
+          ? cif_UnitCell_write_rounded(&cell.ok, options->places)
+          : (cif_TextOrProblem){.kind = cif_TextOrProblem_ok, .ok = cif_UnitCell_write(&cell.ok)};
+  cif_drop_UnitCell(&cell.ok);
+  return text;
+}
+
+static bool write_texts(const cif_Text *texts, size_t count) {
   for (size_t i = 0; i < count; i++) {
-    // Only a number of places that parse_places refuses would fail.
-    cif_Text text =
-        places ? cif_UnitCell_write_rounded(&cells[i], places).ok : cif_UnitCell_write(&cells[i]);
     if (i > 0) putchar('\n');
-    fwrite(text.data, 1, text.size, stdout);
-    cif_drop_Text(&text);
+    fwrite(texts[i].data, 1, texts[i].size, stdout);
   }
 
   if (fflush(stdout) == 0 && !ferror(stdout)) return true;
@@ -76,11 +91,11 @@ static bool write_cells(const cif_UnitCell *cells, size_t count, int64_t places)
   return false;
 }
 
-// Writes nothing unless every structure can be expanded, and has a name of its own.
+// Writes nothing unless every structure can be expanded and rounded, and has a name of its own.
 static bool expand_all(const cif_Document *document, const Options *options) {
   const char *path = options->path;
   int64_t block_count = cif_Document_block_count(document);
-  cif_UnitCell *cells = need(calloc((size_t)block_count + 1, sizeof *cells));
+  cif_Text *texts = need(calloc((size_t)block_count + 1, sizeof *texts));
   size_t count = 0;
 
   cif_NothingOrProblem names = cif_Document_check_names(document);
@@ -90,14 +105,11 @@ static bool expand_all(const cif_Document *document, const Options *options) {
   for (int64_t block = 0; block < block_count; block++) {
     if (!cif_Document_lists_atoms(document, block).ok) continue;  // Only a bad index fails.
 
-    cif_UnitCellOrProblem cell =
-        options->is_ordered
-            ? cif_Document_expand_ordered(document, block, options->tolerance, options->keep)
-            : cif_Document_expand(document, block, options->tolerance);
-    if (cell.kind == cif_UnitCellOrProblem_ok) {
-      cells[count++] = cell.ok;
+    cif_TextOrProblem text = cell_text(document, block, options);
+    if (text.kind == cif_TextOrProblem_ok) {
+      texts[count++] = text.ok;
     } else {
-      report(path, &cell.failed);
+      report(path, &text.failed);
       is_ok = false;
     }
   }
@@ -106,10 +118,10 @@ static bool expand_all(const cif_Document *document, const Options *options) {
     fprintf(stderr, "%s: no data block lists atoms\n", path);
     is_ok = false;
   }
-  is_ok = is_ok && write_cells(cells, count, options->places);
+  is_ok = is_ok && write_texts(texts, count);
 
-  for (size_t i = 0; i < count; i++) cif_drop_UnitCell(&cells[i]);
-  free(cells);
+  for (size_t i = 0; i < count; i++) cif_drop_Text(&texts[i]);
+  free(texts);
   return is_ok;
 }
 

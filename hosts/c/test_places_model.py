@@ -69,13 +69,14 @@ class PlacesModel(unittest.TestCase):
 
     def test_atoms_that_are_a_few_steps_from_their_copies(self):
         written = []
-        for seed in range(100):
+        for seed in range(150):
             rng = random.Random(seed)
             lengths, angles, formulas = crystal(seed % 50)
             places = rng.choice([3, 3, 4])
             scale = rng.uniform(2, 12) * 10 ** (places - 3)
             structure = [round(length * scale, 2) for length in lengths], angles, formulas
-            place = [f"{rng.choice([0, 0.5]) + rng.uniform(-2.5, 2.5) / 10**places:.7f}" for _ in range(3)]
+            spread = rng.choice([0.5, 1.5]) / 10**places
+            place = [f"{rng.choice([0, 0.5]) + rng.uniform(-spread, spread):.7f}" for _ in range(3)]
             atoms = [(*place, rng.choice(["0.5", "0.51", "?"]), ".", ".")]
             tolerance = rng.choice([0, 0.01, 0.07, 0.15])
             if not any(faults(*structure, [atoms[0][:4]], tolerance)):
