@@ -943,3 +943,32 @@ test "the other rules on distances go by the cell's own sites" {
   file = cubic_file("x,y,z", "O 0.0004 0 0 O 0.9996 0 0")
   expect complete(file).written_xs(3) == "0.000 0.000"
 }
+
+fn quartz_with_oxygen(names: Str) -> Text { quartz_text().replace("O1 O ", "{names} ") }
+
+test "an unknown label gives way to the type symbol" {
+  cell = complete(quartz_with_oxygen("{each("?", ".")} O"))
+  expect cell.labels() == "Si1_1 Si1_2 Si1_3 O_1 O_2 O_3 O_4 O_5 O_6"
+  expect cell.sites()[3..].all(site => site.origin.label == "O" and site.origin.row == 2)
+  expect_to_read_back(cell)
+}
+
+test "an atom with no label and no type symbol is refused" {
+  expect refusal(quartz_with_oxygen("{each("?", ".")} {each("?", ".")}"), :bad_atoms, 28)
+    == "this atom has no label or type symbol"
+}
+
+test "a ? or a . in quotes is a label" {
+  name = each("?", ".")
+  output = written(quartz_with_oxygen("'{name}' O"))
+  expect output
+    == written(quartz)
+      .replace("\nO1_", "\n'{name}_")
+      .replace(" O 0.", "' O 0.")
+      .replace(" O1 2", " '{name}' 2")
+}
+
+test "a type symbol that stands for a label shares its count with that label" {
+  file = cubic_file("x,y,z", "_atom_site_type_symbol O 0 0 0 O ? 0.5 0 0 O . 0 0.5 0 O")
+  expect complete(file).labels() == "O_1 O_2 O_3"
+}
