@@ -37,10 +37,17 @@ spec fn has_number(column: Column?, index: Int, number: Fraction) -> Bool {
     and parsed.exact == number
 }
 
-// Says whether the atom has the label and the coordinates of that row of these columns.
+// What the column has in that row, unless it's a bare `?` or `.`.
+spec fn name_in(column: Column?, index: Int) -> Text? {
+  value = try (try column).values.get(index)
+  if value.kind is :given { value.text } else { none }
+}
+
+// Says whether the atom has the name and the coordinates of that row of these columns.
 spec fn Atom.is_from(
   self,
   labels: Column?,
+  type_symbols: Column?,
   x: Column?,
   y: Column?,
   z: Column?,
@@ -48,21 +55,21 @@ spec fn Atom.is_from(
 ) -> Bool {
   opaque
 
-  labels is some(column)
-    and 0 <= index < column.values.size
-    and column.values[index].text == @label
+  (name_in(labels, index) else name_in(type_symbols, index)) == some(@label)
     and has_number(x, index, @point.x)
     and has_number(y, index, @point.y)
     and has_number(z, index, @point.z)
 }
 
 pub fn read_atoms(block: Block) -> List<Atom> fails Problem {
-  // **No atom is lost.** Each row of the table is an atom, with that row's label and coordinates.
+  // **No atom is lost.** Each row of the table is an atom, with that row's coordinates. Its
+  // label is one that the row really gives, or else its type symbol.
   claim if succeeds { block.item("_atom_site.fract_x")?.values.size == result.size }
   claim if succeeds {
     every index, atom in result {
       atom.is_from(
-        block.item("_atom_site.label") else block.item("_atom_site.type_symbol"),
+        block.item("_atom_site.label"),
+        block.item("_atom_site.type_symbol"),
         block.item("_atom_site.fract_x"),
         block.item("_atom_site.fract_y"),
         block.item("_atom_site.fract_z"),
@@ -143,7 +150,7 @@ type Axis { coordinates: read Column, uncertainties: read Column? }
 
 fn Columns.atom(self, row: Size) -> Atom {
   claim if succeeds {
-    result.is_from(@labels, @x.coordinates, @y.coordinates, @z.coordinates, row)
+    result.is_from(@labels, @type_symbols, @x.coordinates, @y.coordinates, @z.coordinates, row)
   }
 
   label = value_in(@labels, row)
