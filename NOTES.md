@@ -37,7 +37,8 @@
 - Crowded or overlapping sites are reported with one such pair's distance, which needn't be the least. If the cell itself repeats in less than the limit, the message points to the cell.
 - A coordinate that mixes axes, such as `x-y`, gets their uncertainties added in quadrature. That treats them as independent, which they aren't on some special positions.
 - A block lists atoms if it gives any atom's label, type or coordinate. One with only Cartesian coordinates is refused and not skipped. A template's row of `?` isn't an atom.
-- An atom whose position is `?` or `.`, or that's flagged as a dummy site, is refused and not skipped. An angle that's left out is 90 degrees. A table with no labels uses the type symbols.
+- An atom whose position is `?` or `.`, or that's flagged as a dummy site, is refused and not skipped. An angle that's left out is 90 degrees.
+- An atom whose label is absent, or a bare `?` or `.`, goes by its type symbol. Problems with it are still reported at that `?` or `.`, and its sites share their count with any atom that has the symbol as its label.
 - Only the cell and each atom's label, type, occupancy, position, assembly and group are carried into the output. Displacement parameters and all other tags aren't.
 - A column of assemblies or groups names nothing only if it has nothing but `?` and `.`. Any other has to be in the table of atoms, and is written, even a column of nothing but `0`. Whether it's written goes by the sites that are written. A name such as `-1` is written without quotes.
 - An assembly of `?` is the one named `.`. In quotes, `'?'` and `'.'` are names. Only the very text `0` means no group, so `00` and `-0` are groups.

@@ -17,6 +17,8 @@ What it writes is CIF in the group P 1, with a row for every atom. Each has a la
 | `_atom_site_origin_label`, `_atom_site_origin_row` | The listed atom that it came from, and that atom's row |
 | `_atom_site_origin_formula`, `_atom_site_origin_formula_row` | The formula that put it there, and that formula's row |
 
+An atom whose label is absent, or a bare `?` or `.`, goes by its type symbol, in its sites' labels and in their origin. In quotes, `'?'` and `'.'` are names.
+
 ## Coordinates to a chosen number of places
 A coordinate is written to 15 places, less its trailing zeros. `--places N` gives each one exactly N, from 3 to 15, so `out/expand_cell --places 5 samples/quartz.cif` has these rows:
 
@@ -65,6 +67,7 @@ Expanding a block fails if it would give a wrong crystal in one of these ways:
 | `incomplete_symmetry` | A formula is missing or mistyped, so two of them give one that isn't listed. Shifts match within 0.002, so a third may be written as 0.333 | The list's first formula |
 | `symmetry_misfits_cell` | A formula changes the length of a, b, c, a+b, a+c or b+c by more than 1% | The first such formula |
 | `missing_centering` | A Hermann-Mauguin name begins with A, B, C, F or I, in either case, and the list lacks one of that letter's formulas. A needs `x, y+1/2, z+1/2`, B `x+1/2, y, z+1/2`, C `x+1/2, y+1/2, z`, F all three, and I `x+1/2, y+1/2, z+1/2` | The name |
+| `bad_atoms` | An atom has neither a label nor a type symbol | Its label, or its type symbol in a table with no labels |
 | `crowded_atom` | After merging, an atom is less than 0.1 Å from a copy of itself, as when `0.333 0.667 0` is meant to be on a threefold axis. A larger tolerance merges such sites | The atom's label |
 
 These checks have two limits:
@@ -134,6 +137,7 @@ Ordering a `-` group of 100 atoms under 192 formulas adds about 0.1 s, and order
 ## What's proved
 These hold for the sites that `cif_UnitCell_sites` returns, whenever `cif_Document_expand` gives a complete cell:
 - **Exact formulas.** A coordinate such as `0.251` is read as that very fraction, and each part of a formula as the exact sum of its written terms, so `1/3` is a third. Each site is where the formula in its origin puts the atom in its origin, moved into the cell by whole edges and rounded once to 15 places. Its double is those 15 digits divided by 10^15.
+- **A real name.** The label in a site's origin is its row's label, or its type symbol if the label is absent or a bare `?` or `.`. A bare `?` or `.` is never used.
 - **One cell.** Each of those doubles is at least 0 and less than 1.
 - **No atom is lost.** Every listed atom has sites of its own, and the first is where it's listed. Every listed formula either gives the atom a site, or puts it within the caller's tolerance of one of its own sites. So different listed atoms never merge.
 - **No atom is doubled.** No site is within the caller's tolerance of an earlier one from the same listed atom.

@@ -5,7 +5,7 @@ import ./formula { Point }
 import ./fraction { Fraction }
 import ./number { parse_number, read_measurement, read_number }
 import ./problem { Location, Problem }
-import ./tokens { Value }
+import ./tokens { Value, given_text }
 
 pub data Atom {
   label: Text,
@@ -68,7 +68,7 @@ pub fn read_atoms(block: Block) -> List<Atom> fails Problem {
   claim if succeeds {
     every index, atom in result {
       atom.is_from(
-        block.item("_atom_site.label"),
+        block.item("_atom_site.label") else block.item("_atom_site.type_symbol"),
         block.item("_atom_site.type_symbol"),
         block.item("_atom_site.fract_x"),
         block.item("_atom_site.fract_y"),
@@ -97,6 +97,8 @@ pub fn read_atoms(block: Block) -> List<Atom> fails Problem {
     z: table.axis("fract_z"),
   }
 
+  prove columns.type_symbols == block.item("_atom_site.type_symbol")
+  prove some(columns.labels) == (block.item("_atom_site.label") else columns.type_symbols)
   prove some(columns.x.coordinates) == block.item("_atom_site.fract_x")
   prove some(columns.y.coordinates) == block.item("_atom_site.fract_y")
   prove some(columns.z.coordinates) == block.item("_atom_site.fract_z")
@@ -154,20 +156,24 @@ fn Columns.atom(self, row: Size) -> Atom {
   }
 
   label = value_in(@labels, row)
+  type_symbol = @type_symbols.map(column => value_in(column, row))
+  name = given_text(label)
+    else given_text(type_symbol)
+    else fail Problem.at(label.location, :bad_atoms, "this atom has no label or type symbol")
 
   // Such a row has placeholders for coordinates, which would pass for a real position.
   if @flags.map(column => value_in(column, row)) is some(flag)
       and flag.text.equals_no_case_ascii("dum") {
-    fail Problem.at(flag.location, :bad_atoms, "{label.text} is a dummy site, with no position")
+    fail Problem.at(flag.location, :bad_atoms, "{name} is a dummy site, with no position")
   }
 
   (x, x_uncertainty) = @x.coordinate(row)
   (y, y_uncertainty) = @y.coordinate(row)
   (z, z_uncertainty) = @z.coordinate(row)
   Atom {
-    label: label.text,
+    label: name,
     location: label.location,
-    type_symbol: @type_symbols.map(column => value_in(column, row)),
+    type_symbol,
     occupancy: @occupancies.map(column => value_in(column, row)),
     disorder_assembly: @assemblies.map(column => value_in(column, row)),
     disorder_group: @groups.map(column => value_in(column, row)),

@@ -30,6 +30,18 @@ test "one atom needs no table, and its type can stand for its label" {
   expect atoms.map(atom => atom.label) == ["Po"]
 }
 
+test "an atom with no name is refused at its label, or else at its type symbol" {
+  (tags, values, column) = each(
+    ("_atom_site_label", "?", 7),
+    ("_atom_site_type_symbol", ".", 7),
+    ("_atom_site_type_symbol _atom_site_label", "? .", 9),
+  )
+
+  expect atoms_of("loop_ {coordinates} {tags}\n0 0 0 {values}") fails Problem(problem)
+    and problem.kind == :bad_atoms
+    and problem.location == Location { line: 3, column }
+}
+
 test "an atom without a position is refused, and not left out" {
   expect atoms_of(
     "loop_ _atom_site_label {coordinates}\nC 0 {each("?", ".", "1/2")} 0"

@@ -20,7 +20,8 @@ pub type ProblemKind =
   | missing_tag
   // The cell's lengths and angles don't describe one cell.
   | bad_cell
-  // The table of atoms is empty, is split over several tables, or has a row that isn't an atom.
+  // The table of atoms is empty, is split over several tables, or has a row that isn't an atom or
+  // has no name.
   | bad_atoms
   // The document has no block at that index.
   | no_such_block
