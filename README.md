@@ -132,7 +132,7 @@ Text that comes back has no zero byte after it. A bad file gives a `cif_Problem`
 
 5,000 atoms under 192 formulas make 960,000 sites in about 5 seconds and 420 MB. Writing them to chosen places takes about 40% longer. Checking that a list of 192 is complete takes about 3 ms. The time grows with the square of the number of formulas, or with its cube if they're all pure translations, of which 1,000 take under a second. Reading takes about 160 bytes for each value in the file.
 
-Ordering a `-` group of 100 atoms under 192 formulas adds about 0.1 s, and ordering all of those 5,000 atoms doubles their time. It's much slower in a long cell that's nearly flat, with opposite faces under 3 Å apart.
+Ordering a `-` group of 100 atoms under 192 formulas adds about 0.1 s, and ordering all of those 5,000 atoms takes two to three times as long as their complete cell, and about 600 MB. It's much slower in a long cell that's nearly flat, with opposite faces under 3 Å apart.
 
 ## What's proved
 These hold for the sites that `cif_UnitCell_sites` returns, whenever `cif_Document_expand` gives a complete cell:
@@ -185,4 +185,4 @@ Every index and sum in src/ is proved to be in range too, apart from counters of
 - That choosing the places changes nothing but the coordinates.
 - The C caller.
 
-test/hosts.sh runs the C programs under the address sanitizer, and compares the output with plain models in Python. The samples were written by hand, and no other crystallography program has checked the output.
+test/hosts.sh runs the C programs under the address sanitizer, and compares the output with plain models in Python. test/million.sh orders a million sites. The samples were written by hand, and no other crystallography program has checked the output.
