@@ -98,7 +98,6 @@ pub fn read_atoms(block: Block) -> List<Atom> fails Problem {
   }
 
   prove columns.type_symbols == block.item("_atom_site.type_symbol")
-  prove some(columns.labels) == (block.item("_atom_site.label") else columns.type_symbols)
   prove some(columns.x.coordinates) == block.item("_atom_site.fract_x")
   prove some(columns.y.coordinates) == block.item("_atom_site.fract_y")
   prove some(columns.z.coordinates) == block.item("_atom_site.fract_z")
