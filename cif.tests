@@ -885,6 +885,74 @@ test "a block is refused just when its list lacks the centering of any of its na
   }
 }
 
+// A structure in I 2/a, whose reference setting is C 2/c. Line 6 has its centered formulas.
+const monoclinic = """
+  data_t
+  _cell_length_a 10 _cell_length_b 8 _cell_length_c 12 _cell_angle_beta 100
+  _space_group_name_H-M_alt 'I 2/a'
+  _space_group_name_H-M_ref 'C 2/c'
+  loop_ _space_group_symop_operation_xyz x,y,z -x+1/2,y,-z -x,-y,-z x+1/2,-y,z
+  x+1/2,y+1/2,z+1/2 -x,y+1/2,-z+1/2 -x+1/2,-y+1/2,-z+1/2 x,-y+1/2,z+1/2
+  loop_ _atom_site_label _atom_site_fract_x _atom_site_fract_y _atom_site_fract_z
+  O1 0.1 0.2 0.3
+  """
+
+const reference_tag = "_space_group_name_H-M_ref"
+
+fn monoclinic_without(line_numbers: [Int]) -> Text {
+  var file = ""
+  for index, line in monoclinic.lines() {
+    if not line_numbers.has(index + 1) { file.add("{line}\n") }
+  }
+
+  file
+}
+
+test "a correct file isn't refused for naming its reference setting" {
+  cell = complete(monoclinic)
+  expect cell.labels() == "O1_1 O1_2 O1_3 O1_4 O1_5 O1_6 O1_7 O1_8"
+  expect cell.sites()[1].place() == [0.4, 0.2, 0.7] and cell.sites()[4].place() == [0.6, 0.7, 0.8]
+
+  plain = monoclinic_without([4])
+  expect cell.write() == written(plain)
+  expect cell.write_rounded(4) == complete(plain).write_rounded(4)
+  expect ordered(monoclinic).write() == ordered(plain).write()
+}
+
+test "a reference name needs no formula in any spelling, or as the only name" {
+  file = each(
+    monoclinic.replace(reference_tag, "_space_group.name_H-M_ref"),
+    monoclinic.replace(reference_tag, "_SPACE_GROUP_NAME_H-M_REF"),
+    monoclinic_without([3]),
+  )
+
+  expect written(file) == written(monoclinic_without([4]))
+}
+
+test "beside a reference name, it's the file's own name that needs its centering" {
+  expect complete(monoclinic_without([6])) fails Problem(problem)
+    and problem.kind == :missing_centering
+    and problem.location == Location { line: 3, column: 27 }
+    and problem.message
+      == "the group's name 'I 2/a' needs the formula 'x+1/2, y+1/2, z+1/2', which isn't listed"
+}
+
+test "a list may lack its centering if the reference name is the only one" {
+  expect complete(monoclinic_without([3, 6])).labels() == "O1_1 O1_2 O1_3 O1_4"
+
+  file = salt_named("'F m -3 m'", 38).replace("_symmetry_space_group_name_H-M", reference_tag)
+  expect Document.read(file).expand(1, 0.01).labels() == "Na1_1 Cl1_1"
+}
+
+test "a name under any other tag is of the file's own setting" {
+  (tag, column) = each(("_space_group_name_H-M_full", 28), ("_symmetry_space_group_name_H-M", 32))
+  file = monoclinic.replace(reference_tag, tag)
+  expect complete(file) fails Problem(problem)
+    and problem.kind == :missing_centering
+    and problem.location == Location { line: 4, column }
+  expect written(file.replace("C 2/c", "I 1 2/a 1")) == written(monoclinic_without([4]))
+}
+
 // One atom near a mirror, in a cell whose edge a has this length. It's on line 6.
 fn near_mirror(edge: Int, x: Str, ending: Str) -> Text {
   inverted("O1 {x} 0.2 0.3 {ending}").replace("-x,-y,-z", "-x,y,z").replace("_a 10", "_a {edge}")
