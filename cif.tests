@@ -861,11 +861,10 @@ const centered_lists = [
   ("ABCF", "x,y+1/2,z+1/2 x+1/2,y,z+1/2 x+1/2,y+1/2,z"),
 ]
 
-const name_tags = group_tags
-  + " _space_group_name_H-M_full _space_group.name_H-M_full"
-  + " _space_group_name_H-M_ref _space_group.name_H-M_ref"
+// The tags that name the group in the file's own setting.
+const name_tags = group_tags + " _space_group_name_H-M_full _space_group.name_H-M_full"
 
-test "a block is refused just when its list lacks the centering of any of its names" {
+test "a block is refused just when its list lacks the centering of a name of its own setting" {
   (letters, formulas) = centered_lists[each(0..centered_lists.size)]
   file = cubic_file(formulas, "C 0.1 0.2 0.3")
   for letter in "A B C F I P R H".words() {
@@ -951,6 +950,46 @@ test "a name under any other tag is of the file's own setting" {
     and problem.kind == :missing_centering
     and problem.location == Location { line: 4, column }
   expect written(file.replace("C 2/c", "I 1 2/a 1")) == written(monoclinic_without([4]))
+}
+
+// Returns the text of the complete, the ordered and the rounded cell, or each one's problem.
+fn outcomes(file: [u8]) -> List<Text> {
+  [
+    written(file) catch problem { "{problem}" },
+    ordered(file).write() catch problem { "{problem}" },
+    complete(file).write_rounded(3) catch problem { "{problem}" },
+  ]
+}
+
+// A block with each centering, one with no formulas, and ones that are refused for a crowded atom,
+// for overlapping sites and for too few places.
+fn assorted_blocks() -> List<Text> {
+  centered_lists.map(((_, formulas)) => cubic_file(formulas, "C 0.1 0.2 0.3")) + [
+    cubic_file("?", "C 0.1 0.2 0.3"),
+    inverted("O1 0.002 0 0 1 . ."),
+    inverted(shared_site),
+    near_mirror(30, "0.0004", "0.5 . ."),
+  ]
+}
+
+test "a reference name changes no cell and no refusal" (ending: Text) {
+  block = each(assorted_blocks())
+  own_name = each("", "_space_group_name_H-M_alt P1", "_space_group_name_H-M_full I2")
+  file = "{block} {own_name}"
+  expected = outcomes(file)
+
+  // A line break could close the text field early, and no CIF file may have a zero byte.
+  rest = ending.split_in(ascii_set("\r\n\u{0}")).list().join(" ")
+  for start in "A B C F I c R P1".words() {
+    name = "\n;{start}{rest}\n;"
+    for item in [
+      "_space_group_name_H-M_ref {name}",
+      "loop_ _SPACE_GROUP.NAME_H-M_REF ? {name}",
+      "_Space_Group_Name_h-m_Ref 'P 1' _space_group.name_H-M_ref {name}",
+    ] {
+      expect outcomes("{file} {item}") == expected
+    }
+  }
 }
 
 // One atom near a mirror, in a cell whose edge a has this length. It's on line 6.
