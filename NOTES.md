@@ -1,7 +1,6 @@
 # Notes
 ## Open questions
-- **Should `_space_group_name_H-M_ref` count for rule 16?** It names the group's reference setting, so a correct file in I 2/a may have `C 2/c` there. Here it counts, since any tag that gives a name does, and such a file is refused.
-- **Does a site overlap its own copy in another cell?** Rule 15 speaks of another site. Here the copy counts, as it does for crowding, so a cell that repeats in less than 0.5 Å can't be ordered if it has a group.
+- **Does rule 17 reach the file's syntax?** Here it doesn't, and a reference name is read like any other value. So a block that has that very tag twice is still refused, though once with a dot and once without is fine. And a name that isn't UTF-8 still has the whole file read as Latin-1.
 
 ## What must always hold
 1. **Exact formulas.** An atom is where its formula puts it, worked out in exact fractions and rounded only once, at the end.
@@ -18,8 +17,9 @@
 12. **Whole copies.** A kept group keeps all its sites, unless its name begins with `-`. Then its copies are taken in the formulas' order, with the listed one first. Every kept copy is whole, and a copy is left out just when it's less than 1.5 Å from a kept one of the same group.
 13. **No disorder, no change.** A file that names no assembly or group gives the same bytes, ordered or not, as it would without those columns.
 14. **Chosen places.** Written to N places, every coordinate has exactly N, and each site is as near to its true place in the crystal as N places allow. Nothing else in the text changes. An N that isn't from 3 to 15 is refused. Rules 4 and 9 hold of the written coordinates too, and where N places would break either, nothing is written. Sites are never merged instead, and the other rules on distances go by the cell's own sites.
-15. **No full atoms overlap.** In an ordered cell, no site kept from a group is less than 0.5 Å from another site that's more than half occupied, or has no occupancy. The cell is refused instead.
-16. **A name's centering.** A cell is only given if, for each Hermann-Mauguin name that begins with A, B, C, F or I, the list has that letter's formulas. They match as in rule 7, and none is ever added.
+15. **No full atoms overlap.** In an ordered cell, no site kept from a group is less than 0.5 Å from another site that's more than half occupied, or has no occupancy. Its own copy in another cell counts. The cell is refused instead.
+16. **A name's centering.** A cell is only given if, for each Hermann-Mauguin name of the file's own setting that begins with A, B, C, F or I, the list has that letter's formulas. They match as in rule 7, and none is ever added.
+17. **A reference name has no effect.** Adding `_space_group_name_H-M_ref` to a block, in any case and either spelling, never changes its cell or whether it's refused.
 
 ## Other rules
 - A coordinate that's halfway between two values of its last place is rounded to the even one. That's the 15th place, unless the caller chooses another.
@@ -30,7 +30,7 @@
 - The tolerance has to be below half the least distance between the cell's opposite faces.
 - A cell whose angles are within a billionth of a degree of flat is refused.
 - A block with no formulas is refused, unless its Hermann-Mauguin name is P 1, under each of `_space_group_name_H-M_alt` and `_symmetry_space_group_name_H-M` that gives one. Formulas aren't looked up from a name.
-- Rule 16 reads those two tags, `_space_group_name_H-M_full` and `_space_group_name_H-M_ref`. Each name is checked by itself, so they needn't agree, even under two spellings of one tag.
+- Rule 16 checks each name by itself, so a block's names needn't agree, even under two spellings of one tag.
 - A formula's factors are whole numbers that fit in 32 bits, and it has to keep the cell's volume. A decimal shift means what it says, so `x+0.3333` isn't `x+1/3`.
 - Shifts that are exactly 0.002 apart match. A missing formula is named with its shifts as fractions in their lowest terms, from 0 up to 1.
 - A change of exactly 1% fits, sites exactly 0.1 Å apart aren't too close, those exactly 0.5 Å apart don't overlap, and copies of a group exactly 1.5 Å apart are both kept. To allow for rounding in doubles, each limit gives way by a trillionth of the length.

@@ -66,12 +66,13 @@ Expanding a block fails if it would give a wrong crystal in one of these ways:
 |-|-|-|
 | `incomplete_symmetry` | A formula is missing or mistyped, so two of them give one that isn't listed. Shifts match within 0.002, so a third may be written as 0.333 | The list's first formula |
 | `symmetry_misfits_cell` | A formula changes the length of a, b, c, a+b, a+c or b+c by more than 1% | The first such formula |
-| `missing_centering` | A Hermann-Mauguin name begins with A, B, C, F or I, in either case, and the list lacks one of that letter's formulas. A needs `x, y+1/2, z+1/2`, B `x+1/2, y, z+1/2`, C `x+1/2, y+1/2, z`, F all three, and I `x+1/2, y+1/2, z+1/2` | The name |
+| `missing_centering` | A Hermann-Mauguin name under `_space_group_name_H-M_alt`, `_space_group_name_H-M_full` or `_symmetry_space_group_name_H-M`, with a dot or without, begins with A, B, C, F or I, in either case, and the list lacks one of that letter's formulas. A needs `x, y+1/2, z+1/2`, B `x+1/2, y, z+1/2`, C `x+1/2, y+1/2, z`, F all three, and I `x+1/2, y+1/2, z+1/2` | The name |
 | `bad_atoms` | An atom has neither a label nor a type symbol | Its label, or its type symbol in a table with no labels |
 | `crowded_atom` | After merging, an atom is less than 0.1 Å from a copy of itself, as when `0.333 0.667 0` is meant to be on a threefold axis. A larger tolerance merges such sites | The atom's label |
 
-These checks have two limits:
+These checks have three limits:
 - Only those five first letters of a name are checked, and R isn't one. So a list that is a complete but smaller group passes, if it has that centering.
+- `_space_group_name_H-M_ref` has no effect, since it names the group's reference setting, which needn't be the file's. So a list that lacks its centering passes if the reference name is the block's only one.
 - An atom whose occupancy is 0.5 or less can still come out several times. It's exempt, since disorder is modeled that way.
 
 An ordered cell is refused whenever the complete one is, and in these cases too:
@@ -173,7 +174,7 @@ Every index and sum in src/ is proved to be in range too, apart from counters of
 - That a good file is accepted. The proofs would allow it to be refused, though not for a short row.
 - That a malformed number or formula, an impossible cell and other bad input are refused.
 - The kind, place and message of each problem under "What's refused".
-- That a list has the centering of its group's name.
+- That a list has the centering of its group's name, and that a reference name has no effect.
 - Splitting the text into tags, values and keywords, with their lines and columns. That includes ignoring a final Ctrl-Z, and the byte-order marks of joined files.
 - Finding a column by its tag, in any case and either spelling, and which tags hold the formulas. Where they're listed under both names, the proofs cover `_space_group_symop_operation_xyz`, and that the other list has to match it is only tested.
 - Which blocks list atoms, by `cif_Document_lists_atoms`, and whether their names differ.

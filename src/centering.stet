@@ -7,7 +7,9 @@ import ./problem { Problem }
 import ./symmetry { ListedFormula, group_name_items }
 import ./tokens { Value }
 
-const other_name_items = ["_space_group.name_H-M_full", "_space_group.name_H-M_ref"]
+// `_space_group.name_H-M_ref` is left out. It names the group's reference setting, whose centering
+// needn't be the file's, as C 2/c isn't for a structure in I 2/a.
+const other_name_items = ["_space_group.name_H-M_full"]
 
 // Each formula, after the first letters of the names that need it.
 const centerings = [

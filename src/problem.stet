@@ -48,7 +48,7 @@ pub type ProblemKind =
   // location is the label of the later listed atom.
   | overlapping_sites
   // The group's Hermann-Mauguin name begins with A, B, C, F or I, and the list lacks a formula that
-  // the letter stands for. The location is the name.
+  // the letter stands for. The location is the name. `_space_group_name_H-M_ref` doesn't count.
   | missing_centering
   // The chosen places would write two sites of one atom within the tolerance, or crowd that atom.
   // The location is its label.
