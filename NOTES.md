@@ -1,7 +1,4 @@
 # Notes
-## Open questions
-- **Does rule 17 reach the file's syntax?** Here it doesn't, and a reference name is read like any other value. So a block that has that very tag twice is still refused, though once with a dot and once without is fine. And a name that isn't UTF-8 still has the whole file read as Latin-1.
-
 ## What must always hold
 1. **Exact formulas.** An atom is where its formula puts it, worked out in exact fractions and rounded only once, at the end.
 2. **One cell.** Every coordinate is at least 0 and less than 1.
@@ -12,14 +9,12 @@
 7. **A complete list.** A cell is only given if any listed formula, followed by itself or any other, gives a listed formula or `x, y, z`. Here formulas match if their factors are equal and each shift is within 0.002, apart from whole edges. A list is never completed.
 8. **A list that fits.** A cell is only given if no listed formula changes the length of a, b, c, a+b, a+c or b+c by more than 1%.
 9. **No atom is crowded.** No atom that's more than half occupied, or has no occupancy, is closer than 0.1 Å to a copy of itself, at any tolerance. Its copy in another cell counts. In an ordered cell, this goes by the kept sites and their new occupancy.
-10. **Ordering only leaves sites out.** An ordered cell's sites are sites of the complete cell, in the same order. Nothing changes, except that those in a group get an occupancy of `1`. No site of an atom in no group is lost. A block whose complete cell is refused has no ordered one.
+10. **Ordering only leaves sites out.** An ordered cell's sites are sites of the complete cell, in the same order. Nothing changes, except that those in a group get an occupancy of `1`. No site of an atom in no group is lost, so a block with no groups gives the same bytes, ordered or not. A block whose complete cell is refused has no ordered one.
 11. **One group of each assembly.** Where the caller names groups of an assembly, just those are kept, and one that isn't there is refused. Otherwise exactly one is kept: the one whose listed atoms have the largest exact mean occupancy, or the first listed in a tie. The block is refused instead if those means add up to more than 1.05, or if the assembly is `.` and has several groups, one of which begins with `-`.
 12. **Whole copies.** A kept group keeps all its sites, unless its name begins with `-`. Then its copies are taken in the formulas' order, with the listed one first. Every kept copy is whole, and a copy is left out just when it's less than 1.5 Å from a kept one of the same group.
-13. **No disorder, no change.** A file that names no assembly or group gives the same bytes, ordered or not, as it would without those columns.
-14. **Chosen places.** Written to N places, every coordinate has exactly N, and each site is as near to its true place in the crystal as N places allow. Nothing else in the text changes. An N that isn't from 3 to 15 is refused. Rules 4 and 9 hold of the written coordinates too, and where N places would break either, nothing is written. Sites are never merged instead, and the other rules on distances go by the cell's own sites.
-15. **No full atoms overlap.** In an ordered cell, no site kept from a group is less than 0.5 Å from another site that's more than half occupied, or has no occupancy. Its own copy in another cell counts. The cell is refused instead.
-16. **A name's centering.** A cell is only given if, for each Hermann-Mauguin name of the file's own setting that begins with A, B, C, F or I, the list has that letter's formulas. They match as in rule 7, and none is ever added.
-17. **A reference name has no effect.** Adding `_space_group_name_H-M_ref` to a block, in any case and either spelling, never changes its cell or whether it's refused.
+13. **Chosen places.** Written to N places, every coordinate has exactly N, and each site is as near to its true place in the crystal as N places allow. Nothing else in the text changes. An N that isn't from 3 to 15 is refused. Rules 4 and 9 hold of the written coordinates too, and where N places would break either, nothing is written. Sites are never merged instead, and the other rules on distances go by the cell's own sites.
+14. **No full atoms overlap.** In an ordered cell, no site kept from a group is less than 0.5 Å from another site that's more than half occupied, or has no occupancy. Its own copy in another cell counts. The cell is refused instead.
+15. **A name's centering.** A cell is only given if, for each Hermann-Mauguin name of the file's own setting that begins with A, B, C, F or I, the list has that letter's formulas. They match as in rule 7, and none is ever added. `_space_group_name_H-M_ref` names another setting, so in any case and either spelling it never changes a block's cell or whether that's refused. It still has to obey the file's syntax, like any other tag.
 
 ## Other rules
 - A coordinate that's halfway between two values of its last place is rounded to the even one. That's the 15th place, unless the caller chooses another.
@@ -30,7 +25,7 @@
 - The tolerance has to be below half the least distance between the cell's opposite faces.
 - A cell whose angles are within a billionth of a degree of flat is refused.
 - A block with no formulas is refused, unless its Hermann-Mauguin name is P 1, under each of `_space_group_name_H-M_alt` and `_symmetry_space_group_name_H-M` that gives one. Formulas aren't looked up from a name.
-- Rule 16 checks each name by itself, so a block's names needn't agree, even under two spellings of one tag.
+- Rule 15 checks each name by itself, so a block's names needn't agree, even under two spellings of one tag.
 - A formula's factors are whole numbers that fit in 32 bits, and it has to keep the cell's volume. A decimal shift means what it says, so `x+0.3333` isn't `x+1/3`.
 - Shifts that are exactly 0.002 apart match. A missing formula is named with its shifts as fractions in their lowest terms, from 0 up to 1.
 - A change of exactly 1% fits, sites exactly 0.1 Å apart aren't too close, those exactly 0.5 Å apart don't overlap, and copies of a group exactly 1.5 Å apart are both kept. To allow for rounding in doubles, each limit gives way by a trillionth of the length.
@@ -40,7 +35,7 @@
 - An atom whose position is `?` or `.`, or that's flagged as a dummy site, is refused and not skipped. An angle that's left out is 90 degrees.
 - An atom whose label is absent, or a bare `?` or `.`, goes by its type symbol. Problems with it are still reported at that `?` or `.`, and its sites share their count with any atom that has the symbol as its label.
 - Only the cell and each atom's label, type, occupancy, position, assembly and group are carried into the output. Displacement parameters and all other tags aren't.
-- A column of assemblies or groups names nothing only if it has nothing but `?` and `.`. Any other has to be in the table of atoms, and is written, even a column of nothing but `0`. Whether it's written goes by the sites that are written. A name such as `-1` is written without quotes.
+- A column of assemblies or groups that has nothing but `?` and `.` counts as absent. Any other has to be in the table of atoms, and is written, even a column of nothing but `0`. Whether it's written goes by the sites that are written. A name such as `-1` is written without quotes.
 - An assembly of `?` is the one named `.`. In quotes, `'?'` and `'.'` are names. Only the very text `0` means no group, so `00` and `-0` are groups.
 - Copies of a group are compared where their formulas put them, before any merging. A copy isn't compared with itself in another cell.
 - `expand_cell` takes its options before FILE, in any order. Anything else there that begins with `--` is malformed. Either side of `--keep`'s `=` may be empty, as a name in a file may.
