@@ -756,6 +756,49 @@ fn ordering_refusal(file: [u8], kind: ProblemKind, line: Int, keep: [Choice] = [
   panic("the file wasn't refused")
 }
 
+// An atom that's a third occupied, in this group of the assembly A.
+fn near_threefold_axis(group: Str) -> Text {
+  inverted("O1 0.0004 0 0 0.33 A {group}")
+    .replace("-x,-y,-z", "-y,x-y,z -x+y,-x,z")
+    .replace("_a 10", "_a 30")
+    .replace("_b 10", "_b 30 _cell_angle_gamma 120")
+}
+
+test "the sites around an axis are crowded once they're full, unless they're copies" {
+  expect complete(near_threefold_axis("1")).sites().size == 3
+  expect ordering_refusal(near_threefold_axis("1"), :crowded_atom, 6)
+    .contains("only 0.02078 Å apart")
+  expect ordered(near_threefold_axis("-1")).labels() == "O1_1"
+}
+
+test "an assembly's only group is kept and filled, even if it's listed as empty" {
+  expect ordered(inverted("O1 0.2 0.2 0.2 0 A 1"))
+      .sites()
+      .map(site => (site.label, site.occupancy?.value))
+    == [("O1_1", 1.0), ("O1_2", 1.0)]
+  expect split_at_rows(ordered(inverted("O1 0.2 0.2 0.2 0 A 1")).write()).1
+    .all(row => row.contains(" 1 A 1 "))
+}
+
+test "the other half of a molecule that lies across a mirror counts as a copy" {
+  file = inverted("N1 0.03 0.055 0 0.5 A -1").replace("-x,-y,-z", "-x,y,-z -x,-y,-z x,-y,z")
+  expect complete(file).sites().size == 4
+  expect ordered(file).labels() == "N1_1"
+}
+
+test "a larger tolerance can leave two of the four sites around an axis" {
+  file = inverted("O1 0.006 0 0 1 . .").replace("-x,-y,-z", "-y,x,z -x,-y,z y,-x,z")
+  expect refusal(file, :crowded_atom, 6).contains("only 0.08485 Å apart")
+  expect sites_of(file, 0.1).map(site => (site.label, site.place(), site.origin.formula_row))
+    == [("O1_1", [0.006, 0.0, 0.0], 1), ("O1_2", [0.994, 0.0, 0.0], 3)]
+  expect complete(file, 0.13).labels() == "O1_1"
+}
+
+test "a misspelled angle and a length's separate uncertainty are ignored" {
+  file = inverted("O1 0.1 0.2 0.3 1 . .")
+  expect written("{file}\n_cell_angle_betta 110 _cell_length_a_su 0.002") == written(file)
+}
+
 const solvents = "C1 0.02 0 0 0.5 . -1\nN1 0.52 0.5 0.5 0.5 . -2"
 
 test "two molecules with no assembly aren't taken for alternatives" {
@@ -943,6 +986,13 @@ test "a list may lack its centering if the reference name is the only one" {
   expect Document.read(file).expand(1, 0.01).labels() == "Na1_1 Cl1_1"
 }
 
+test "a reference name can't be repeated, except in its other spelling" {
+  file = inverted("O1 0.1 0.2 0.3 1 . .")
+  once = "{file}\n{reference_tag} 'C 2/c'"
+  _ = refusal("{once}\n{reference_tag} 'C 2/c'", :repeated_tag, 8)
+  expect written("{once}\n_space_group.name_H-M_ref 'C 2/c'") == written(file)
+}
+
 test "a name under any other tag is of the file's own setting" {
   (tag, column) = each(("_space_group_name_H-M_full", 28), ("_symmetry_space_group_name_H-M", 32))
   file = monoclinic.replace(reference_tag, tag)
@@ -1040,6 +1090,38 @@ test "an ordered cell's written sites are just the kept ones" {
     kind: :too_few_places,
     ..,
   }
+}
+
+test "a kept site is full when it's rounded, whatever its listed occupancy" {
+  file = inverted("O1 0.0004 0.001 0.3 0.5 A 1")
+    .replace("-x,-y,-z", "-x,-y,z")
+    .replace("_a 10", "_a 1000")
+    .replace("_b 10", "_b 40")
+
+  expect split_at_rows(complete(file).write_rounded(3)).1 == [
+    "O1_1 0.000 0.001 0.300 0.5 A 1 O1 1 x,y,z 1",
+    "O1_2 0.000 0.999 0.300 0.5 A 1 O1 1 '-x,-y,z' 2",
+  ]
+  expect ordered(file).write_rounded(3) fails Problem(problem)
+    and problem.kind == :too_few_places
+    and problem.location == Location { line: 6, column: 1 }
+    and problem.message.contains("only 0.08 Å apart")
+  expect split_at_rows(ordered(file).write_rounded(4)).1 == [
+    "O1_1 0.0004 0.0010 0.3000 1 A 1 O1 1 x,y,z 1",
+    "O1_2 0.9996 0.9990 0.3000 1 A 1 O1 1 '-x,-y,z' 2",
+  ]
+}
+
+test "too few places don't write the sites around an axis as one" {
+  cell = complete(near_threefold_axis("1"))
+  expect cell.write_rounded(3) fails Problem {
+    kind: :too_few_places,
+    location: Location { line: 6, column: 1 },
+    ..,
+  }
+
+  expect split_at_rows(cell.write_rounded(4)).1.map(row => row.words().list()[1..4].join(" "))
+    == ["0.0004 0.0000 0.0000", "0.0000 0.0004 0.0000", "0.9996 0.9996 0.0000"]
 }
 
 test "the other rules on distances go by the cell's own sites" {
