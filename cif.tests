@@ -35,8 +35,12 @@ fn half_atom(coordinates: Str) -> Text { "_atom_site_occupancy\nC {coordinates} 
 
 fn quartz_text() -> Text { quartz.utf8_lossy() }
 
-fn sites_of(file: [u8], tolerance: F64) -> List<Site> {
-  Document.read(file).expand(0, tolerance).sites()
+fn complete(file: [u8], tolerance: F64 = 0.01, block: Int = 0) -> UnitCell {
+  Document.read(file).expand(block, tolerance)
+}
+
+fn ordered(file: [u8], keep: [Choice] = [], tolerance: F64 = 0.01) -> UnitCell {
+  Document.read(file).expand_ordered(0, tolerance, keep)
 }
 
 fn Site.place(self) -> List<F64> { @position.map(coordinate => coordinate.value) }
@@ -66,16 +70,16 @@ test "rock salt has four of each ion" {
 }
 
 test "quartz has three SiO2, once the tolerance covers its 0.6667" {
-  expect sites_of(quartz, 0.01).map(site => site.type_symbol else "").join(" ")
+  expect complete(quartz).sites().map(site => site.type_symbol else "").join(" ")
     == "Si Si Si O O O O O O"
 
   half_occupied =
     quartz_text().replace("Si1 Si", "_atom_site_occupancy Si1 Si").replace("0.6667", "0.6667 0.5")
-  expect sites_of("{half_occupied} 1", 0.0).size == 12
+  expect complete("{half_occupied} 1", 0.0).sites().size == 12
 }
 
 test "different atoms never merge, even with one label and one position" {
-  sites = sites_of(cubic_file("x,y,z -x,-y,-z", "Fe 0 0 0 Mg 0 0 0 Fe 0 0 0"), 1.0)
+  sites = complete(cubic_file("x,y,z -x,-y,-z", "Fe 0 0 0 Mg 0 0 0 Fe 0 0 0"), 1.0).sites()
   expect sites.map(site => (site.label, site.origin.row)) == [("Fe_1", 1), ("Mg_1", 2), ("Fe_2", 3)]
 }
 
@@ -84,7 +88,7 @@ test "no listed atom is left out, whatever its type and occupancy" {
   occupancy = each("0", "0.000(1)", "-0.1", "1e-9", "1", "2", "?", ".")
   atom = "0.1 0 0 {type_symbol} {occupancy}"
   columns = "_atom_site_type_symbol _atom_site_occupancy"
-  cell = Document.read(cubic_file("x,y,z -x,y,z", "{columns} A {atom} B {atom}")).expand(0, 0.01)
+  cell = complete(cubic_file("x,y,z -x,y,z", "{columns} A {atom} B {atom}"))
 
   expect cell.sites().map(site => site.label) == ["A_1", "A_2", "B_1", "B_2"]
   expect cell.sites().all(site => site.occupancy?.value == occupancy.cut('(').0.to_float())
@@ -95,8 +99,8 @@ test "the caller's tolerance is used as it's given" {
   // The two images are 0.02 ångströms apart, either inside the cell or across its edge.
   atom = half_atom(each("0.499 0 0", "0.001 0 0", "0 0.999 0", "0 0 -0.001"))
   file = cubic_file("x,y,z -x,-y,-z", atom)
-  expect sites_of(file, 0.020000000001).size == 1
-  expect sites_of(file, 0.019999999999).size == 2
+  expect complete(file, 0.020000000001).sites().size == 1
+  expect complete(file, 0.019999999999).sites().size == 2
 }
 
 test "the tolerance is measured with each of the cell's own lengths and angles" {
@@ -115,33 +119,36 @@ test "the tolerance is measured with each of the cell's own lengths and angles" 
     loop_ _atom_site_label _atom_site_fract_x _atom_site_fract_y _atom_site_fract_z {half_atom(atom)}
     """
 
-  expect sites_of(file, distance * (1.0 + 1e-9)).size == 1
-  expect sites_of(file, distance * (1.0 - 1e-9)).size == 2
+  expect complete(file, distance * (1.0 + 1e-9)).sites().size == 1
+  expect complete(file, distance * (1.0 - 1e-9)).sites().size == 2
 }
 
 test "every formula is applied, even past the 192 of the largest group" {
   formulas = List.filled_by(250, index => "x+{index}/250,y,z").join(" ")
-  expect sites_of(cubic_file(formulas, half_atom("0 0 0")), 0.01)
+  expect complete(cubic_file(formulas, half_atom("0 0 0")))
+      .sites()
       .map(site => site.position[0].value)
     == List.filled_by(250, index => F64(index) / 250.0)
 }
 
 test "positions that are exactly the tolerance apart merge" {
-  expect sites_of(cubic_file("x,y,z -x,-y,-z", "C {each("0.125 0 0", "0 0 0.375")}"), 2.5).size == 1
+  expect complete(cubic_file("x,y,z -x,-y,-z", "C {each("0.125 0 0", "0 0 0.375")}"), 2.5)
+      .sites().size
+    == 1
 }
 
 test "an atom stays where it's listed, wherever the identity is" {
   file = cubic_file(each("-x,y,z", "-x,y,z x,y,z"), "C 0.0001 1.25 -0.25")
-  expect sites_of(file, 0.01).map(site => site.place()) == [[0.0001, 0.25, 0.75]]
+  expect complete(file).sites().map(site => site.place()) == [[0.0001, 0.25, 0.75]]
 }
 
 test "an uncertainty follows its coordinate" {
   atom = "C 0.251(3) 0.100(4) 0.3"
-  swapped = sites_of(cubic_file("-z+1/2,y,-x+1/2", atom), 0.0)[1]
+  swapped = complete(cubic_file("-z+1/2,y,-x+1/2", atom), 0.0).sites()[1]
   expect swapped.place() == [0.2, 0.1, 0.249]
   expect swapped.position.map(coordinate => coordinate.uncertainty) == [none, 0.004, 0.003]
 
-  mixed = sites_of(hexagonal_file("x,x-y,z", atom), 0.0)[1]
+  mixed = complete(hexagonal_file("x,x-y,z", atom), 0.0).sites()[1]
   expect mixed.place() == [0.251, 0.151, 0.3]
   expect mixed.position.map(coordinate => coordinate.uncertainty) == [0.003, 0.005, none]
 }
@@ -150,15 +157,14 @@ test "an uncertainty that a formula makes too large for a double is refused" {
   // In this cell, the formula is a mirror with a glide.
   file =
     cubic_file("x+9y+1/2,-y,z", "C 0 1e308(1) 0").replace("_b 10", "_b 90 _cell_angle_gamma 60")
-  expect sites_of(file, 0.0) fails Problem { kind: :bad_number, .. }
+  expect complete(file, 0.0) fails Problem { kind: :bad_number, .. }
 }
 
-expect sites_of(quartz, -1.0) fails Problem { kind: :bad_tolerance, location: none, .. }
+expect complete(quartz, -1.0) fails Problem { kind: :bad_tolerance, location: none, .. }
 
 test "the file lists every atom with its origin" {
-  document =
-    Document.read(cubic_file("x,y,z '-x, y+1/2, 1/3-z'", "\"C 1\" 0.251(3) 0.75 0 O 0 0 1"))
-  expect document.expand(0, 0.01).write() == """
+  file = cubic_file("x,y,z '-x, y+1/2, 1/3-z'", "\"C 1\" 0.251(3) 0.75 0 O 0 0 1")
+  expect complete(file).write() == """
     data_cube
     _cell_length_a 10
     _cell_length_b 10
@@ -217,21 +223,21 @@ fn expect_to_read_back(cell: UnitCell) {
 }
 
 test "the samples read back" {
-  expect_to_read_back(Document.read(quartz).expand(0, 0.01))
-  expect_to_read_back(Document.read(salt).expand(1, 0.01))
-  expect_to_read_back(Document.read(disordered).expand(0, 0.01))
+  expect_to_read_back(complete(quartz))
+  expect_to_read_back(complete(salt, block: 1))
+  expect_to_read_back(complete(disordered))
 }
 
 test "a column is written even if only the last of many atoms has a value for it" {
   atoms = "{"C 0 0 0 ?\n".repeat(300)} O 0.1(1) 0.2(2) 0.3(3) ."
-  cell = Document.read(cubic_file("x,y,z", "_atom_site_type_symbol {atoms}")).expand(0, 0.01)
+  cell = complete(cubic_file("x,y,z", "_atom_site_type_symbol {atoms}"))
   expect cell.sites().all(site => site.type_symbol is none)
   expect_to_read_back(cell)
 }
 
 test "a block's name is written as it was spelled" {
   file = cubic_file("x,y,z", "C 0 0 0").replace("data_cube", "DATA_α-Fe2O3_'I'")
-  expect Document.read(file).expand(0, 0.01).write().starts_with("data_α-Fe2O3_'I'\n")
+  expect complete(file).write().starts_with("data_α-Fe2O3_'I'\n")
 }
 
 type Label = Int where 0 <= it < 5
@@ -247,12 +253,12 @@ test "any atoms read back" (atoms: [(Label, Extras, [i32; 3], u8)]) {
   }
 
   if atoms.is_empty() { return }
-  expect_to_read_back(Document.read(file).expand(0, 0.1))
+  expect_to_read_back(complete(file, 0.1))
 }
 
 test "a second table of atoms, spelled with dots, isn't passed over" {
   second = "loop_ _atom_site.label _atom_site.fract_x _atom_site.fract_y _atom_site.fract_z"
-  expect sites_of(cubic_file("x,y,z", "C 0 0 0\n{second}\nO 0.5 0.5 0.5"), 0.01) fails Problem {
+  expect complete(cubic_file("x,y,z", "C 0 0 0\n{second}\nO 0.5 0.5 0.5")) fails Problem {
     kind: :repeated_tag,
     ..,
   }
@@ -260,7 +266,7 @@ test "a second table of atoms, spelled with dots, isn't passed over" {
 
 test "rock salt doesn't lose its formulas to a shorter list under another tag" {
   file = concat([salt, "loop_ _space_group_symop_operation_xyz x,y,z"])
-  expect Document.read(file).expand(1, 0.01) fails Problem { kind: :repeated_tag, .. }
+  expect complete(file, block: 1) fails Problem { kind: :repeated_tag, .. }
 }
 
 // Each item of a structure: its tags, a value, and another that would change the result.
@@ -302,7 +308,7 @@ fn cell_with(tags: Str, contents: Str) -> Text {
     file.add(" {others.cut(' ').0} {value}")
   }
 
-  Document.read(file).expand(0, 0.01).write()
+  complete(file).write()
 }
 
 test "an item may be under any two of its tags, unless they disagree" {
@@ -320,7 +326,7 @@ test "an item may be under any two of its tags, unless they disagree" {
 }
 
 test "an occupancy of .5 is written as a number" {
-  cell = Document.read(cubic_file("x,y,z", "_atom_site_occupancy C 0 0 0 .5")).expand(0, 0.01)
+  cell = complete(cubic_file("x,y,z", "_atom_site_occupancy C 0 0 0 .5"))
   expect cell.write().lines().last() == "C_1 0 0 0 .5 C 1 x,y,z 1"
 }
 
@@ -333,7 +339,7 @@ test "every number is written without quotes, however the file spelled it" {
   file = cubic_file("x,y,z", "_atom_site_occupancy C {"{number} ".repeat(4)}")
     .replace("_a 10", "_a {positive} _cell_angle_beta {quote}+90.{quote}")
 
-  written = Document.read(file).expand(0, 0.01).write()
+  written = complete(file).write()
   parameters = written.lines().filter(line => line.starts_with("_cell_"))
   expect parameters.size == 6
   for line in parameters {
@@ -348,7 +354,7 @@ test "every number is written without quotes, however the file spelled it" {
 
 // Expects the file's first block to be refused at the start of a line, and returns the message.
 fn refusal(file: [u8], kind: ProblemKind, line: Int, tolerance: F64 = 0.01) -> Text {
-  _ = sites_of(file, tolerance) catch problem {
+  _ = complete(file, tolerance).sites() catch problem {
     expect problem.kind == kind and problem.location == Location { line, column: 1 }
     return problem.message
   }
@@ -365,7 +371,7 @@ test "quartz is refused without any one of its formulas, apart from x, y, z" {
     == "the list of formulas is incomplete or has a mistake: '-y, x-y, z+2/3' followed by "
       + "'x-y, -y, -z+1/3' gives '-x, -x+y, -z+2/3', which isn't listed"
   for line in 15..19 { _ = refusal(quartz_without(line), :incomplete_symmetry, 14) }
-  expect sites_of(quartz_without(14), 0.01).size == 9
+  expect complete(quartz_without(14)).sites().size == 9
 }
 
 test "quartz is refused with one sign mistyped" {
@@ -373,7 +379,7 @@ test "quartz is refused with one sign mistyped" {
 }
 
 test "thirds may be written as 0.333, but not as 0.33" {
-  expect sites_of(quartz_text().replace("1/3", "0.333").replace("2/3", "0.667"), 0.01).size == 9
+  expect complete(quartz_text().replace("1/3", "0.333").replace("2/3", "0.667")).sites().size == 9
   _ = refusal(quartz_text().replace("1/3", "0.33").replace("2/3", "0.67"), :incomplete_symmetry, 14)
 }
 
@@ -384,7 +390,7 @@ test "quartz is refused in a cell that its formulas don't fit" {
       + "from 4.916 Å to 6.952 Å"
 
   _ = refusal(quartz_text().replace("_b 4.916(1)", "_b 5"), :symmetry_misfits_cell, 15)
-  expect sites_of(quartz_text().replace("_b 4.916(1)", "_b 4.92"), 0.01).size == 9
+  expect complete(quartz_text().replace("_b 4.916(1)", "_b 4.92")).sites().size == 9
 }
 
 // An atom that's near a threefold axis.
@@ -402,13 +408,13 @@ test "a rounded atom is refused, and doesn't come out three times" {
   occupancy = each("1", "?", ".", "0.51", "0.50000000000000000001")
   expect refusal(magnesium("0.333 0.667", occupancy), :crowded_atom, 5)
     == "two sites of Mg1 are only 0.012 Å apart, so try a larger tolerance to merge them"
-  expect sites_of(magnesium("0.333 0.667", occupancy), 0.02).size == 1
-  expect sites_of(magnesium("0.34 0.67", occupancy), 0.01).size == 3
+  expect complete(magnesium("0.333 0.667", occupancy), 0.02).sites().size == 1
+  expect complete(magnesium("0.34 0.67", occupancy)).sites().size == 3
 }
 
 test "an atom that's at most half occupied may have sites close together" {
   occupancy = each("0.33", "0.5", "0.50(3)", "5e-1", "0")
-  expect sites_of(magnesium("0.333 0.667", occupancy), 0.01).size == 3
+  expect complete(magnesium("0.333 0.667", occupancy)).sites().size == 3
 }
 
 test "quartz is refused if the tolerance doesn't cover its 0.6667" {
@@ -454,13 +460,13 @@ test "an atom is refused just when it's within 0.1 Å of a copy, in a cell of an
       + "_cell_angle_alpha {angles[0]} _cell_angle_beta {angles[1]} _cell_angle_gamma {angles[2]}"
   file = cubic_file("x,y,z -x,-y,-z", half_atom(place.map(n => "{F64(n) / 257.0}").join(" ")))
     .replace("_cell_length_a 10 _cell_length_b 10 _cell_length_c 10", cell)
-  exempt = Document.read(file).expand(0, 0.0) catch Problem { kind: :bad_cell, .. } { return }
+  exempt = complete(file, 0.0) catch Problem { kind: :bad_cell, .. } { return }
 
   full = "{file.trim_suffix("0.5")}1"
   if least_distance(exempt) < 0.1 {
     _ = refusal(full, :crowded_atom, 5, tolerance: 0.0)
   } else {
-    expect sites_of(full, 0.0).size == exempt.sites().size
+    expect complete(full, 0.0).sites().size == exempt.sites().size
   }
 }
 
@@ -468,13 +474,13 @@ test "sites that are exactly 0.1 Å apart aren't too close" {
   (edge, coordinate) = each((10.0, "0.005"), (12.5, "0.496"), (25.0, "0.998"), (3.2, "0.015625"))
   atom = each("{coordinate} 0 0", "0 {coordinate} 0", "0 0 {coordinate}")
   file = hexagonal_file("x,y,z -x,-y,-z", "C {atom}")
-  expect sites_of(file.replace(" 10", " {edge}"), 0.01).size == 2
+  expect complete(file.replace(" 10", " {edge}")).sites().size == 2
   _ = refusal(file.replace(" 10", " {edge - 1e-9}"), :crowded_atom, 4)
 }
 
 test "a thin cell is refused only if it puts an atom close to a copy" {
   thin = cubic_file("x,y,z -x,-y,-z", "C 0.25 0.25 0")
-  expect sites_of(thin.replace("_c 10", "_c {each("0.1", "0.15")}"), 0.01).size == 2
+  expect complete(thin.replace("_c 10", "_c {each("0.1", "0.15")}")).sites().size == 2
   expect refusal(thin.replace("_c 10", "_c 0.05"), :crowded_atom, 4)
     == "C is only 0.05 Å from its copy in another cell, so check the cell's lengths and angles"
 
@@ -483,11 +489,9 @@ test "a thin cell is refused only if it puts an atom close to a copy" {
   expect refusal(slanted, :crowded_atom, 4).contains("only 0.08727 Å apart")
 }
 
-fn written(file: [u8]) -> Text { Document.read(file).expand(0, 0.01).write() }
-
 test "a Ctrl-Z after quartz changes nothing" {
   end = "\u{1a}{each("", "\r\n")}"
-  expect written(concat([quartz, end])) == written(quartz)
+  expect complete(concat([quartz, end])).write() == complete(quartz).write()
   _ = refusal(concat([quartz, "O2 O 0.1\n", end]), :short_row, 29)
 }
 
@@ -520,12 +524,12 @@ fn with_every_ending(ending: Str) -> Text {
 }
 
 test "each site has its atom's assembly and group" {
-  sites = sites_of(disordered, 0.01)
+  sites = complete(disordered).sites()
   expect sites.size == 24
   expect sites[0].disorder_assembly is none and sites[0].disorder_group is none
   expect sites[12].disorder_assembly == "B" and sites[12].disorder_group == "-1"
 
-  output = written(disordered)
+  output = complete(disordered).write()
   expect output.contains("_occupancy\n_atom_site_disorder_assembly\n_atom_site_disorder_group\n")
   expect output.lines().has("Cl1_1 0.25 0.1 0.3 1 . . Cl1 1 x,y,z 1")
   expect output.lines().has("O1B_1 0.38 0.19 0.3 0.62(1) A 2 O1B 3 x,y,z 1")
@@ -533,7 +537,9 @@ test "each site has its atom's assembly and group" {
 
 test "a column on disorder is written unless it has only ? and ." {
   (ending, columns) = each(("? 0", "0"), ("A .", "A"), (". -1", "-1"), ("'.' '?'", "'.' '?'"))
-  expect written(with_every_ending(ending)).contains("\nCl1_1 0.25 0.1 0.3 1 {columns} Cl1 1 ")
+  expect complete(with_every_ending(ending))
+    .write()
+    .contains("\nCl1_1 0.25 0.1 0.3 1 {columns} Cl1 1 ")
 }
 
 test "blank columns on disorder change nothing, even outside the table of atoms" {
@@ -545,17 +551,13 @@ test "blank columns on disorder change nothing, even outside the table of atoms"
     "{plain} loop_ {disorder_tags} . .",
   )
 
-  expect written(file) == written(plain)
-  expect ordered(file).write() == written(plain)
+  expect complete(file).write() == complete(plain).write()
+  expect ordered(file).write() == complete(plain).write()
 }
 
 test "a group outside the table of atoms is refused" {
   file = cubic_file("x,y,z", "C 0 0 0\nloop_ _atom_site_disorder_{each("assembly", "group")} 1")
   _ = refusal(file, :bad_atoms, 5)
-}
-
-fn ordered(file: [u8], keep: [Choice] = [], tolerance: F64 = 0.01) -> UnitCell {
-  Document.read(file).expand_ordered(0, tolerance, keep)
 }
 
 fn choice(assembly: Str, group: Str) -> Choice {
@@ -577,7 +579,7 @@ test "an ordered cell has one arrangement, which is fully occupied" {
 
   expect cell.write().lines().has("O1B_1 0.38 0.19 0.3 1 A 2 O1B 3 x,y,z 1")
   expect_to_read_back(cell)
-  expect ordered(cell.write()).write() == written(cell.write())
+  expect ordered(cell.write()).write() == complete(cell.write()).write()
 }
 
 test "the caller can keep another group, if it's there" {
@@ -623,7 +625,7 @@ fn mirrored(atoms: Str) -> Text {
 
 test "a kept copy keeps the site that its position had merged into" {
   file = mirrored("S1 0.2 0 0.5 0.5 -1\nO1 0.05 0.15 0.5 0.5 -1")
-  expect sites_of(file, 0.01).size == 6
+  expect complete(file).sites().size == 6
   expect ordered(file).labels() == "S1_1 S1_2 O1_1 O1_4"
   expect ordered(file).sites()[1].origin.formula_row == 2
   expect ordered(file.replace("0.05", "0.075")).labels() == "S1_1 S1_2 O1_1 O1_2"
@@ -633,7 +635,7 @@ test "a position that's within the tolerance of two sites keeps the first" {
   // The sites are at 0, 1 and 2 Å. The copy at 1.5 Å is the only one that's clear of the first.
   formulas = "x,y,z x+1/3,y,z x+2/3,y,z x+1/2,y,z x+1/6,y,z x+5/6,y,z"
   file = cubic_file(formulas, "_atom_site_disorder_group C 0 0 0 -1").replace("_a 10", "_a 3")
-  expect sites_of(file, 0.6).size == 3
+  expect complete(file, 0.6).sites().size == 3
   expect ordered(file, tolerance: 0.6).labels() == "C_1 C_2"
 }
 
@@ -644,7 +646,7 @@ test "the listed copy is kept, wherever the identity is" {
 
 test "the kept sites of a group aren't exempt from the rule on crowding" {
   atom = "O1 0.002 0 0.5 0.5"
-  expect sites_of(mirrored("{atom} 1"), 0.01).size == 2
+  expect complete(mirrored("{atom} 1")).sites().size == 2
   expect ordered(mirrored("{atom} 1")) fails Problem {
     kind: :crowded_atom,
     location: Location { line: 6, column: 1 },
@@ -657,7 +659,7 @@ test "the kept sites of a group aren't exempt from the rule on crowding" {
   expect ordered(mirrored("O2 0 0 0 0.5 2\n{atom} 1")).labels() == "O2_1"
 
   thin = mirrored("{atom} -1").replace("_c 10", "_c 0.05")
-  expect sites_of(thin, 0.01).size == 2
+  expect complete(thin).sites().size == 2
   expect ordered(thin) fails Problem { kind: :crowded_atom, .. }
 }
 
@@ -672,49 +674,51 @@ test "only a group's sites get an occupancy, in a file that has none" {
   expect_to_read_back(cell)
 }
 
-// Returns the lines above the first row of atoms, and the rows.
-fn split_at_rows(output: Str) -> (Text, List<Text>) {
-  (above, rest) = output.cut_text("_atom_site_origin_formula_row\n")
-  rows = rest else panic("the output has a table of atoms")
-  (above, rows.lines().map(row => "{row}"))
-}
+const last_tag = "_atom_site_origin_formula_row\n"
 
-fn rounded_rows(file: [u8], places: Int, block: Int = 0) -> List<Text> {
-  split_at_rows(Document.read(file).expand(block, 0.01).write_rounded(places)).1
+// Returns the lines above the first row of atoms.
+fn heading(output: Str) -> Text { output.cut_text(last_tag).0 }
+
+fn rows(output: Str) -> List<Text> {
+  table = output.cut_text(last_tag).1 else panic("the output has a table of atoms")
+  table.lines().map(row => "{row}")
 }
 
 test "quartz is written to five places" {
-  (above, rows) = split_at_rows(Document.read(quartz).expand(0, 0.01).write_rounded(5))
-  expect above == split_at_rows(written(quartz)).0 and rows.size == 9
-  expect rows[0] == "Si1_1 Si 0.46970 0.00000 0.66670 0.0001 ? ? Si1 1 'x, y, z' 1"
-  expect rows[1] == "Si1_2 Si 0.00000 0.46970 0.33337 ? 0.0001 ? Si1 1 '-y, x-y, z+2/3' 2"
-  expect rows[4].starts_with("O1_2 O 0.73310 0.14660 0.45247 0.0002 0.00036055512754639893 ")
+  output = complete(quartz).write_rounded(5)
+  expect heading(output) == heading(complete(quartz).write())
+
+  lines = rows(output)
+  expect lines.size == 9
+  expect lines[0] == "Si1_1 Si 0.46970 0.00000 0.66670 0.0001 ? ? Si1 1 'x, y, z' 1"
+  expect lines[1] == "Si1_2 Si 0.00000 0.46970 0.33337 ? 0.0001 ? Si1 1 '-y, x-y, z+2/3' 2"
+  expect lines[4].starts_with("O1_2 O 0.73310 0.14660 0.45247 0.0002 0.00036055512754639893 ")
 }
 
 test "quartz is written to the fewest places and the most" {
-  expect rounded_rows(quartz, 3)[3].starts_with("O1_1 O 0.414 0.267 0.786 ")
-  expect rounded_rows(quartz, 3)[5].starts_with("O1_3 O 0.853 0.586 0.119 ")
-  expect rounded_rows(quartz, 15)[1]
+  expect rows(complete(quartz).write_rounded(3))[3].starts_with("O1_1 O 0.414 0.267 0.786 ")
+  expect rows(complete(quartz).write_rounded(3))[5].starts_with("O1_3 O 0.853 0.586 0.119 ")
+  expect rows(complete(quartz).write_rounded(15))[1]
     .starts_with("Si1_2 Si 0.000000000000000 0.469700000000000 0.333366666666667 ")
 }
 
 test "rock salt is written to four places" {
-  rows = rounded_rows(salt, 4, block: 1)
-  expect rows.size == 8 and rows[1] == "Na1_2 Na+ 0.0000 0.5000 0.5000 1 Na1 1 x,y+1/2,z+1/2 49"
+  lines = rows(complete(salt, block: 1).write_rounded(4))
+  expect lines.size == 8 and lines[1] == "Na1_2 Na+ 0.0000 0.5000 0.5000 1 Na1 1 x,y+1/2,z+1/2 49"
 }
 
 test "the disordered sample is written to four places, complete or ordered" {
-  complete = rounded_rows(disordered, 4)
-  expect complete.size == 24
-  expect complete.has("O1B_1 0.3800 0.1900 0.3000 0.62(1) A 2 O1B 3 x,y,z 1")
+  all = rows(complete(disordered).write_rounded(4))
+  expect all.size == 24
+  expect all.has("O1B_1 0.3800 0.1900 0.3000 0.62(1) A 2 O1B 3 x,y,z 1")
 
-  (_, kept) = split_at_rows(ordered(disordered, [choice("A", "1")]).write_rounded(4))
+  kept = rows(ordered(disordered, [choice("A", "1")]).write_rounded(4))
   expect kept.size == 16 and kept.has("O1A_1 0.4000 0.1500 0.3300 1 A 1 O1A 2 x,y,z 1")
 }
 
 test "any other number of places is refused" {
   places = each(2, 16, 0, -4, Int.min_value(), Int.max_value())
-  expect rounded_rows(quartz, places) fails Problem(problem)
+  expect complete(quartz).write_rounded(places) fails Problem(problem)
     and problem.kind == :bad_places
     and problem.location is none
     and problem.message == "coordinates can have 3 to 15 places, but not {places}"
@@ -728,16 +732,16 @@ test "a site is rounded once from its own formula, wherever the identity is" {
     "C 0.20983333333333333334 0.41349999999999999999 0.0004",
   )
 
-  rows = rounded_rows(file, 3)
-  expect rows[0].starts_with("C_1 0.210 0.413 0.000 ")
-  expect rows[1].starts_with("C_2 0.123 0.587 0.000 ")
+  lines = rows(complete(file).write_rounded(3))
+  expect lines[0].starts_with("C_1 0.210 0.413 0.000 ")
+  expect lines[1].starts_with("C_2 0.123 0.587 0.000 ")
 }
 
 test "sites that round to the same place are refused, and not merged" {
   file = cubic_file("x,y,z -x,y,z", half_atom("0.0004 0 0")).replace("_a 10", "_a 20")
-  cell = Document.read(file).expand(0, 0.01)
+  cell = complete(file)
   expect cell.write_rounded(3) fails Problem { kind: :too_few_places, .. }
-  expect sites_of(cell.write_rounded(4), 0.01).map(site => site.origin.label) == ["C_1", "C_2"]
+  expect complete(cell.write_rounded(4)).sites().map(site => site.origin.label) == ["C_1", "C_2"]
 }
 
 // A file with a center of inversion. Each of `atoms` ends with an occupancy, an assembly and a
@@ -776,8 +780,7 @@ test "an assembly's only group is kept and filled, even if it's listed as empty"
       .sites()
       .map(site => (site.label, site.occupancy?.value))
     == [("O1_1", 1.0), ("O1_2", 1.0)]
-  expect split_at_rows(ordered(inverted("O1 0.2 0.2 0.2 0 A 1")).write()).1
-    .all(row => row.contains(" 1 A 1 "))
+  expect rows(ordered(inverted("O1 0.2 0.2 0.2 0 A 1")).write()).all(row => row.contains(" 1 A 1 "))
 }
 
 test "the other half of a molecule that lies across a mirror counts as a copy" {
@@ -789,14 +792,17 @@ test "the other half of a molecule that lies across a mirror counts as a copy" {
 test "a larger tolerance can leave two of the four sites around an axis" {
   file = inverted("O1 0.006 0 0 1 . .").replace("-x,-y,-z", "-y,x,z -x,-y,z y,-x,z")
   expect refusal(file, :crowded_atom, 6).contains("only 0.08485 Å apart")
-  expect sites_of(file, 0.1).map(site => (site.label, site.place(), site.origin.formula_row))
+  expect complete(file, 0.1)
+      .sites()
+      .map(site => (site.label, site.place(), site.origin.formula_row))
     == [("O1_1", [0.006, 0.0, 0.0], 1), ("O1_2", [0.994, 0.0, 0.0], 3)]
   expect complete(file, 0.13).labels() == "O1_1"
 }
 
 test "a misspelled angle and a length's separate uncertainty are ignored" {
   file = inverted("O1 0.1 0.2 0.3 1 . .")
-  expect written("{file}\n_cell_angle_betta 110 _cell_length_a_su 0.002") == written(file)
+  expect complete("{file}\n_cell_angle_betta 110 _cell_length_a_su 0.002").write()
+    == complete(file).write()
 }
 
 const solvents = "C1 0.02 0 0 0.5 . -1\nN1 0.52 0.5 0.5 0.5 . -2"
@@ -822,7 +828,7 @@ test "two atoms that share a site in one group aren't both made full" {
     == "ordering would leave a site of Fe1 only 0 Å from one of Mg1, "
       + "so check their groups and occupancies"
 
-  expect sites_of(inverted(shared_site), 0.01).size == 4
+  expect complete(inverted(shared_site)).sites().size == 4
   expect ordered(inverted(shared_site.replace("0.3 A 1", "0.3 A 2"))).labels() == "Mg1_1 Mg1_2"
   expect ordered(inverted(shared_site.replace("A 1", ". ."))).sites().size == 4
 }
@@ -882,12 +888,12 @@ test "rock salt that's cut short doesn't lose most of its atoms" {
 
 test "a name that isn't centered needs no more formulas" {
   name = each("'P m -3 m'", "'R -3 m'", "?", ".", "''")
-  expect Document.read(salt_named(name, 38)).expand(1, 0.01).sites().size == 2
+  expect complete(salt_named(name, 38), block: 1).sites().size == 2
 }
 
 test "a list may have more centering than its name, but not another" {
-  expect Document.read(salt_named("'A m m m'", 74)).expand(1, 0.01).sites().size == 8
-  expect Document.read(salt_named("'I m -3 m'", 74)).expand(1, 0.01) fails Problem(problem)
+  expect complete(salt_named("'A m m m'", 74), block: 1).sites().size == 8
+  expect complete(salt_named("'I m -3 m'", 74), block: 1) fails Problem(problem)
     and problem.message
       == "the group's name 'I m -3 m' needs the formula 'x+1/2, y+1/2, z+1/2', which isn't listed"
 }
@@ -917,9 +923,9 @@ test "a block is refused just when its list lacks the centering of a name of its
         others = name_tags.words().filter(other => other != tag).map(other => "{other} P1")
         for item in ["{tag} {name}", "{others.join(" ")} {tag} {name}", "loop_ {tag} ? {name}"] {
           if "ABCFI".contains(letter) and not letters.contains(letter) {
-            expect written("{file} {item}") fails Problem { kind: :missing_centering, .. }
+            expect complete("{file} {item}") fails Problem { kind: :missing_centering, .. }
           } else {
-            expect written("{file} {item}") == written(file)
+            expect complete("{file} {item}").write() == complete(file).write()
           }
         }
       }
@@ -956,7 +962,7 @@ test "a correct file isn't refused for naming its reference setting" {
   expect cell.sites()[1].place() == [0.4, 0.2, 0.7] and cell.sites()[4].place() == [0.6, 0.7, 0.8]
 
   plain = monoclinic_without([4])
-  expect cell.write() == written(plain)
+  expect cell.write() == complete(plain).write()
   expect cell.write_rounded(4) == complete(plain).write_rounded(4)
   expect ordered(monoclinic).write() == ordered(plain).write()
 }
@@ -968,7 +974,7 @@ test "a reference name needs no formula in any spelling, or as the only name" {
     monoclinic_without([3]),
   )
 
-  expect written(file) == written(monoclinic_without([4]))
+  expect complete(file).write() == complete(monoclinic_without([4])).write()
 }
 
 test "beside a reference name, it's the file's own name that needs its centering" {
@@ -983,14 +989,14 @@ test "a list may lack its centering if the reference name is the only one" {
   expect complete(monoclinic_without([3, 6])).labels() == "O1_1 O1_2 O1_3 O1_4"
 
   file = salt_named("'F m -3 m'", 38).replace("_symmetry_space_group_name_H-M", reference_tag)
-  expect Document.read(file).expand(1, 0.01).labels() == "Na1_1 Cl1_1"
+  expect complete(file, block: 1).labels() == "Na1_1 Cl1_1"
 }
 
 test "a reference name can't be repeated, except in its other spelling" {
   file = inverted("O1 0.1 0.2 0.3 1 . .")
   once = "{file}\n{reference_tag} 'C 2/c'"
   _ = refusal("{once}\n{reference_tag} 'C 2/c'", :repeated_tag, 8)
-  expect written("{once}\n_space_group.name_H-M_ref 'C 2/c'") == written(file)
+  expect complete("{once}\n_space_group.name_H-M_ref 'C 2/c'").write() == complete(file).write()
 }
 
 test "a name under any other tag is of the file's own setting" {
@@ -999,13 +1005,14 @@ test "a name under any other tag is of the file's own setting" {
   expect complete(file) fails Problem(problem)
     and problem.kind == :missing_centering
     and problem.location == Location { line: 4, column }
-  expect written(file.replace("C 2/c", "I 1 2/a 1")) == written(monoclinic_without([4]))
+  expect complete(file.replace("C 2/c", "I 1 2/a 1")).write()
+    == complete(monoclinic_without([4])).write()
 }
 
 // Returns the text of the complete, the ordered and the rounded cell, or each one's problem.
 fn outcomes(file: [u8]) -> List<Text> {
   [
-    written(file) catch problem { "{problem}" },
+    complete(file).write() catch problem { "{problem}" },
     ordered(file).write() catch problem { "{problem}" },
     complete(file).write_rounded(3) catch problem { "{problem}" },
   ]
@@ -1048,11 +1055,7 @@ fn near_mirror(edge: Int, x: Str, ending: Str) -> Text {
 }
 
 fn UnitCell.written_xs(self, places: Int) -> Text {
-  split_at_rows(@write_rounded(places)).1.map(row => "{row.words().get(1) else ""}").join(" ")
-}
-
-fn complete(file: [u8], tolerance: F64 = 0.01) -> UnitCell {
-  Document.read(file).expand(0, tolerance)
+  rows(@write_rounded(places)).map(row => "{row.words().get(1) else ""}").join(" ")
 }
 
 test "too few places don't write an atom twice" {
@@ -1098,7 +1101,7 @@ test "a kept site is full when it's rounded, whatever its listed occupancy" {
     .replace("_a 10", "_a 1000")
     .replace("_b 10", "_b 40")
 
-  expect split_at_rows(complete(file).write_rounded(3)).1 == [
+  expect rows(complete(file).write_rounded(3)) == [
     "O1_1 0.000 0.001 0.300 0.5 A 1 O1 1 x,y,z 1",
     "O1_2 0.000 0.999 0.300 0.5 A 1 O1 1 '-x,-y,z' 2",
   ]
@@ -1106,7 +1109,7 @@ test "a kept site is full when it's rounded, whatever its listed occupancy" {
     and problem.kind == :too_few_places
     and problem.location == Location { line: 6, column: 1 }
     and problem.message.contains("only 0.08 Å apart")
-  expect split_at_rows(ordered(file).write_rounded(4)).1 == [
+  expect rows(ordered(file).write_rounded(4)) == [
     "O1_1 0.0004 0.0010 0.3000 1 A 1 O1 1 x,y,z 1",
     "O1_2 0.9996 0.9990 0.3000 1 A 1 O1 1 '-x,-y,z' 2",
   ]
@@ -1120,7 +1123,7 @@ test "too few places don't write the sites around an axis as one" {
     ..,
   }
 
-  expect split_at_rows(cell.write_rounded(4)).1.map(row => row.words().list()[1..4].join(" "))
+  expect rows(cell.write_rounded(4)).map(row => row.words().list()[1..4].join(" "))
     == ["0.0004 0.0000 0.0000", "0.0000 0.0004 0.0000", "0.9996 0.9996 0.0000"]
 }
 
@@ -1149,9 +1152,10 @@ test "an atom with no label and no type symbol is refused" {
 
 test "a ? or a . in quotes is a label" {
   name = each("?", ".")
-  output = written(quartz_with_oxygen("'{name}' O"))
+  output = complete(quartz_with_oxygen("'{name}' O")).write()
   expect output
-    == written(quartz)
+    == complete(quartz)
+      .write()
       .replace("\nO1_", "\n'{name}_")
       .replace(" O 0.", "' O 0.")
       .replace(" O1 2", " '{name}' 2")
