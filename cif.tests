@@ -30,6 +30,12 @@ fn hexagonal_file(formulas: Str, atoms: Str) -> Text {
   cubic_file(formulas, atoms).replace("data_cube", "data_prism _cell_angle_gamma 120")
 }
 
+// Returns a file with a cubic cell, whose formulas are x,y,z and these. Each of `atoms` ends with
+// an occupancy, an assembly and a group, and the first is on line 6.
+fn disorder_file(atoms: Str, formulas: Str = "-x,-y,-z") -> Text {
+  cubic_file("x,y,z {formulas}", "\n_atom_site_occupancy {disorder_tags}\n{atoms}")
+}
+
 // Returns the rest of a table with one half-occupied atom, whose sites may be close together.
 fn half_atom(coordinates: Str) -> Text { "_atom_site_occupancy\nC {coordinates} 0.5" }
 
@@ -352,9 +358,9 @@ test "every number is written without quotes, however the file spelled it" {
   for word in numbers { expect parse_number(word) is not none }
 }
 
-// Expects the file's first block to be refused at the start of a line, and returns the message.
-fn refusal(file: [u8], kind: ProblemKind, line: Int, tolerance: F64 = 0.01) -> Text {
-  _ = complete(file, tolerance).sites() catch problem {
+// Expects the call to be refused at the start of a line, and returns the message.
+fn refusal<T>(kind: ProblemKind, line: Int, call: fn() -> T fails Problem) -> Text {
+  _ = call() catch problem {
     expect problem.kind == kind and problem.location == Location { line, column: 1 }
     return problem.message
   }
@@ -367,29 +373,37 @@ fn quartz_without(line: Int) -> Text {
 }
 
 test "quartz is refused without any one of its formulas, apart from x, y, z" {
-  expect refusal(quartz_without(19), :incomplete_symmetry, 14)
+  expect refusal(:incomplete_symmetry, 14, () => complete(quartz_without(19)))
     == "the list of formulas is incomplete or has a mistake: '-y, x-y, z+2/3' followed by "
       + "'x-y, -y, -z+1/3' gives '-x, -x+y, -z+2/3', which isn't listed"
-  for line in 15..19 { _ = refusal(quartz_without(line), :incomplete_symmetry, 14) }
+  for line in 15..19 {
+    _ = refusal(:incomplete_symmetry, 14, () => complete(quartz_without(line)))
+  }
+
   expect complete(quartz_without(14)).sites().size == 9
 }
 
 test "quartz is refused with one sign mistyped" {
-  _ = refusal(quartz_text().replace("y, x, -z", "y, x, z"), :incomplete_symmetry, 14)
+  mistyped = quartz_text().replace("y, x, -z", "y, x, z")
+  _ = refusal(:incomplete_symmetry, 14, () => complete(mistyped))
 }
 
 test "thirds may be written as 0.333, but not as 0.33" {
-  expect complete(quartz_text().replace("1/3", "0.333").replace("2/3", "0.667")).sites().size == 9
-  _ = refusal(quartz_text().replace("1/3", "0.33").replace("2/3", "0.67"), :incomplete_symmetry, 14)
+  fine = quartz_text().replace("1/3", "0.333").replace("2/3", "0.667")
+  expect complete(fine).sites().size == 9
+
+  coarse = quartz_text().replace("1/3", "0.33").replace("2/3", "0.67")
+  _ = refusal(:incomplete_symmetry, 14, () => complete(coarse))
 }
 
 test "quartz is refused in a cell that its formulas don't fit" {
   square = quartz_text().replace("_cell_angle_gamma 120", each("_cell_angle_gamma 90", ""))
-  expect refusal(square, :symmetry_misfits_cell, 15)
+  expect refusal(:symmetry_misfits_cell, 15, () => complete(square))
     == "'-y, x-y, z+2/3' doesn't fit the cell, since it changes the length of b "
       + "from 4.916 Å to 6.952 Å"
 
-  _ = refusal(quartz_text().replace("_b 4.916(1)", "_b 5"), :symmetry_misfits_cell, 15)
+  stretched = quartz_text().replace("_b 4.916(1)", "_b 5")
+  _ = refusal(:symmetry_misfits_cell, 15, () => complete(stretched))
   expect complete(quartz_text().replace("_b 4.916(1)", "_b 4.92")).sites().size == 9
 }
 
@@ -406,7 +420,7 @@ fn magnesium(x_and_y: Str, occupancy: Str) -> Text {
 
 test "a rounded atom is refused, and doesn't come out three times" {
   occupancy = each("1", "?", ".", "0.51", "0.50000000000000000001")
-  expect refusal(magnesium("0.333 0.667", occupancy), :crowded_atom, 5)
+  expect refusal(:crowded_atom, 5, () => complete(magnesium("0.333 0.667", occupancy)))
     == "two sites of Mg1 are only 0.012 Å apart, so try a larger tolerance to merge them"
   expect complete(magnesium("0.333 0.667", occupancy), 0.02).sites().size == 1
   expect complete(magnesium("0.34 0.67", occupancy)).sites().size == 3
@@ -418,7 +432,8 @@ test "an atom that's at most half occupied may have sites close together" {
 }
 
 test "quartz is refused if the tolerance doesn't cover its 0.6667" {
-  expect refusal(quartz, :crowded_atom, 27, tolerance: 0.0).contains("Si1 are only 0.0003604 Å")
+  expect refusal(:crowded_atom, 27, () => complete(quartz, 0.0))
+    .contains("Si1 are only 0.0003604 Å")
 }
 
 // Returns the least distance in ångströms between two sites, or between one and its copy in another
@@ -464,7 +479,7 @@ test "an atom is refused just when it's within 0.1 Å of a copy, in a cell of an
 
   full = "{file.trim_suffix("0.5")}1"
   if least_distance(exempt) < 0.1 {
-    _ = refusal(full, :crowded_atom, 5, tolerance: 0.0)
+    _ = refusal(:crowded_atom, 5, () => complete(full, 0.0))
   } else {
     expect complete(full, 0.0).sites().size == exempt.sites().size
   }
@@ -475,24 +490,24 @@ test "sites that are exactly 0.1 Å apart aren't too close" {
   atom = each("{coordinate} 0 0", "0 {coordinate} 0", "0 0 {coordinate}")
   file = hexagonal_file("x,y,z -x,-y,-z", "C {atom}")
   expect complete(file.replace(" 10", " {edge}")).sites().size == 2
-  _ = refusal(file.replace(" 10", " {edge - 1e-9}"), :crowded_atom, 4)
+  _ = refusal(:crowded_atom, 4, () => complete(file.replace(" 10", " {edge - 1e-9}")))
 }
 
 test "a thin cell is refused only if it puts an atom close to a copy" {
   thin = cubic_file("x,y,z -x,-y,-z", "C 0.25 0.25 0")
   expect complete(thin.replace("_c 10", "_c {each("0.1", "0.15")}")).sites().size == 2
-  expect refusal(thin.replace("_c 10", "_c 0.05"), :crowded_atom, 4)
+  expect refusal(:crowded_atom, 4, () => complete(thin.replace("_c 10", "_c 0.05")))
     == "C is only 0.05 Å from its copy in another cell, so check the cell's lengths and angles"
 
   // The sites are half of a-b apart, and going the short way along each axis gives half of a+b.
   slanted = thin.replace("_c 10", "_c 10 _cell_angle_gamma 1")
-  expect refusal(slanted, :crowded_atom, 4).contains("only 0.08727 Å apart")
+  expect refusal(:crowded_atom, 4, () => complete(slanted)).contains("only 0.08727 Å apart")
 }
 
 test "a Ctrl-Z after quartz changes nothing" {
   end = "\u{1a}{each("", "\r\n")}"
   expect complete(concat([quartz, end])).write() == complete(quartz).write()
-  _ = refusal(concat([quartz, "O2 O 0.1\n", end]), :short_row, 29)
+  _ = refusal(:short_row, 29, () => complete(concat([quartz, "O2 O 0.1\n", end])))
 }
 
 test "files that begin with byte-order marks can be joined" {
@@ -557,7 +572,7 @@ test "blank columns on disorder change nothing, even outside the table of atoms"
 
 test "a group outside the table of atoms is refused" {
   file = cubic_file("x,y,z", "C 0 0 0\nloop_ _atom_site_disorder_{each("assembly", "group")} 1")
-  _ = refusal(file, :bad_atoms, 5)
+  _ = refusal(:bad_atoms, 5, () => complete(file))
 }
 
 fn choice(assembly: Str, group: Str) -> Choice {
@@ -615,16 +630,10 @@ test "the caller has to choose among groups that aren't all alternatives" {
   expect ordered(file, [choice(".", "2")]).sites().size == 12
 }
 
-// A file with two mirrors. Each of `atoms` ends with an occupancy and a group, from line 6.
-fn mirrored(atoms: Str) -> Text {
-  cubic_file(
-    "x,y,z -x,y,z x,-y,z -x,-y,z",
-    "\n_atom_site_occupancy _atom_site_disorder_group\n{atoms}",
-  )
-}
+const two_mirrors = "-x,y,z x,-y,z -x,-y,z"
 
 test "a kept copy keeps the site that its position had merged into" {
-  file = mirrored("S1 0.2 0 0.5 0.5 -1\nO1 0.05 0.15 0.5 0.5 -1")
+  file = disorder_file("S1 0.2 0 0.5 0.5 . -1\nO1 0.05 0.15 0.5 0.5 . -1", two_mirrors)
   expect complete(file).sites().size == 6
   expect ordered(file).labels() == "S1_1 S1_2 O1_1 O1_4"
   expect ordered(file).sites()[1].origin.formula_row == 2
@@ -646,25 +655,24 @@ test "the listed copy is kept, wherever the identity is" {
 
 test "the kept sites of a group aren't exempt from the rule on crowding" {
   atom = "O1 0.002 0 0.5 0.5"
-  expect complete(mirrored("{atom} 1")).sites().size == 2
-  expect ordered(mirrored("{atom} 1")) fails Problem {
-    kind: :crowded_atom,
-    location: Location { line: 6, column: 1 },
-    ..,
-  }
+  grouped = disorder_file("{atom} . 1", two_mirrors)
+  expect complete(grouped).sites().size == 2
+  _ = refusal(:crowded_atom, 6, () => ordered(grouped))
 
-  expect ordered(mirrored("{atom} -1")).sites().map(site => (site.label, site.occupancy?.value))
-    == [("O1_1", 1.0)]
-  expect ordered(mirrored("{atom} 0")).sites().map(site => site.occupancy?.value) == [0.5, 0.5]
-  expect ordered(mirrored("O2 0 0 0 0.5 2\n{atom} 1")).labels() == "O2_1"
+  copies = disorder_file("{atom} . -1", two_mirrors)
+  expect ordered(copies).sites().map(site => (site.label, site.occupancy?.value)) == [("O1_1", 1.0)]
 
-  thin = mirrored("{atom} -1").replace("_c 10", "_c 0.05")
+  ungrouped = disorder_file("{atom} . 0", two_mirrors)
+  expect ordered(ungrouped).sites().map(site => site.occupancy?.value) == [0.5, 0.5]
+  expect ordered(disorder_file("O2 0 0 0 0.5 . 2\n{atom} . 1", two_mirrors)).labels() == "O2_1"
+
+  thin = copies.replace("_c 10", "_c 0.05")
   expect complete(thin).sites().size == 2
   expect ordered(thin) fails Problem { kind: :crowded_atom, .. }
 }
 
 test "a crowded atom is still refused if ordering would leave its sites out" {
-  file = mirrored("O1 0.002 0 0.5 0.6 -1\nO2 0 0 0 0.4 2")
+  file = disorder_file("O1 0.002 0 0.5 0.6 . -1\nO2 0 0 0 0.4 . 2", two_mirrors)
   expect ordered(file, [choice(".", each("-1", "2"))]) fails Problem { kind: :crowded_atom, .. }
 }
 
@@ -737,61 +745,35 @@ test "a site is rounded once from its own formula, wherever the identity is" {
   expect lines[1].starts_with("C_2 0.123 0.587 0.000 ")
 }
 
-test "sites that round to the same place are refused, and not merged" {
-  file = cubic_file("x,y,z -x,y,z", half_atom("0.0004 0 0")).replace("_a 10", "_a 20")
-  cell = complete(file)
-  expect cell.write_rounded(3) fails Problem { kind: :too_few_places, .. }
-  expect complete(cell.write_rounded(4)).sites().map(site => site.origin.label) == ["C_1", "C_2"]
-}
-
-// A file with a center of inversion. Each of `atoms` ends with an occupancy, an assembly and a
-// group, from line 6.
-fn inverted(atoms: Str) -> Text {
-  cubic_file("x,y,z -x,-y,-z", "\n_atom_site_occupancy {disorder_tags}\n{atoms}")
-}
-
-// Expects the ordered cell to be refused at the start of a line, and returns the message.
-fn ordering_refusal(file: [u8], kind: ProblemKind, line: Int, keep: [Choice] = []) -> Text {
-  _ = ordered(file, keep) catch problem {
-    expect problem.kind == kind and problem.location == Location { line, column: 1 }
-    return problem.message
-  }
-
-  panic("the file wasn't refused")
-}
-
 // An atom that's a third occupied, in this group of the assembly A.
 fn near_threefold_axis(group: Str) -> Text {
-  inverted("O1 0.0004 0 0 0.33 A {group}")
-    .replace("-x,-y,-z", "-y,x-y,z -x+y,-x,z")
+  disorder_file("O1 0.0004 0 0 0.33 A {group}", "-y,x-y,z -x+y,-x,z")
     .replace("_a 10", "_a 30")
     .replace("_b 10", "_b 30 _cell_angle_gamma 120")
 }
 
 test "the sites around an axis are crowded once they're full, unless they're copies" {
   expect complete(near_threefold_axis("1")).sites().size == 3
-  expect ordering_refusal(near_threefold_axis("1"), :crowded_atom, 6)
+  expect refusal(:crowded_atom, 6, () => ordered(near_threefold_axis("1")))
     .contains("only 0.02078 Å apart")
   expect ordered(near_threefold_axis("-1")).labels() == "O1_1"
 }
 
 test "an assembly's only group is kept and filled, even if it's listed as empty" {
-  expect ordered(inverted("O1 0.2 0.2 0.2 0 A 1"))
-      .sites()
-      .map(site => (site.label, site.occupancy?.value))
-    == [("O1_1", 1.0), ("O1_2", 1.0)]
-  expect rows(ordered(inverted("O1 0.2 0.2 0.2 0 A 1")).write()).all(row => row.contains(" 1 A 1 "))
+  cell = ordered(disorder_file("O1 0.2 0.2 0.2 0 A 1"))
+  expect cell.labels() == "O1_1 O1_2" and cell.sites().all(site => site.occupancy?.value == 1.0)
+  expect rows(cell.write()).all(row => row.contains(" 1 A 1 "))
 }
 
 test "the other half of a molecule that lies across a mirror counts as a copy" {
-  file = inverted("N1 0.03 0.055 0 0.5 A -1").replace("-x,-y,-z", "-x,y,-z -x,-y,-z x,-y,z")
+  file = disorder_file("N1 0.03 0.055 0 0.5 A -1", "-x,y,-z -x,-y,-z x,-y,z")
   expect complete(file).sites().size == 4
   expect ordered(file).labels() == "N1_1"
 }
 
 test "a larger tolerance can leave two of the four sites around an axis" {
-  file = inverted("O1 0.006 0 0 1 . .").replace("-x,-y,-z", "-y,x,z -x,-y,z y,-x,z")
-  expect refusal(file, :crowded_atom, 6).contains("only 0.08485 Å apart")
+  file = disorder_file("O1 0.006 0 0 1 . .", "-y,x,z -x,-y,z y,-x,z")
+  expect refusal(:crowded_atom, 6, () => complete(file)).contains("only 0.08485 Å apart")
   expect complete(file, 0.1)
       .sites()
       .map(site => (site.label, site.place(), site.origin.formula_row))
@@ -800,7 +782,7 @@ test "a larger tolerance can leave two of the four sites around an axis" {
 }
 
 test "a misspelled angle and a length's separate uncertainty are ignored" {
-  file = inverted("O1 0.1 0.2 0.3 1 . .")
+  file = disorder_file("O1 0.1 0.2 0.3 1 . .")
   expect complete("{file}\n_cell_angle_betta 110 _cell_length_a_su 0.002").write()
     == complete(file).write()
 }
@@ -809,39 +791,42 @@ const solvents = "C1 0.02 0 0 0.5 . -1\nN1 0.52 0.5 0.5 0.5 . -2"
 
 test "two molecules with no assembly aren't taken for alternatives" {
   group = each("-1", "1")
-  expect ordering_refusal(inverted(solvents.replace("-1", group)), :ambiguous_disorder, 6)
+  file = disorder_file(solvents.replace("-1", group))
+  expect refusal(:ambiguous_disorder, 6, () => ordered(file))
     == "the groups of assembly . ({group}, -2) may be unrelated, since they have no named "
       + "assembly and one begins with -: say which to keep"
 }
 
 test "two molecules are ordered once the caller or the file says how they're related" {
-  expect ordered(inverted(solvents), [choice(".", "-1"), choice(".", "-2")]).labels() == "C1_1 N1_1"
-  expect ordered(inverted(solvents.replace(" . ", " A "))).labels() == "C1_1"
-  expect ordered(inverted(solvents.replace("-2", "-1"))).labels() == "C1_1 N1_1"
+  expect ordered(disorder_file(solvents), [choice(".", "-1"), choice(".", "-2")]).labels()
+    == "C1_1 N1_1"
+  expect ordered(disorder_file(solvents.replace(" . ", " A "))).labels() == "C1_1"
+  expect ordered(disorder_file(solvents.replace("-2", "-1"))).labels() == "C1_1 N1_1"
 }
 
 const shared_site = "Mg1 0.1 0.1 0.1 0.4 A 1\nFe1 0.1 0.1 0.1 0.3 A 1"
 
 test "two atoms that share a site in one group aren't both made full" {
   keep = List.filled(each(0, 1), choice("A", "1"))
-  expect ordering_refusal(inverted(shared_site), :overlapping_sites, 7, keep)
+  expect refusal(:overlapping_sites, 7, () => ordered(disorder_file(shared_site), keep))
     == "ordering would leave a site of Fe1 only 0 Å from one of Mg1, "
       + "so check their groups and occupancies"
 
-  expect complete(inverted(shared_site)).sites().size == 4
-  expect ordered(inverted(shared_site.replace("0.3 A 1", "0.3 A 2"))).labels() == "Mg1_1 Mg1_2"
-  expect ordered(inverted(shared_site.replace("A 1", ". ."))).sites().size == 4
+  expect complete(disorder_file(shared_site)).sites().size == 4
+  expect ordered(disorder_file(shared_site.replace("0.3 A 1", "0.3 A 2"))).labels() == "Mg1_1 Mg1_2"
+  expect ordered(disorder_file(shared_site.replace("A 1", ". ."))).sites().size == 4
 }
 
 // The second oxygen has the rest of its row from the caller. Either may be listed first.
 fn oxygens(x: Str, ending: Str, is_swapped: Bool) -> Text {
   (one, other) = ("O1 0.99 0.2 0.2 0.9 A 1", "O2 {x} 0.2 0.2 {ending}")
-  inverted(if is_swapped { "{other}\n{one}" } else { "{one}\n{other}" })
+  disorder_file(if is_swapped { "{other}\n{one}" } else { "{one}\n{other}" })
 }
 
 test "a site from a group can't be near another across an edge" {
   ending = each("0.1 B 2", "0.51 . .", "? . .", ". A 0", "0.50000000000000000001 . .")
-  message = ordering_refusal(oxygens("0.02", ending, each(false, true)), :overlapping_sites, 7)
+  file = oxygens("0.02", ending, each(false, true))
+  message = refusal(:overlapping_sites, 7, () => ordered(file))
   expect message.contains("O1") and message.contains("O2") and message.contains("only 0.3 Å")
 }
 
@@ -849,24 +834,24 @@ test "the other site may be exactly 0.5 Å away, or half occupied and in no grou
   is_swapped = each(false, true)
   expect ordered(oxygens("0.02", "0.5 . .", is_swapped)).sites().size == 4
   expect ordered(oxygens("0.04", "0.1 B 2", is_swapped)).sites().size == 4
-  _ = ordering_refusal(oxygens("0.03999999999", "0.1 B 2", is_swapped), :overlapping_sites, 7)
+  _ = refusal(:overlapping_sites, 7, () => ordered(oxygens("0.03999999999", "0.1 B 2", is_swapped)))
 }
 
 test "full sites in no group aren't compared with each other" {
-  expect ordered(inverted("Mg 0 0 0 1 . .\nFe 0 0 0 1 . .\nO 0.5 0 0 1 A 1")).sites().size == 3
+  expect ordered(disorder_file("Mg 0 0 0 1 . .\nFe 0 0 0 1 . .\nO 0.5 0 0 1 A 1")).sites().size == 3
 }
 
 test "the other site may be of the same atom, unless that's crowded" {
-  expect ordering_refusal(inverted("O1 0.02 0 0 0.5 A 1"), :overlapping_sites, 6)
+  expect refusal(:overlapping_sites, 6, () => ordered(disorder_file("O1 0.02 0 0 0.5 A 1")))
     .contains("O1 only 0.4 Å from one of O1")
-  expect ordered(inverted("O1 0.02 0 0 0.5 A -1")).labels() == "O1_1"
-  _ = ordering_refusal(inverted("O1 0.002 0 0 0.5 A 1"), :crowded_atom, 6)
-  _ = ordering_refusal(inverted("{shared_site}\nO1 0.002 0 0 0.5 A 1"), :crowded_atom, 8)
+  expect ordered(disorder_file("O1 0.02 0 0 0.5 A -1")).labels() == "O1_1"
+  _ = refusal(:crowded_atom, 6, () => ordered(disorder_file("O1 0.002 0 0 0.5 A 1")))
+  _ = refusal(:crowded_atom, 8, () => ordered(disorder_file("{shared_site}\nO1 0.002 0 0 0.5 A 1")))
 }
 
 test "a site from a group can't be near its own copy in another cell" {
-  file = inverted("C 0.5 0.5 0 1 . .\nO 0 0 0 1 A 1")
-  expect ordering_refusal(file.replace("_c 10", "_c 0.3"), :overlapping_sites, 7)
+  file = disorder_file("C 0.5 0.5 0 1 . .\nO 0 0 0 1 A 1")
+  expect refusal(:overlapping_sites, 7, () => ordered(file.replace("_c 10", "_c 0.3")))
     == "O is only 0.3 Å from its copy in another cell, so check the cell's lengths and angles"
   expect ordered(file.replace("_c 10", "_c 0.5")).sites().size == 2
   expect ordered(file.replace("_c 10", "_c 0.3").replace("A 1", ". .")).sites().size == 2
@@ -993,9 +978,9 @@ test "a list may lack its centering if the reference name is the only one" {
 }
 
 test "a reference name can't be repeated, except in its other spelling" {
-  file = inverted("O1 0.1 0.2 0.3 1 . .")
+  file = disorder_file("O1 0.1 0.2 0.3 1 . .")
   once = "{file}\n{reference_tag} 'C 2/c'"
-  _ = refusal("{once}\n{reference_tag} 'C 2/c'", :repeated_tag, 8)
+  _ = refusal(:repeated_tag, 8, () => complete("{once}\n{reference_tag} 'C 2/c'"))
   expect complete("{once}\n_space_group.name_H-M_ref 'C 2/c'").write() == complete(file).write()
 }
 
@@ -1023,8 +1008,8 @@ fn outcomes(file: [u8]) -> List<Text> {
 fn assorted_blocks() -> List<Text> {
   centered_lists.map(((_, formulas)) => cubic_file(formulas, "C 0.1 0.2 0.3")) + [
     cubic_file("?", "C 0.1 0.2 0.3"),
-    inverted("O1 0.002 0 0 1 . ."),
-    inverted(shared_site),
+    disorder_file("O1 0.002 0 0 1 . ."),
+    disorder_file(shared_site),
     near_mirror(30, "0.0004", "0.5 . ."),
   ]
 }
@@ -1051,7 +1036,7 @@ test "a reference name changes no cell and no refusal" (ending: Text) {
 
 // One atom near a mirror, in a cell whose edge a has this length. It's on line 6.
 fn near_mirror(edge: Int, x: Str, ending: Str) -> Text {
-  inverted("O1 {x} 0.2 0.3 {ending}").replace("-x,-y,-z", "-x,y,z").replace("_a 10", "_a {edge}")
+  disorder_file("O1 {x} 0.2 0.3 {ending}", "-x,y,z").replace("_a 10", "_a {edge}")
 }
 
 fn UnitCell.written_xs(self, places: Int) -> Text {
@@ -1059,12 +1044,11 @@ fn UnitCell.written_xs(self, places: Int) -> Text {
 }
 
 test "too few places don't write an atom twice" {
-  cell = complete(near_mirror(30, "0.0004", "0.5 . ."))
-  expect cell.write_rounded(3) fails Problem(problem)
-    and problem.kind == :too_few_places
-    and problem.location == Location { line: 6, column: 1 }
-    and problem.message == "3 places would write two sites of O1 only 0 Å apart, so try more places"
+  cell = complete(near_mirror(each(20, 30), "0.0004", "0.5 . ."))
+  expect refusal(:too_few_places, 6, () => cell.write_rounded(3))
+    == "3 places would write two sites of O1 only 0 Å apart, so try more places"
   expect cell.written_xs(4) == "0.0004 0.9996"
+  expect complete(cell.write_rounded(4)).sites().map(site => site.origin.label) == ["O1_1", "O1_2"]
 }
 
 test "too few places don't crowd an atom" {
@@ -1096,8 +1080,7 @@ test "an ordered cell's written sites are just the kept ones" {
 }
 
 test "a kept site is full when it's rounded, whatever its listed occupancy" {
-  file = inverted("O1 0.0004 0.001 0.3 0.5 A 1")
-    .replace("-x,-y,-z", "-x,-y,z")
+  file = disorder_file("O1 0.0004 0.001 0.3 0.5 A 1", "-x,-y,z")
     .replace("_a 10", "_a 1000")
     .replace("_b 10", "_b 40")
 
@@ -1105,11 +1088,10 @@ test "a kept site is full when it's rounded, whatever its listed occupancy" {
     "O1_1 0.000 0.001 0.300 0.5 A 1 O1 1 x,y,z 1",
     "O1_2 0.000 0.999 0.300 0.5 A 1 O1 1 '-x,-y,z' 2",
   ]
-  expect ordered(file).write_rounded(3) fails Problem(problem)
-    and problem.kind == :too_few_places
-    and problem.location == Location { line: 6, column: 1 }
-    and problem.message.contains("only 0.08 Å apart")
-  expect rows(ordered(file).write_rounded(4)) == [
+
+  cell = ordered(file)
+  expect refusal(:too_few_places, 6, () => cell.write_rounded(3)).contains("only 0.08 Å apart")
+  expect rows(cell.write_rounded(4)) == [
     "O1_1 0.0004 0.0010 0.3000 1 A 1 O1 1 x,y,z 1",
     "O1_2 0.9996 0.9990 0.3000 1 A 1 O1 1 '-x,-y,z' 2",
   ]
@@ -1117,12 +1099,7 @@ test "a kept site is full when it's rounded, whatever its listed occupancy" {
 
 test "too few places don't write the sites around an axis as one" {
   cell = complete(near_threefold_axis("1"))
-  expect cell.write_rounded(3) fails Problem {
-    kind: :too_few_places,
-    location: Location { line: 6, column: 1 },
-    ..,
-  }
-
+  _ = refusal(:too_few_places, 6, () => cell.write_rounded(3))
   expect rows(cell.write_rounded(4)).map(row => row.words().list()[1..4].join(" "))
     == ["0.0004 0.0000 0.0000", "0.0000 0.0004 0.0000", "0.9996 0.9996 0.0000"]
 }
@@ -1146,8 +1123,8 @@ test "an unknown label gives way to the type symbol" {
 }
 
 test "an atom with no label and no type symbol is refused" {
-  expect refusal(quartz_with_oxygen("{each("?", ".")} {each("?", ".")}"), :bad_atoms, 28)
-    == "this atom has no label or type symbol"
+  file = quartz_with_oxygen("{each("?", ".")} {each("?", ".")}")
+  expect refusal(:bad_atoms, 28, () => complete(file)) == "this atom has no label or type symbol"
 }
 
 test "a ? or a . in quotes is a label" {
