@@ -1,6 +1,11 @@
 import ./src/axes { map_axes }
 import ./src/number { parse_number }
-import ./src/problem { Location, ProblemKind }
+import ./src/problem { Location }
+import ./tests/helpers {
+  choice, complete, cubic_file, disorder_file, disorder_tags, disordered, disordered_text,
+  expect_to_read_back, group_tags, half_atom, heading, hexagonal_file, labels, near_mirror,
+  near_threefold_axis, ordered, place_of, quartz, quartz_text, refusal, rows, salt,
+}
 
 test "a tag's values are found in the block that's asked for" {
   document = Document.read("data_a _x 1 data_b loop_ _x 0.251(3) ?")
@@ -11,46 +16,6 @@ test "a tag's values are found in the block that's asked for" {
   expect document.values(each(-1, 2), "_x") fails Problem { kind: :no_such_block, .. }
 }
 
-const quartz: [u8] = embed "samples/quartz.cif"
-const salt: [u8] = embed "samples/salt.cif"
-const disordered: [u8] = embed "samples/disordered.cif"
-
-// Returns a file with a cubic cell. Each of `atoms` is a label and three coordinates.
-fn cubic_file(formulas: Str, atoms: Str) -> Text {
-  """
-    data_cube _cell_length_a 10 _cell_length_b 10 _cell_length_c 10
-    loop_ _space_group_symop_operation_xyz {formulas}
-    loop_ _atom_site_label _atom_site_fract_x _atom_site_fract_y _atom_site_fract_z
-    {atoms}
-    """
-}
-
-// The same in a hexagonal cell.
-fn hexagonal_file(formulas: Str, atoms: Str) -> Text {
-  cubic_file(formulas, atoms).replace("data_cube", "data_prism _cell_angle_gamma 120")
-}
-
-// Returns a file with a cubic cell, whose formulas are x,y,z and these. Each of `atoms` ends with
-// an occupancy, an assembly and a group, and the first is on line 6.
-fn disorder_file(atoms: Str, formulas: Str = "-x,-y,-z") -> Text {
-  cubic_file("x,y,z {formulas}", "\n_atom_site_occupancy {disorder_tags}\n{atoms}")
-}
-
-// Returns the rest of a table with one half-occupied atom, whose sites may be close together.
-fn half_atom(coordinates: Str) -> Text { "_atom_site_occupancy\nC {coordinates} 0.5" }
-
-fn quartz_text() -> Text { quartz.utf8_lossy() }
-
-fn complete(file: [u8], tolerance: F64 = 0.01, block: Int = 0) -> UnitCell {
-  Document.read(file).expand(block, tolerance)
-}
-
-fn ordered(file: [u8], keep: [Choice] = [], tolerance: F64 = 0.01) -> UnitCell {
-  Document.read(file).expand_ordered(0, tolerance, keep)
-}
-
-fn Site.place(self) -> List<F64> { @position.map(coordinate => coordinate.value) }
-
 test "rock salt has four of each ion" {
   document = Document.read(salt)
   expect not document.lists_atoms(0) and document.lists_atoms(1)
@@ -58,7 +23,7 @@ test "rock salt has four of each ion" {
 
   cell = document.expand(1, 0.0)
   expect cell.parameters().lengths[0] == Measurement { value: 5.6402, uncertainty: 0.0003 }
-  expect cell.sites().map(site => (site.label, site.place())) == [
+  expect cell.sites().map(site => (site.label, place_of(site))) == [
     ("Na1_1", [0.0, 0.0, 0.0]),
     ("Na1_2", [0.0, 0.5, 0.5]),
     ("Na1_3", [0.5, 0.0, 0.5]),
@@ -98,7 +63,7 @@ test "no listed atom is left out, whatever its type and occupancy" {
 
   expect cell.sites().map(site => site.label) == ["A_1", "A_2", "B_1", "B_2"]
   expect cell.sites().all(site => site.occupancy?.value == occupancy.cut('(').0.to_float())
-  expect_to_read_back(cell)
+  expect_to_read_back(cell, "cube")
 }
 
 test "the caller's tolerance is used as it's given" {
@@ -145,17 +110,17 @@ test "positions that are exactly the tolerance apart merge" {
 
 test "an atom stays where it's listed, wherever the identity is" {
   file = cubic_file(each("-x,y,z", "-x,y,z x,y,z"), "C 0.0001 1.25 -0.25")
-  expect complete(file).sites().map(site => site.place()) == [[0.0001, 0.25, 0.75]]
+  expect complete(file).sites().map(site => place_of(site)) == [[0.0001, 0.25, 0.75]]
 }
 
 test "an uncertainty follows its coordinate" {
   atom = "C 0.251(3) 0.100(4) 0.3"
   swapped = complete(cubic_file("-z+1/2,y,-x+1/2", atom), 0.0).sites()[1]
-  expect swapped.place() == [0.2, 0.1, 0.249]
+  expect place_of(swapped) == [0.2, 0.1, 0.249]
   expect swapped.position.map(coordinate => coordinate.uncertainty) == [none, 0.004, 0.003]
 
   mixed = complete(hexagonal_file("x,x-y,z", atom), 0.0).sites()[1]
-  expect mixed.place() == [0.251, 0.151, 0.3]
+  expect place_of(mixed) == [0.251, 0.151, 0.3]
   expect mixed.position.map(coordinate => coordinate.uncertainty) == [0.003, 0.005, none]
 }
 
@@ -204,41 +169,17 @@ test "the file lists every atom with its origin" {
     """
 }
 
-fn expect_to_read_back(cell: UnitCell) {
-  written = Document.read(cell.write())
-  again = written.expand(0, 0.0)
-  expect written.block_count() == 1 and written.block_name(0) == cell.expansion.name
-  expect again.parameters() == cell.parameters()
-  expect again.sites().size == cell.sites().size
-  expect Set.of(cell.sites().map(site => site.label)).size == cell.sites().size
-
-  for row, site in cell.sites() {
-    twin = again.sites()[row]
-    expect twin.origin.label == site.label and twin.position == site.position
-    expect twin.type_symbol == site.type_symbol and twin.occupancy == site.occupancy
-    expect twin.disorder_assembly == site.disorder_assembly
-    expect twin.disorder_group == site.disorder_group
-
-    origin = ["label", "row", "formula", "formula_row"].map(name => {
-      written.values(0, "_atom_site_origin_{name}")[row].text
-    })
-
-    expect origin
-      == [site.origin.label, "{site.origin.row}", site.origin.formula, "{site.origin.formula_row}"]
-  }
-}
-
 test "the samples read back" {
-  expect_to_read_back(complete(quartz))
-  expect_to_read_back(complete(salt, block: 1))
-  expect_to_read_back(complete(disordered))
+  expect_to_read_back(complete(quartz), "quartz")
+  expect_to_read_back(complete(salt, block: 1), "salt")
+  expect_to_read_back(complete(disordered), "d")
 }
 
 test "a column is written even if only the last of many atoms has a value for it" {
   atoms = "{"C 0 0 0 ?\n".repeat(300)} O 0.1(1) 0.2(2) 0.3(3) ."
   cell = complete(cubic_file("x,y,z", "_atom_site_type_symbol {atoms}"))
   expect cell.sites().all(site => site.type_symbol is none)
-  expect_to_read_back(cell)
+  expect_to_read_back(cell, "cube")
 }
 
 test "a block's name is written as it was spelled" {
@@ -259,7 +200,7 @@ test "any atoms read back" (atoms: [(Label, Extras, [i32; 3], u8)]) {
   }
 
   if atoms.is_empty() { return }
-  expect_to_read_back(complete(file, 0.1))
+  expect_to_read_back(complete(file, 0.1), "prism")
 }
 
 test "a second table of atoms, spelled with dots, isn't passed over" {
@@ -301,9 +242,6 @@ const items = [
 
 const formula_tags = "_space_group_symop_operation_xyz _space_group_symop.operation_xyz "
   + "_symmetry_equiv_pos_as_xyz _symmetry_equiv.pos_as_xyz"
-
-const group_tags = "_space_group_name_H-M_alt _space_group.name_H-M_alt "
-  + "_symmetry_space_group_name_H-M _symmetry.space_group_name_H-M"
 
 // Writes the cell of a structure that has `contents` in place of the item with these tags.
 fn cell_with(tags: Str, contents: Str) -> Text {
@@ -356,16 +294,6 @@ test "every number is written without quotes, however the file spelled it" {
   numbers = row.trim_suffix(" C 1 x,y,z 1\n").words().list()
   expect numbers.size == if figure.has('(') { 7 } else { 4 }
   for word in numbers { expect parse_number(word) is not none }
-}
-
-// Expects the call to be refused at the start of a line, and returns the message.
-fn refusal<T>(kind: ProblemKind, line: Int, call: fn() -> T fails Problem) -> Text {
-  _ = call() catch problem {
-    expect problem.kind == kind and problem.location == Location { line, column: 1 }
-    return problem.message
-  }
-
-  panic("the file wasn't refused")
 }
 
 fn quartz_without(line: Int) -> Text {
@@ -527,10 +455,6 @@ test "two structures with one name are still read and expanded" {
   }
 }
 
-fn disordered_text() -> Text { disordered.utf8_lossy() }
-
-const disorder_tags = "_atom_site_disorder_assembly _atom_site_disorder_group"
-
 // Returns the disordered sample, with `ending` in place of each row's assembly and group.
 fn with_every_ending(ending: Str) -> Text {
   var file = disordered_text()
@@ -575,31 +499,25 @@ test "a group outside the table of atoms is refused" {
   _ = refusal(:bad_atoms, 5, () => complete(file))
 }
 
-fn choice(assembly: Str, group: Str) -> Choice {
-  Choice { assembly: assembly.bytes, group: group.bytes }
-}
-
-fn UnitCell.labels(self) -> Text { @sites().map(site => site.label).join(" ") }
-
 const ordered_labels =
   "Cl1_1 Cl1_2 Cl1_3 Cl1_4 O1B_1 O1B_2 O1B_3 O1B_4 C1_1 C1_2 N1_1 N1_2 O9_1 O9_2 O9_3 O9_4"
 
 test "an ordered cell has one arrangement, which is fully occupied" {
   cell = ordered(disordered)
-  expect cell.labels() == ordered_labels
+  expect labels(cell) == ordered_labels
   for site in cell.sites() {
     value = if site.origin.label == "O9" { 0.25 } else { 1.0 }
     expect site.occupancy == Measurement { value, uncertainty: none }
   }
 
   expect cell.write().lines().has("O1B_1 0.38 0.19 0.3 1 A 2 O1B 3 x,y,z 1")
-  expect_to_read_back(cell)
+  expect_to_read_back(cell, "d")
   expect ordered(cell.write()).write() == complete(cell.write()).write()
 }
 
 test "the caller can keep another group, if it's there" {
   keep = List.filled(each(1, 2), choice("A", "1"))
-  expect ordered(disordered, keep).labels() == ordered_labels.replace("O1B", "O1A")
+  expect labels(ordered(disordered, keep)) == ordered_labels.replace("O1B", "O1A")
 
   (assembly, group) = each(("A", "3"), ("a", "1"))
   expect ordered(disordered, [choice(assembly, group)]) fails Problem(problem)
@@ -609,9 +527,9 @@ test "the caller can keep another group, if it's there" {
 
 test "the sample's shares decide which group is kept" {
   tied = disordered_text().replace("0.38(1)", "0.5").replace("0.62(1)", "0.5")
-  expect ordered(tied).labels() == ordered_labels.replace("O1B", "O1A")
-  expect ordered("{disordered_text()}H1A 0.5 0.15 0.33 0.38 A 1").labels() == ordered_labels
-  expect ordered(disordered_text().replace("0.38(1)", "0.43")).labels() == ordered_labels
+  expect labels(ordered(tied)) == ordered_labels.replace("O1B", "O1A")
+  expect labels(ordered("{disordered_text()}H1A 0.5 0.15 0.33 0.38 A 1")) == ordered_labels
+  expect labels(ordered(disordered_text().replace("0.38(1)", "0.43"))) == ordered_labels
   expect ordered(disordered_text().replace("0.38(1)", each("0.44", "?"))) fails Problem(problem)
     and problem.kind == :ambiguous_disorder
     and problem.location == Location { line: 7, column: 1 }
@@ -625,7 +543,7 @@ test "the caller has to choose among groups that aren't all alternatives" {
     and problem.message.starts_with("the groups of assembly . (1, 2, -1) have shares")
 
   both = ordered(file, [choice(".", "2"), choice(".", "-1")])
-  expect both.labels() == ordered_labels
+  expect labels(both) == ordered_labels
   expect both.write().contains("_disorder_group") and not both.write().contains("_assembly")
   expect ordered(file, [choice(".", "2")]).sites().size == 12
 }
@@ -635,9 +553,9 @@ const two_mirrors = "-x,y,z x,-y,z -x,-y,z"
 test "a kept copy keeps the site that its position had merged into" {
   file = disorder_file("S1 0.2 0 0.5 0.5 . -1\nO1 0.05 0.15 0.5 0.5 . -1", two_mirrors)
   expect complete(file).sites().size == 6
-  expect ordered(file).labels() == "S1_1 S1_2 O1_1 O1_4"
+  expect labels(ordered(file)) == "S1_1 S1_2 O1_1 O1_4"
   expect ordered(file).sites()[1].origin.formula_row == 2
-  expect ordered(file.replace("0.05", "0.075")).labels() == "S1_1 S1_2 O1_1 O1_2"
+  expect labels(ordered(file.replace("0.05", "0.075"))) == "S1_1 S1_2 O1_1 O1_2"
 }
 
 test "a position that's within the tolerance of two sites keeps the first" {
@@ -645,12 +563,12 @@ test "a position that's within the tolerance of two sites keeps the first" {
   formulas = "x,y,z x+1/3,y,z x+2/3,y,z x+1/2,y,z x+1/6,y,z x+5/6,y,z"
   file = cubic_file(formulas, "_atom_site_disorder_group C 0 0 0 -1").replace("_a 10", "_a 3")
   expect complete(file, 0.6).sites().size == 3
-  expect ordered(file, tolerance: 0.6).labels() == "C_1 C_2"
+  expect labels(ordered(file, tolerance: 0.6)) == "C_1 C_2"
 }
 
 test "the listed copy is kept, wherever the identity is" {
   file = cubic_file(each("-x,y,z", "-x,y,z x,y,z"), "_atom_site_disorder_group C 0.02 0 0 -1")
-  expect ordered(file).sites().map(site => site.place()) == [[0.02, 0.0, 0.0]]
+  expect ordered(file).sites().map(site => place_of(site)) == [[0.02, 0.0, 0.0]]
 }
 
 test "the kept sites of a group aren't exempt from the rule on crowding" {
@@ -664,7 +582,7 @@ test "the kept sites of a group aren't exempt from the rule on crowding" {
 
   ungrouped = disorder_file("{atom} . 0", two_mirrors)
   expect ordered(ungrouped).sites().map(site => site.occupancy?.value) == [0.5, 0.5]
-  expect ordered(disorder_file("O2 0 0 0 0.5 . 2\n{atom} . 1", two_mirrors)).labels() == "O2_1"
+  expect labels(ordered(disorder_file("O2 0 0 0 0.5 . 2\n{atom} . 1", two_mirrors))) == "O2_1"
 
   thin = copies.replace("_c 10", "_c 0.05")
   expect complete(thin).sites().size == 2
@@ -679,17 +597,7 @@ test "a crowded atom is still refused if ordering would leave its sites out" {
 test "only a group's sites get an occupancy, in a file that has none" {
   cell = ordered(cubic_file("x,y,z", "_atom_site_disorder_group C 0 0 0 1 O 0.5 0 0 ."))
   expect cell.write().ends_with("\nC_1 0 0 0 1 1 C 1 x,y,z 1\nO_1 0.5 0 0 ? . O 2 x,y,z 1\n")
-  expect_to_read_back(cell)
-}
-
-const last_tag = "_atom_site_origin_formula_row\n"
-
-// Returns the lines above the first row of atoms.
-fn heading(output: Str) -> Text { output.cut_text(last_tag).0 }
-
-fn rows(output: Str) -> List<Text> {
-  table = output.cut_text(last_tag).1 else panic("the output has a table of atoms")
-  table.lines().map(row => "{row}")
+  expect_to_read_back(cell, "cube")
 }
 
 test "quartz is written to five places" {
@@ -745,30 +653,23 @@ test "a site is rounded once from its own formula, wherever the identity is" {
   expect lines[1].starts_with("C_2 0.123 0.587 0.000 ")
 }
 
-// An atom that's a third occupied, in this group of the assembly A.
-fn near_threefold_axis(group: Str) -> Text {
-  disorder_file("O1 0.0004 0 0 0.33 A {group}", "-y,x-y,z -x+y,-x,z")
-    .replace("_a 10", "_a 30")
-    .replace("_b 10", "_b 30 _cell_angle_gamma 120")
-}
-
 test "the sites around an axis are crowded once they're full, unless they're copies" {
   expect complete(near_threefold_axis("1")).sites().size == 3
   expect refusal(:crowded_atom, 6, () => ordered(near_threefold_axis("1")))
     .contains("only 0.02078 Å apart")
-  expect ordered(near_threefold_axis("-1")).labels() == "O1_1"
+  expect labels(ordered(near_threefold_axis("-1"))) == "O1_1"
 }
 
 test "an assembly's only group is kept and filled, even if it's listed as empty" {
   cell = ordered(disorder_file("O1 0.2 0.2 0.2 0 A 1"))
-  expect cell.labels() == "O1_1 O1_2" and cell.sites().all(site => site.occupancy?.value == 1.0)
+  expect labels(cell) == "O1_1 O1_2" and cell.sites().all(site => site.occupancy?.value == 1.0)
   expect rows(cell.write()).all(row => row.contains(" 1 A 1 "))
 }
 
 test "the other half of a molecule that lies across a mirror counts as a copy" {
   file = disorder_file("N1 0.03 0.055 0 0.5 A -1", "-x,y,-z -x,-y,-z x,-y,z")
   expect complete(file).sites().size == 4
-  expect ordered(file).labels() == "N1_1"
+  expect labels(ordered(file)) == "N1_1"
 }
 
 test "a larger tolerance can leave two of the four sites around an axis" {
@@ -776,9 +677,9 @@ test "a larger tolerance can leave two of the four sites around an axis" {
   expect refusal(:crowded_atom, 6, () => complete(file)).contains("only 0.08485 Å apart")
   expect complete(file, 0.1)
       .sites()
-      .map(site => (site.label, site.place(), site.origin.formula_row))
+      .map(site => (site.label, place_of(site), site.origin.formula_row))
     == [("O1_1", [0.006, 0.0, 0.0], 1), ("O1_2", [0.994, 0.0, 0.0], 3)]
-  expect complete(file, 0.13).labels() == "O1_1"
+  expect labels(complete(file, 0.13)) == "O1_1"
 }
 
 test "a misspelled angle and a length's separate uncertainty are ignored" {
@@ -798,10 +699,10 @@ test "two molecules with no assembly aren't taken for alternatives" {
 }
 
 test "two molecules are ordered once the caller or the file says how they're related" {
-  expect ordered(disorder_file(solvents), [choice(".", "-1"), choice(".", "-2")]).labels()
+  expect labels(ordered(disorder_file(solvents), [choice(".", "-1"), choice(".", "-2")]))
     == "C1_1 N1_1"
-  expect ordered(disorder_file(solvents.replace(" . ", " A "))).labels() == "C1_1"
-  expect ordered(disorder_file(solvents.replace("-2", "-1"))).labels() == "C1_1 N1_1"
+  expect labels(ordered(disorder_file(solvents.replace(" . ", " A ")))) == "C1_1"
+  expect labels(ordered(disorder_file(solvents.replace("-2", "-1")))) == "C1_1 N1_1"
 }
 
 const shared_site = "Mg1 0.1 0.1 0.1 0.4 A 1\nFe1 0.1 0.1 0.1 0.3 A 1"
@@ -813,7 +714,7 @@ test "two atoms that share a site in one group aren't both made full" {
       + "so check their groups and occupancies"
 
   expect complete(disorder_file(shared_site)).sites().size == 4
-  expect ordered(disorder_file(shared_site.replace("0.3 A 1", "0.3 A 2"))).labels() == "Mg1_1 Mg1_2"
+  expect labels(ordered(disorder_file(shared_site.replace("0.3 A 1", "0.3 A 2")))) == "Mg1_1 Mg1_2"
   expect ordered(disorder_file(shared_site.replace("A 1", ". ."))).sites().size == 4
 }
 
@@ -844,7 +745,7 @@ test "full sites in no group aren't compared with each other" {
 test "the other site may be of the same atom, unless that's crowded" {
   expect refusal(:overlapping_sites, 6, () => ordered(disorder_file("O1 0.02 0 0 0.5 A 1")))
     .contains("O1 only 0.4 Å from one of O1")
-  expect ordered(disorder_file("O1 0.02 0 0 0.5 A -1")).labels() == "O1_1"
+  expect labels(ordered(disorder_file("O1 0.02 0 0 0.5 A -1"))) == "O1_1"
   _ = refusal(:crowded_atom, 6, () => ordered(disorder_file("O1 0.002 0 0 0.5 A 1")))
   _ = refusal(:crowded_atom, 8, () => ordered(disorder_file("{shared_site}\nO1 0.002 0 0 0.5 A 1")))
 }
@@ -943,8 +844,9 @@ fn monoclinic_without(line_numbers: [Int]) -> Text {
 
 test "a correct file isn't refused for naming its reference setting" {
   cell = complete(monoclinic)
-  expect cell.labels() == "O1_1 O1_2 O1_3 O1_4 O1_5 O1_6 O1_7 O1_8"
-  expect cell.sites()[1].place() == [0.4, 0.2, 0.7] and cell.sites()[4].place() == [0.6, 0.7, 0.8]
+  expect labels(cell) == "O1_1 O1_2 O1_3 O1_4 O1_5 O1_6 O1_7 O1_8"
+  expect place_of(cell.sites()[1]) == [0.4, 0.2, 0.7]
+    and place_of(cell.sites()[4]) == [0.6, 0.7, 0.8]
 
   plain = monoclinic_without([4])
   expect cell.write() == complete(plain).write()
@@ -971,10 +873,10 @@ test "beside a reference name, it's the file's own name that needs its centering
 }
 
 test "a list may lack its centering if the reference name is the only one" {
-  expect complete(monoclinic_without([3, 6])).labels() == "O1_1 O1_2 O1_3 O1_4"
+  expect labels(complete(monoclinic_without([3, 6]))) == "O1_1 O1_2 O1_3 O1_4"
 
   file = salt_named("'F m -3 m'", 38).replace("_symmetry_space_group_name_H-M", reference_tag)
-  expect complete(file, block: 1).labels() == "Na1_1 Cl1_1"
+  expect labels(complete(file, block: 1)) == "Na1_1 Cl1_1"
 }
 
 test "a reference name can't be repeated, except in its other spelling" {
@@ -1009,7 +911,7 @@ fn assorted_blocks() -> List<Text> {
   centered_lists.map(((_, formulas)) => cubic_file(formulas, "C 0.1 0.2 0.3")) + [
     cubic_file("?", "C 0.1 0.2 0.3"),
     disorder_file("O1 0.002 0 0 1 . ."),
-    disorder_file(shared_site),
+    disorder_file("Mg1 0.1 0.1 0.1 0.4 A 1\nFe1 0.1 0.1 0.1 0.3 A 1"),
     near_mirror(30, "0.0004", "0.5 . ."),
   ]
 }
@@ -1032,11 +934,6 @@ test "a reference name changes no cell and no refusal" (ending: Text) {
       expect outcomes("{file} {item}") == expected
     }
   }
-}
-
-// One atom near a mirror, in a cell whose edge a has this length. It's on line 6.
-fn near_mirror(edge: Int, x: Str, ending: Str) -> Text {
-  disorder_file("O1 {x} 0.2 0.3 {ending}", "-x,y,z").replace("_a 10", "_a {edge}")
 }
 
 fn UnitCell.written_xs(self, places: Int) -> Text {
@@ -1117,9 +1014,9 @@ fn quartz_with_oxygen(names: Str) -> Text { quartz_text().replace("O1 O ", "{nam
 
 test "an unknown label gives way to the type symbol" {
   cell = complete(quartz_with_oxygen("{each("?", ".")} O"))
-  expect cell.labels() == "Si1_1 Si1_2 Si1_3 O_1 O_2 O_3 O_4 O_5 O_6"
+  expect labels(cell) == "Si1_1 Si1_2 Si1_3 O_1 O_2 O_3 O_4 O_5 O_6"
   expect cell.sites()[3..].all(site => site.origin.label == "O" and site.origin.row == 2)
-  expect_to_read_back(cell)
+  expect_to_read_back(cell, "quartz")
 }
 
 test "an atom with no label and no type symbol is refused" {
@@ -1140,5 +1037,5 @@ test "a ? or a . in quotes is a label" {
 
 test "a type symbol that stands for a label shares its count with that label" {
   file = cubic_file("x,y,z", "_atom_site_type_symbol O 0 0 0 O ? 0.5 0 0 O . 0 0.5 0 O")
-  expect complete(file).labels() == "O_1 O_2 O_3"
+  expect labels(complete(file)) == "O_1 O_2 O_3"
 }
