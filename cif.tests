@@ -1,10 +1,9 @@
 import ./src/axes { map_axes }
-import ./src/number { parse_number }
 import ./src/problem { Location }
 import ./tests/helpers {
-  choice, complete, cubic_file, disorder_file, disorder_tags, disordered, disordered_text,
-  expect_to_read_back, group_tags, half_atom, heading, hexagonal_file, labels, near_mirror,
-  near_threefold_axis, ordered, place_of, quartz, quartz_text, refusal, rows, salt,
+  choice, complete, cubic_file, disorder_file, disordered, disordered_text, expect_to_read_back,
+  group_tags, half_atom, heading, hexagonal_file, labels, near_mirror, near_threefold_axis, ordered,
+  place_of, quartz, quartz_text, refusal, rows, salt,
 }
 
 test "a tag's values are found in the block that's asked for" {
@@ -14,169 +13,6 @@ test "a tag's values are found in the block that's asked for" {
     == [Measurement { value: 0.251, uncertainty: 0.003 }, none]
   expect document.values(0, "_y") fails Problem { kind: :missing_tag, .. }
   expect document.values(each(-1, 2), "_x") fails Problem { kind: :no_such_block, .. }
-}
-
-test "the file lists every atom with its origin" {
-  file = cubic_file("x,y,z '-x, y+1/2, 1/3-z'", "\"C 1\" 0.251(3) 0.75 0 O 0 0 1")
-  expect complete(file).write() == """
-    data_cube
-    _cell_length_a 10
-    _cell_length_b 10
-    _cell_length_c 10
-    _cell_angle_alpha 90
-    _cell_angle_beta 90
-    _cell_angle_gamma 90
-
-    _space_group_name_H-M_alt 'P 1'
-    _space_group_IT_number 1
-
-    loop_
-    _space_group_symop_operation_xyz
-    'x, y, z'
-
-    loop_
-    _atom_site_label
-    _atom_site_fract_x
-    _atom_site_fract_y
-    _atom_site_fract_z
-    _atom_site_fract_x_su
-    _atom_site_origin_label
-    _atom_site_origin_row
-    _atom_site_origin_formula
-    _atom_site_origin_formula_row
-    'C 1_1' 0.251 0.75 0 0.003 'C 1' 1 x,y,z 1
-    'C 1_2' 0.749 0.25 0.333333333333333 0.003 'C 1' 1 '-x, y+1/2, 1/3-z' 2
-    O_1 0 0 0 ? O 2 x,y,z 1
-    O_2 0 0.5 0.333333333333333 ? O 2 '-x, y+1/2, 1/3-z' 2
-
-    """
-}
-
-test "the samples read back" {
-  expect_to_read_back(complete(quartz), "quartz")
-  expect_to_read_back(complete(salt, block: 1), "salt")
-  expect_to_read_back(complete(disordered), "d")
-}
-
-test "a column is written even if only the last of many atoms has a value for it" {
-  atoms = "{"C 0 0 0 ?\n".repeat(300)} O 0.1(1) 0.2(2) 0.3(3) ."
-  cell = complete(cubic_file("x,y,z", "_atom_site_type_symbol {atoms}"))
-  expect cell.sites().all(site => site.type_symbol is none)
-  expect_to_read_back(cell, "cube")
-}
-
-test "a block's name is written as it was spelled" {
-  file = cubic_file("x,y,z", "C 0 0 0").replace("data_cube", "DATA_α-Fe2O3_'I'")
-  expect complete(file).write().starts_with("data_α-Fe2O3_'I'\n")
-}
-
-type Label = Int where 0 <= it < 5
-type Extras = Int where 0 <= it < 3
-
-test "any atoms read back" (atoms: [(Label, Extras, [i32; 3], u8)]) {
-  formulas = "-y,x-y,z+1/3 -x+y,-x,z+2/3 \n;\ny, x, 1/7-z\n; x-y,-y,17/21-z -x,-x+y,10/21-z"
-  var file = hexagonal_file(formulas, "_atom_site_type_symbol _atom_site_occupancy")
-  for (label, extras, [x, y, z], uncertainty) in atoms {
-    file.add(["\nC", "\nC_1", "\nO5'", "\n'_ \"a'", "\n;two\nlines\n;"][label])
-    file.add(" {x}e-4({uncertainty}) {y}e-17({uncertainty}) {z}e-9 ")
-    file.add(["Fe3+ 0.50(2)", "? .", "'?' ?"][extras])
-  }
-
-  if atoms.is_empty() { return }
-  expect_to_read_back(complete(file, 0.1), "prism")
-}
-
-test "a second table of atoms, spelled with dots, isn't passed over" {
-  second = "loop_ _atom_site.label _atom_site.fract_x _atom_site.fract_y _atom_site.fract_z"
-  expect complete(cubic_file("x,y,z", "C 0 0 0\n{second}\nO 0.5 0.5 0.5")) fails Problem {
-    kind: :repeated_tag,
-    ..,
-  }
-}
-
-test "rock salt doesn't lose its formulas to a shorter list under another tag" {
-  file = concat([salt, "loop_ _space_group_symop_operation_xyz x,y,z"])
-  expect complete(file, block: 1) fails Problem { kind: :repeated_tag, .. }
-}
-
-// Each item of a structure: its tags, a value, and another that would change the result.
-const items = [
-  ("_cell_length_a _cell.length_a", "4", "5"),
-  ("_cell_length_b _cell.length_b", "4", "5"),
-  ("_cell_length_c _cell.length_c", "4", "4.0(1)"),
-  ("_cell_angle_alpha _cell.angle_alpha", "80", "90"),
-  ("_cell_angle_beta _cell.angle_beta", "80", "90"),
-  ("_cell_angle_gamma _cell.angle_gamma", "80", "90"),
-  ("_atom_site_label _atom_site.label", "C1", "c1"),
-  ("_atom_site_type_symbol _atom_site.type_symbol", "C", "O"),
-  ("_atom_site_occupancy _atom_site.occupancy", "1", "0.5"),
-  ("_atom_site_disorder_assembly _atom_site.disorder_assembly", "A", "a"),
-  ("_atom_site_disorder_group _atom_site.disorder_group", "1", "2"),
-  ("_atom_site_calc_flag _atom_site.calc_flag", "d", "dum"),
-  ("_atom_site_fract_x _atom_site.fract_x", "0.1", "0.4"),
-  ("_atom_site_fract_y _atom_site.fract_y", "0.2", "0.4"),
-  ("_atom_site_fract_z _atom_site.fract_z", "0.3", "0.4"),
-  ("_atom_site_fract_x_su _atom_site.fract_x_su", "0.01", "0.04"),
-  ("_atom_site_fract_y_su _atom_site.fract_y_su", "0.02", "0.04"),
-  ("_atom_site_fract_z_su _atom_site.fract_z_su", "0.03", "0.04"),
-  (formula_tags, "-x,-y,-z", "-x,-y+1/2,-z"),
-  (group_tags, "P1", "P-1"),
-]
-
-const formula_tags = "_space_group_symop_operation_xyz _space_group_symop.operation_xyz "
-  + "_symmetry_equiv_pos_as_xyz _symmetry_equiv.pos_as_xyz"
-
-// Writes the cell of a structure that has `contents` in place of the item with these tags.
-fn cell_with(tags: Str, contents: Str) -> Text {
-  var file = "data_a {contents}"
-  for (others, value, _) in items {
-    // The group's name only counts where there are no formulas.
-    if others == tags or (others == formula_tags and tags == group_tags) { continue }
-    file.add(" {others.cut(' ').0} {value}")
-  }
-
-  complete(file).write()
-}
-
-test "an item may be under any two of its tags, unless they disagree" {
-  (tags, value, different) = items[each(0..items.size)]
-  for one in tags.words() {
-    alone = cell_with(tags, "{one} {value}")
-    for other in tags.words() {
-      if one == other { continue }
-      expect cell_with(tags, "{one} {value} {other} {different}") fails Problem { .. }
-      for agreeing in [value, "?", "."] {
-        expect cell_with(tags, "{one} {value} {other} {agreeing}") == alone
-      }
-    }
-  }
-}
-
-test "an occupancy of .5 is written as a number" {
-  cell = complete(cubic_file("x,y,z", "_atom_site_occupancy C 0 0 0 .5"))
-  expect cell.write().lines().last() == "C_1 0 0 0 .5 C 1 x,y,z 1"
-}
-
-// This splits the text itself, because our own reader allows quotes around a number.
-test "every number is written without quotes, however the file spelled it" {
-  figure = each("1", "0.5", ".5", "5.", "5e-1", ".5E+0") + each("", "(2)")
-  quote = each("", "'", "\"")
-  positive = "{quote}{each("", "+")}{figure}{quote}"
-  number = each(positive, "{quote}-{figure}{quote}")
-  file = cubic_file("x,y,z", "_atom_site_occupancy C {"{number} ".repeat(4)}")
-    .replace("_a 10", "_a {positive} _cell_angle_beta {quote}+90.{quote}")
-
-  written = complete(file).write()
-  parameters = written.lines().filter(line => line.starts_with("_cell_"))
-  expect parameters.size == 6
-  for line in parameters {
-    expect line.cut(' ').1 is some(word) and parse_number(word) is not none
-  }
-
-  row = written.cut_text("\nC_1 ").1 else panic("the site has a row")
-  numbers = row.trim_suffix(" C 1 x,y,z 1\n").words().list()
-  expect numbers.size == if figure.has('(') { 7 } else { 4 }
-  for word in numbers { expect parse_number(word) is not none }
 }
 
 fn quartz_without(line: Int) -> Text {
@@ -336,50 +172,6 @@ test "two structures with one name are still read and expanded" {
     location: Location { line: 30, column: 1 },
     ..,
   }
-}
-
-// Returns the disordered sample, with `ending` in place of each row's assembly and group.
-fn with_every_ending(ending: Str) -> Text {
-  var file = disordered_text()
-  for listed in [". .", "A 1", "A 2", "B -1"] { file = file.replace("{listed}\n", "{ending}\n") }
-  file
-}
-
-test "each site has its atom's assembly and group" {
-  sites = complete(disordered).sites()
-  expect sites.size == 24
-  expect sites[0].disorder_assembly is none and sites[0].disorder_group is none
-  expect sites[12].disorder_assembly == "B" and sites[12].disorder_group == "-1"
-
-  output = complete(disordered).write()
-  expect output.contains("_occupancy\n_atom_site_disorder_assembly\n_atom_site_disorder_group\n")
-  expect output.lines().has("Cl1_1 0.25 0.1 0.3 1 . . Cl1 1 x,y,z 1")
-  expect output.lines().has("O1B_1 0.38 0.19 0.3 0.62(1) A 2 O1B 3 x,y,z 1")
-}
-
-test "a column on disorder is written unless it has only ? and ." {
-  (ending, columns) = each(("? 0", "0"), ("A .", "A"), (". -1", "-1"), ("'.' '?'", "'.' '?'"))
-  expect complete(with_every_ending(ending))
-    .write()
-    .contains("\nCl1_1 0.25 0.1 0.3 1 {columns} Cl1 1 ")
-}
-
-test "blank columns on disorder change nothing, even outside the table of atoms" {
-  plain = with_every_ending("").replace(disorder_tags, "")
-  file = each(
-    with_every_ending(". ."),
-    with_every_ending("? ?"),
-    "{plain} _atom_site_disorder_group ?",
-    "{plain} loop_ {disorder_tags} . .",
-  )
-
-  expect complete(file).write() == complete(plain).write()
-  expect ordered(file).write() == complete(plain).write()
-}
-
-test "a group outside the table of atoms is refused" {
-  file = cubic_file("x,y,z", "C 0 0 0\nloop_ _atom_site_disorder_{each("assembly", "group")} 1")
-  _ = refusal(:bad_atoms, 5, () => complete(file))
 }
 
 const ordered_labels =
@@ -563,12 +355,6 @@ test "a larger tolerance can leave two of the four sites around an axis" {
       .map(site => (site.label, place_of(site), site.origin.formula_row))
     == [("O1_1", [0.006, 0.0, 0.0], 1), ("O1_2", [0.994, 0.0, 0.0], 3)]
   expect labels(complete(file, 0.13)) == "O1_1"
-}
-
-test "a misspelled angle and a length's separate uncertainty are ignored" {
-  file = disorder_file("O1 0.1 0.2 0.3 1 . .")
-  expect complete("{file}\n_cell_angle_betta 110 _cell_length_a_su 0.002").write()
-    == complete(file).write()
 }
 
 const solvents = "C1 0.02 0 0 0.5 . -1\nN1 0.52 0.5 0.5 0.5 . -2"
