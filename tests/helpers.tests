@@ -19,6 +19,8 @@ pub const group_tags = "_space_group_name_H-M_alt _space_group.name_H-M_alt "
 
 pub const disorder_tags = "_atom_site_disorder_assembly _atom_site_disorder_group"
 
+pub const two_mirrors = "-x,y,z x,-y,z -x,-y,z"
+
 // Returns a file with a cubic cell. Each of `atoms` is a label and three coordinates.
 pub fn cubic_file(formulas: Str, atoms: Str) -> Text {
   """
