@@ -66,9 +66,13 @@ pub fn expand_block(block: Block, angstroms: F64) -> Expansion fails Problem {
   // **A list that fits.**
   claim if succeeds { all_fit(read_symmetry(block), read_cell(block).lattice) }
 
-  // An ordered cell is worked out from these.
+  // An ordered cell and a rounded one are worked out from these.
   claim if succeeds {
-    identical(result.atoms, read_atoms(block)) and identical(result.cell, read_cell(block))
+    identical(result.atoms, read_atoms(block))
+      and identical(result.cell, read_cell(block))
+      and identical(result.symmetry, read_symmetry(block))
+      and identical(result.tolerance, Tolerance(read_cell(block).lattice, angstroms))
+      and result.name == block.name
   }
 
   // A site belongs to one listed atom, so none can stand in for another atom's.

@@ -12,7 +12,6 @@ import ./number { Measurement }
 import ./overlap { check_overlap, none_overlaps }
 import ./problem { Problem }
 import ./spacing { are_apart, check_apart }
-import ./symmetry { read_symmetry }
 import ./tokens { Value }
 
 // What becomes of a listed atom's sites. One in a group keeps those from these rows of the
@@ -23,7 +22,7 @@ pub fn order_block(block: Block, angstroms: F64, choices: [Choice]) -> Expansion
   // **Ordering only leaves sites out.**
   claim if succeeds {
     expand_block(block, angstroms) returns complete
-      and fates_in(block, complete, angstroms, choices) returns fates
+      and fates_in(complete, choices) returns fates
       and identical(result.sites, after_fates(complete.sites, fates))
   }
 
@@ -43,7 +42,7 @@ pub fn order_block(block: Block, angstroms: F64, choices: [Choice]) -> Expansion
   }
 
   var expansion = expand_block(block, angstroms)
-  fates = fates_in(block, expansion, angstroms, choices)
+  fates = fates_in(expansion, choices)
   expansion.sites = ordered_sites(take expansion.sites, fates)
   check_overlap(expansion.sites, expansion.atoms, expansion.cell.lattice)
 
@@ -58,8 +57,8 @@ pub fn order_block(block: Block, angstroms: F64, choices: [Choice]) -> Expansion
 }
 
 // Returns the fate of each atom that the block lists.
-fn fates_in(block: Block, complete: Expansion, angstroms: F64, choices: [Choice]) -> List<Fate>
-    fails Problem {
+fn fates_in(complete: Expansion, choices: [Choice]) -> List<Fate> fails Problem {
+  proved require not complete.symmetry.is_empty()
   claim if succeeds {
     result.size == complete.atoms.size and every index, atom in complete.atoms {
       (result[index] is :unchanged) == (group_of(atom) is none)
@@ -68,7 +67,7 @@ fn fates_in(block: Block, complete: Expansion, angstroms: F64, choices: [Choice]
 
   // An atom in a group keeps some sites just when that group is chosen.
   claim if succeeds {
-    choose_groups(block.name, complete.atoms, choices) returns chosen
+    choose_groups(complete.name, complete.atoms, choices) returns chosen
       and every index, atom in complete.atoms {
         if result[index] is :ordered(rows) {
           rows.is_empty() == not any group in chosen { group_of(atom) == some(group.name) }
@@ -76,10 +75,10 @@ fn fates_in(block: Block, complete: Expansion, angstroms: F64, choices: [Choice]
       }
   }
 
-  symmetry = read_symmetry(block)
+  symmetry = complete.symmetry
+  tolerance = complete.tolerance
   formulas = symmetry.map(listed => listed.formula)
-  tolerance = Tolerance(complete.cell.lattice, angstroms)
-  groups = choose_groups(block.name, complete.atoms, choices)
+  groups = choose_groups(complete.name, complete.atoms, choices)
   copies = Map.of(groups, group => (group.name, kept_copies(group, formulas, tolerance.lattice)))
   prove every group in groups { copies.has(group.name) }
   prove every name, is_kept in copies {
