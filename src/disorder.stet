@@ -8,11 +8,15 @@ import ./tokens { given_text }
 
 pub data GroupName { assembly: Text, group: Text }
 
+pub fn has_group(atom: Atom) -> Bool {
+  atom.disorder_group is some(group) and group.kind is :given and group.text != "0"
+}
+
 // Returns none if the atom is in no group.
 pub fn group_of(atom: Atom) -> GroupName? {
-  group = try given_text(atom.disorder_group)
-  if group == "0" { return none }
-  GroupName { assembly: given_text(atom.disorder_assembly) else ".", group }
+  if not has_group(atom) { return none }
+  group = try atom.disorder_group
+  GroupName { assembly: given_text(atom.disorder_assembly) else ".", group: group.text }
 }
 
 // A group that the caller wants kept. A group with no assembly is in the one named `.`. The names

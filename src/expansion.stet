@@ -4,6 +4,7 @@ import ./atoms { Atom, read_atoms }
 import ./blocks { Block }
 import ./cell { Cell, read_cell }
 import ./centering { check_centering }
+import ./disorder { has_group }
 import ./fit { all_fit, check_fit }
 import ./formula { Formula, Part }
 import ./group { check_complete, is_complete }
@@ -49,7 +50,7 @@ pub fn Site.look_up<T>(self, items: [T]) -> read T {
   items.get(@origin.row - 1) else panic("a site's origin is a listed atom")
 }
 
-// `atoms` and `symmetry` are those that the block lists.
+// A complete or an ordered cell. In both, `atoms` and `symmetry` are just as the block lists them.
 pub data Expansion {
   name: Text,
   cell: Cell,
@@ -57,7 +58,12 @@ pub data Expansion {
   symmetry: List<ListedFormula>,
   tolerance: Tolerance,
   sites: List<Site>,
+  is_ordered: Bool = false,
 }
+
+// Returns true if ordering has made the atom's sites full, so that its listed occupancy doesn't
+// apply to them.
+pub fn Expansion.has_filled(self, atom: Atom) -> Bool { @is_ordered and has_group(atom) }
 
 pub fn expand_block(block: Block, angstroms: F64) -> Expansion fails Problem {
   // **A complete list.**

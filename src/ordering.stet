@@ -12,7 +12,6 @@ import ./number { Measurement }
 import ./overlap { check_overlap, none_overlaps }
 import ./problem { Problem }
 import ./spacing { are_apart, check_apart }
-import ./tokens { Value }
 
 // What becomes of a listed atom's sites. One in a group keeps those from these rows of the
 // formulas.
@@ -35,6 +34,19 @@ pub fn order_block(block: Block, angstroms: F64, choices: [Choice]) -> Expansion
     }
   }
 
+  // The atoms stay as they're listed, and the sites of each that's in a group are full.
+  claim if succeeds {
+    expand_block(block, angstroms) returns complete and identical(result.atoms, complete.atoms)
+  }
+
+  claim if succeeds {
+    every site in result.sites {
+      if result.atoms.get(site.origin.row - 1) is some(atom) and group_of(atom) is not none {
+        result.has_filled(atom) and site.occupancy is some(occupancy) and occupancy.value == 1.0
+      }
+    }
+  }
+
   // **No full atoms overlap.**
   claim if succeeds {
     expand_block(block, angstroms) returns complete
@@ -44,15 +56,8 @@ pub fn order_block(block: Block, angstroms: F64, choices: [Choice]) -> Expansion
   var expansion = expand_block(block, angstroms)
   fates = fates_in(expansion, choices)
   expansion.sites = ordered_sites(take expansion.sites, fates)
+  expansion.is_ordered = true
   check_overlap(expansion.sites, expansion.atoms, expansion.cell.lattice)
-
-  // The writer spells a site's occupancy as its atom does.
-  for edit atom in expansion.atoms {
-    if group_of(atom) is not none {
-      atom.occupancy = Value { text: "1", kind: :given, location: atom.location }
-    }
-  }
-
   expansion
 }
 

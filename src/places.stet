@@ -4,7 +4,7 @@ import ./atoms { Atom }
 import ./axes { map_axes }
 import ./expansion { Expansion }
 import ./fraction { Fraction }
-import ./lattice { Tolerance, in_angstroms }
+import ./lattice { in_angstroms }
 import ./position { Coordinate, Position, is_nearest, wrap_to }
 import ./problem { Problem }
 import ./spacing { is_at_most_half_occupied, may_be_disordered, too_close }
@@ -60,48 +60,51 @@ pub fn round_sites(expansion: Expansion, places: Places) -> List<[Rounded; 3]> f
     })
 
     positions = coordinates.map(three => map_axes(three, each => each.steps()))
-    check_written(atom, positions, expansion.tolerance, places)
+    check_written(atom, positions, expansion, places)
     all.extend(coordinates)
   }
 
   all
 }
 
-spec fn are_distinct(atom: Atom, one: Position, other: Position, tolerance: Tolerance) -> Bool {
+spec fn are_distinct(atom: Atom, one: Position, other: Position, expansion: Expansion) -> Bool {
   opaque
 
+  tolerance = expansion.tolerance
+  is_exempt = may_be_disordered(atom) and not expansion.has_filled(atom)
   not tolerance.lattice.are_within(tolerance.angstroms, one, other)
-    and (may_be_disordered(atom) or not tolerance.lattice.are_within(too_close, one, other))
+    and (is_exempt or not tolerance.lattice.are_within(too_close, one, other))
 }
 
 // Returns the distance within which two of the atom's sites would double or crowd it.
-fn limit_for(atom: Atom, tolerance: Tolerance) -> F64 fails Problem {
+fn limit_for(atom: Atom, expansion: Expansion) -> F64 fails Problem {
   claim if succeeds {
     every one: Position {
       every other: Position {
-        tolerance.lattice.are_within(result, one, other)
-          or are_distinct(atom, one, other, tolerance)
+        expansion.tolerance.lattice.are_within(result, one, other)
+          or are_distinct(atom, one, other, expansion)
       }
     }
   }
 
-  cant_be_crowded = is_at_most_half_occupied(atom) or tolerance.angstroms >= too_close
-  if cant_be_crowded { tolerance.angstroms } else { too_close }
+  tolerance = expansion.tolerance.angstroms
+  is_exempt = not expansion.has_filled(atom) and is_at_most_half_occupied(atom)
+  if is_exempt or tolerance >= too_close { tolerance } else { too_close }
 }
 
 // `positions` are where the atom's sites would be written.
-fn check_written(atom: Atom, positions: [Position], tolerance: Tolerance, places: Places)
+fn check_written(atom: Atom, positions: [Position], expansion: Expansion, places: Places)
     fails Problem {
   // **No atom is doubled or crowded.**
   claim if succeeds {
     every later in 0..positions.size {
       every earlier in 0..later {
-        are_distinct(atom, positions[earlier], positions[later], tolerance)
+        are_distinct(atom, positions[earlier], positions[later], expansion)
       }
     }
   }
 
-  (lattice, limit) = (tolerance.lattice, limit_for(atom, tolerance))
+  (lattice, limit) = (expansion.tolerance.lattice, limit_for(atom, expansion))
   for later, position in positions {
     for earlier in positions[..later] {
       if not lattice.has_copy_within(limit, earlier, position) { continue }

@@ -80,7 +80,8 @@ fn Field.text_for(self, site: Site, expansion: Expansion, rounded: [Rounded; 3]?
     :fract_x_su => "{try site.position[0].uncertainty}"
     :fract_y_su => "{try site.position[1].uncertainty}"
     :fract_z_su => "{try site.position[2].uncertainty}"
-    // This is a number, `?` or `.`, and quotes would make it text.
+    :occupancy if expansion.has_filled(atom) => "{(try site.occupancy).value}"
+    // Any other keeps its spelling. It's a number, `?` or `.`, and quotes would make it text.
     :occupancy => (try atom.occupancy).text
     :disorder_assembly => spell_name(try atom.disorder_assembly)
     :disorder_group => spell_name(try atom.disorder_group)
