@@ -4,12 +4,8 @@ import ./blocks { Block, older_name }
 import ./formula { parse_formula }
 import ./group { has_formula }
 import ./problem { Problem }
-import ./symmetry { ListedFormula, group_name_items }
+import ./symmetry { ListedFormula, SpaceGroupName }
 import ./tokens { Value }
-
-// `_space_group.name_H-M_ref` is left out. It names the group's reference setting, whose centering
-// needn't be the file's, as C 2/c isn't for a structure in I 2/a.
-const other_name_items = ["_space_group.name_H-M_full"]
 
 // Each formula, after the first letters of the names that need it.
 const centerings = [
@@ -20,7 +16,7 @@ const centerings = [
 ]
 
 pub fn check_centering(block: Block, symmetry: [ListedFormula]) fails Problem {
-  names = group_names(block)
+  names = space_group_names(block)
   for (letters, text) in centerings {
     name = names.first_where(each => begins_with_any(each.text, letters)) else continue
     formula = parse_formula(text) else panic("a centering is a formula")
@@ -35,10 +31,10 @@ pub fn check_centering(block: Block, symmetry: [ListedFormula]) fails Problem {
 }
 
 // This doesn't use `Block.item`, which would refuse a block for giving one name in two ways.
-fn group_names(block: Block) -> List<Value> {
+fn space_group_names(block: Block) -> List<Value> {
   var names = List<Value>()
-  for item in group_name_items[..] + other_name_items {
-    for tag in [older_name(item), item] {
+  for source in SpaceGroupName.all {
+    for tag in [older_name(source.item), source.item] {
       if block.column(tag) is some(column) { names.extend(column.values) }
     }
   }

@@ -11,7 +11,17 @@ pub data ListedFormula { row: Size, text: Text, location: Location, formula: For
 
 const newer_formulas = "_space_group_symop.operation_xyz"
 const older_formulas = "_symmetry_equiv.pos_as_xyz"
-pub const group_name_items = ["_space_group.name_H-M_alt", "_symmetry.space_group_name_H-M"]
+
+// The items that give the Hermann-Mauguin name of the file's own setting, in the order that they're
+// checked. Where `can_imply_p1` is true, the name P 1 lets a block do without formulas.
+//
+// `_space_group.name_H-M_ref` is left out. It names the reference setting, whose centering needn't
+// be the file's, as C 2/c isn't for a structure in I 2/a.
+pub table SpaceGroupName | item: Str                        | can_imply_p1: Bool {
+  newer                  | "_space_group.name_H-M_alt"      | true
+  older                  | "_symmetry.space_group_name_H-M" | true
+  full                   | "_space_group.name_H-M_full"     | false
+}
 
 spec fn ListedFormula.is_from(self, values: [Value]) -> Bool {
   if @row == 0 { return @text == "x, y, z" and @formula.moves_nothing() }
@@ -79,7 +89,8 @@ pub fn read_symmetry(block: Block) -> List<ListedFormula> fails Problem {
 
 // Says whether the block names its group, and only ever as P 1.
 fn is_named_p1(block: Block) -> Bool {
-  names = group_name_items.flat_map(item => copy given_values(block, item))
+  sources = SpaceGroupName.all.filter(source => source.can_imply_p1)
+  names = sources.flat_map(source => copy given_values(block, source.item))
   not names.is_empty() and names.all(name => name.text.replace(" ", "").equals_no_case_ascii("P1"))
 }
 

@@ -34,6 +34,12 @@ test "only P 1 can do without formulas" {
   }
 }
 
+test "a full name has no say in whether a block can do without formulas" {
+  full = each("_space_group_name_H-M_full", "_space_group.name_H-M_full")
+  expect formulas_of("{full} 'P 1'") fails Problem { kind: :missing_tag, .. }
+  expect formulas_of("{full} 'P -1' _space_group_name_H-M_alt 'P 1'") == [(0, "x, y, z")]
+}
+
 expect formulas_of("loop_ _symmetry_equiv_pos_as_xyz x,y,z ?") fails Problem {
   kind: :bad_formula,
   ..,

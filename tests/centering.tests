@@ -68,6 +68,17 @@ test "a block is refused just when its list lacks the centering of a name of its
   }
 }
 
+test "of several names that lack one formula, the same tag's is reported in any order" {
+  (first, second) = each(
+    ("_space_group_name_H-M_alt", "_symmetry_space_group_name_H-M"),
+    ("_symmetry_space_group_name_H-M", "_space_group_name_H-M_full"),
+  )
+
+  names = each("{first} I2 {second} I4", "{second} I4 {first} I2")
+  expect complete("{cubic_file("x,y,z", "C 0 0 0")} {names}") fails Problem(problem)
+    and problem.message.starts_with("the group's name 'I2' ")
+}
+
 // A structure in I 2/a, whose reference setting is C 2/c. Line 6 has its centered formulas.
 const monoclinic = """
   data_t
