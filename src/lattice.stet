@@ -108,6 +108,26 @@ pub fn Lattice.has_copy_within(self, angstroms: F64, one: Position, other: Posit
   @is_near(angstroms, one, other) or (is_thin and @distance(one, other) <= angstroms)
 }
 
+// Looks for two positions that are at most `angstroms` apart, in this cell or across cells, and
+// returns the distance of the first such pair. That needn't be the least.
+pub fn Lattice.close_pair_distance(self, angstroms: F64, positions: [Position]) -> F64? {
+  claim if result is none {
+    every later in 0..positions.size {
+      every earlier in 0..later {
+        not @are_within(angstroms, positions[earlier], positions[later])
+      }
+    }
+  }
+
+  for later, position in positions {
+    for earlier in positions[..later] {
+      if @has_copy_within(angstroms, earlier, position) { return @distance(earlier, position) }
+    }
+  }
+
+  none
+}
+
 // Returns the distance from `one` to the nearest copy of `other`.
 pub fn Lattice.distance(self, one: Position, other: Position) -> F64 {
   offset = map_axes([0, 1, 2], axis => in_edges(gap(one[axis], other[axis])))

@@ -20,6 +20,17 @@ test "positions are near across a face, an edge and a corner" {
   expect not Tolerance(cube(), distance - 0.0001).covers(one, other)
 }
 
+test "the first close pair is the one that's measured, and not the closest" {
+  // The first two are 0.08 Å apart across an edge, and the last two are 0.02 Å apart.
+  positions = [position_of([4, 0, 0]), position_of([996, 0, 0]), position_of([994, 0, 0])]
+  for (limit, found) in [(0.11, "0.08 Å"), (0.05, "0.02 Å")] {
+    expect cube().close_pair_distance(limit, positions).map(length => in_angstroms(length)) == found
+  }
+
+  expect cube().close_pair_distance(0.01, positions) is none
+  expect cube().close_pair_distance(0.11, positions[..each(0, 1)]) is none
+}
+
 test "a tolerance of 0 covers only the same position" {
   tolerance = Tolerance(cube(), 0.0)
   expect tolerance.covers([1, 2, 3], [1, 2, 3])

@@ -104,16 +104,13 @@ fn check_written(atom: Atom, positions: [Position], expansion: Expansion, places
     }
   }
 
-  (lattice, limit) = (expansion.tolerance.lattice, limit_for(atom, expansion))
-  for later, position in positions {
-    for earlier in positions[..later] {
-      if not lattice.has_copy_within(limit, earlier, position) { continue }
-      fail Problem.at(
-        atom.location,
-        :too_few_places,
-        "{places} places would write two sites of {atom.label} only "
-          + "{in_angstroms(lattice.distance(earlier, position))} apart, so try more places",
-      )
-    }
+  limit = limit_for(atom, expansion)
+  if expansion.tolerance.lattice.close_pair_distance(limit, positions) is some(distance) {
+    fail Problem.at(
+      atom.location,
+      :too_few_places,
+      "{places} places would write two sites of {atom.label} only {in_angstroms(distance)} apart, "
+        + "so try more places",
+    )
   }
 }

@@ -55,17 +55,14 @@ pub fn check_apart(atom: Atom, images: [Image], lattice: Lattice) fails Problem 
   // No tolerance could merge these.
   if lattice.shortest_repeat() <= too_close { fail too_near_its_copy(atom, :crowded_atom, lattice) }
 
-  for later, image in images {
-    for earlier in images[..later] {
-      if not lattice.has_copy_within(too_close, earlier.position, image.position) { continue }
-      distance = lattice.distance(earlier.position, image.position)
-      fail Problem.at(
-        atom.location,
-        :crowded_atom,
-        "two sites of {atom.label} are only {in_angstroms(distance)} apart, "
-          + "so try a larger tolerance to merge them",
-      )
-    }
+  positions = images.map(image => image.position)
+  if lattice.close_pair_distance(too_close, positions) is some(distance) {
+    fail Problem.at(
+      atom.location,
+      :crowded_atom,
+      "two sites of {atom.label} are only {in_angstroms(distance)} apart, "
+        + "so try a larger tolerance to merge them",
+    )
   }
 }
 
