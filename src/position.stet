@@ -25,12 +25,8 @@ pub spec fn nearest_step(top: Int, bottom: Int) -> Coordinate {
 
 // Moves an exact coordinate into the cell by whole edges, and rounds it to the nearest step.
 pub fn wrap(exact: Fraction) -> Coordinate {
-  // **Exact formulas.** The result is within half a step of the exact coordinate's place in the
-  // cell. One that would round up to 1 is the same place as 0.
-  spec wanted = exact.top().floor_mod(exact.bottom()) * steps_per_edge
-
-  claim (2 * (result * exact.bottom() - wanted)).abs() <= exact.bottom()
-    or (result == 0 and 2 * (steps_per_edge * exact.bottom() - wanted) <= exact.bottom())
+  // **Exact formulas.**
+  claim is_nearest(result, exact, steps_per_edge)
   claim result == nearest_step(exact.top(), exact.bottom())
 
   wrap_to(exact, steps_per_edge)
