@@ -2,7 +2,7 @@
 
 import ./blocks { Block, older_name }
 import ./formula { parse_formula }
-import ./group { has_formula }
+import ./completeness { has_formula }
 import ./problem { Problem }
 import ./symmetry { ListedFormula, SpaceGroupName }
 import ./tokens { Value }

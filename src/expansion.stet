@@ -7,7 +7,7 @@ import ./centering { check_centering }
 import ./disorder { has_group }
 import ./fit { all_fit, check_fit }
 import ./formula { Formula, Part }
-import ./group { check_complete, is_complete }
+import ./completeness { check_complete, is_complete }
 import ./images { exact_place, images_of }
 import ./lattice { Lattice, Tolerance }
 import ./number { Measurement, read_measurement }

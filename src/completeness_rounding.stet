@@ -1,6 +1,6 @@
 // Proves that formulas which clearly match once they're rounded also match as exact fractions.
 
-part of group
+part of completeness
 
 spec fn is_rounded(exact: Fraction, steps: Coordinate) -> Bool {
   opaque

@@ -1,6 +1,6 @@
-// Checks that a list of symmetry formulas is a complete group.
+// Checks that a list of symmetry formulas is complete, so that any two give one that's listed.
 
-part group_rounding
+part completeness_rounding
 
 import ./axes { map_axes }
 import ./formula { Formula, Part, Point }
