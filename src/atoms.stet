@@ -92,9 +92,9 @@ pub fn read_atoms(block: Block) -> List<Atom> fails Problem {
     assemblies: table.column_unless_blank("disorder_assembly"),
     groups: table.column_unless_blank("disorder_group"),
     flags: table.column("calc_flag"),
-    x: table.axis("fract_x"),
-    y: table.axis("fract_y"),
-    z: table.axis("fract_z"),
+    x: table.axis_columns("fract_x"),
+    y: table.axis_columns("fract_y"),
+    z: table.axis_columns("fract_z"),
   }
 
   prove columns.type_symbols == block.item("_atom_site.type_symbol")
@@ -127,8 +127,8 @@ fn Table.column_unless_blank(self, name: Str) -> read Column? {
   if @block.gives("_atom_site.{name}") { @column(name) } else { none }
 }
 
-fn Table.axis(self, name: Str) -> Axis {
-  Axis {
+fn Table.axis_columns(self, name: Str) -> AxisColumns {
+  AxisColumns {
     coordinates: @column(name) else fail @block.missing("_atom_site_{name}"),
     uncertainties: @column("{name}_su"),
   }
@@ -142,12 +142,12 @@ type Columns {
   assemblies: read Column?,
   groups: read Column?,
   flags: read Column?,
-  x: Axis,
-  y: Axis,
-  z: Axis,
+  x: AxisColumns,
+  y: AxisColumns,
+  z: AxisColumns,
 }
 
-type Axis { coordinates: read Column, uncertainties: read Column? }
+type AxisColumns { coordinates: read Column, uncertainties: read Column? }
 
 fn Columns.atom(self, row: Size) -> Atom {
   claim if succeeds {
@@ -182,7 +182,7 @@ fn Columns.atom(self, row: Size) -> Atom {
 }
 
 // An uncertainty is in brackets, or else in a column of its own.
-fn Axis.coordinate(self, row: Size) -> (Fraction, F64?) {
+fn AxisColumns.coordinate(self, row: Size) -> (Fraction, F64?) {
   number = read_number(value_in(@coordinates, row))
   if number.measurement.uncertainty is none and @uncertainties is some(column) {
     value = value_in(column, row)

@@ -14,7 +14,7 @@ type Factors = [[i128; 3]; 3]
 
 // A formula with its shifts to the nearest step. Comparing those is far quicker than comparing
 // fractions, and settles nearly every pair of a complete list.
-type Rounded { formula: Formula, shifts: Position }
+type RoundedFormula { formula: Formula, shifts: Position }
   claim every axis in 0..3 { is_rounded(@formula.parts[axis].shift, @shifts[axis]) }
 
 // Rounded shifts that are at most 0.00199 apart are within 0.002, even after the largest factors.
@@ -23,7 +23,7 @@ const clearly_near = 1_990_000_000_000
 pub fn check_complete(symmetry: [ListedFormula]) fails Problem {
   claim succeeds == is_complete(symmetry)
 
-  rounded = symmetry.map(listed => Rounded(listed.formula))
+  rounded = symmetry.map(listed => RoundedFormula(listed.formula))
   by_factors = group_by_factors(rounded)
   for i, first in symmetry {
     invariant every done in 0..i {
@@ -56,14 +56,14 @@ pub fn check_complete(symmetry: [ListedFormula]) fails Problem {
   }
 }
 
-fn Rounded.new(formula: Formula) -> Rounded {
+fn RoundedFormula.new(formula: Formula) -> RoundedFormula {
   claim result.formula == formula
 
   [x, y, z] = formula.parts
-  Rounded { formula, shifts: [wrap(x.shift), wrap(y.shift), wrap(z.shift)] }
+  RoundedFormula { formula, shifts: [wrap(x.shift), wrap(y.shift), wrap(z.shift)] }
 }
 
-fn group_by_factors(rounded: [Rounded]) -> Map<Factors, List<Rounded>> {
+fn group_by_factors(rounded: [RoundedFormula]) -> Map<Factors, List<RoundedFormula>> {
   claim every factors, alike in result {
     every each in alike { rounded.has(each) and factors_of(each.formula) == factors }
   }
@@ -161,7 +161,7 @@ fn shifts_match(one: Fraction, other: Fraction) -> Bool {
 
 // Returns true if the rounded shifts show that one of `alike` has the shifts of `first` followed by
 // `second`. Where they're too close to call, it returns false.
-fn has_clear_match(alike: [Rounded], first: Rounded, second: Rounded) -> Bool {
+fn has_clear_match(alike: [RoundedFormula], first: RoundedFormula, second: RoundedFormula) -> Bool {
   claim if result {
     any third in alike { gives_shifts(first.formula, second.formula, third.formula) }
   }
@@ -182,7 +182,7 @@ fn has_clear_match(alike: [Rounded], first: Rounded, second: Rounded) -> Bool {
   true
 }
 
-fn rounded_shift_after(first: Rounded, second: Rounded, axis: Int) -> Coordinate {
+fn rounded_shift_after(first: RoundedFormula, second: RoundedFormula, axis: Int) -> Coordinate {
   proved require 0 <= axis < 3
 
   [x, y, z] = first.shifts

@@ -74,7 +74,12 @@ proof fn near_a_whole_number(number: Ratio, whole: Int) {
   claim is_nearly_whole(number)
 }
 
-proof fn rounding_is_harmless(first: Rounded, second: Rounded, third: Rounded, axis: Int) {
+proof fn rounding_is_harmless(
+  first: RoundedFormula,
+  second: RoundedFormula,
+  third: RoundedFormula,
+  axis: Int,
+) {
   require 0 <= axis < 3
   require gap(third.shifts[axis], rounded_shift_after(first, second, axis)).abs() <= clearly_near
   claim are_matching(
@@ -105,13 +110,13 @@ proof fn rounding_is_harmless(first: Rounded, second: Rounded, third: Rounded, a
 }
 
 // A multiple of one of a formula's shifts.
-spec fn term(rounded: Rounded, axis: Int, factor: Int) -> Estimate {
+spec fn term(rounded: RoundedFormula, axis: Int, factor: Int) -> Estimate {
   require 0 <= axis < 3
 
   estimate(rounded.formula.parts[axis].shift, rounded.shifts[axis]).times(factor)
 }
 
-proof fn term_holds(rounded: Rounded, axis: Int, factor: Int) {
+proof fn term_holds(rounded: RoundedFormula, axis: Int, factor: Int) {
   require 0 <= axis < 3
   claim term(rounded, axis, factor).holds()
 
@@ -122,8 +127,8 @@ proof fn term_holds(rounded: Rounded, axis: Int, factor: Int) {
 
 proof fn clear_match_is_listed(
   symmetry: [ListedFormula],
-  rounded: [Rounded],
-  alike: [Rounded],
+  rounded: [RoundedFormula],
+  alike: [RoundedFormula],
   first: Formula,
   second: Formula,
 ) {

@@ -5,12 +5,14 @@ import ./axes { map_axes }
 import ./expansion { Expansion }
 import ./fraction { Fraction }
 import ./lattice { in_angstroms }
-import ./position { Coordinate, Position, is_nearest, wrap_to }
+import ./position { Coordinate, Position, is_nearest, step_places, wrap_to }
 import ./problem { Problem }
 import ./spacing { is_at_most_half_occupied, may_be_disordered, too_close }
 
 export const min_places = 3
-export const max_places = 15
+
+// Rounded sites are measured in whole steps, so they can't have more places than a step has.
+export const max_places = step_places
 
 pub type Places = Int where min_places <= it <= max_places
 
@@ -24,18 +26,18 @@ pub fn check_places(places: Int) -> Places fails Problem {
 
 // A coordinate to that many places. Other modules only get one from `round_sites`, so the digits
 // that are written are those that were checked.
-pub type Rounded { places: Places, digits: Int }
+pub type RoundedCoordinate { places: Places, digits: Int }
   claim 0 <= @digits < 10.power(@places)
 
 // Moves an exact coordinate into the cell, and rounds it. One that would round up to 1 becomes 0,
 // which is the same place in the crystal.
-fn round_to(exact: Fraction, places: Places) -> Rounded {
-  Rounded { places, digits: wrap_to(exact, 10.pow(places)) }
+fn round_to(exact: Fraction, places: Places) -> RoundedCoordinate {
+  RoundedCoordinate { places, digits: wrap_to(exact, 10.pow(places)) }
 }
 
-pub fn Rounded.text(self) -> Text { "0.{@digits.zero_pad(@places)}" }
+pub fn RoundedCoordinate.text(self) -> Text { "0.{@digits.zero_pad(@places)}" }
 
-fn Rounded.steps(self) -> Coordinate { @digits * 10.pow(max_places - @places) }
+fn RoundedCoordinate.steps(self) -> Coordinate { @digits * 10.pow(step_places - @places) }
 
 // **Chosen places.** It's `0.` and that many digits, which are the nearest ones in the cell.
 pub proof fn text_is_nearest(exact: Fraction, places: Places) {
@@ -47,8 +49,9 @@ pub proof fn text_is_nearest(exact: Fraction, places: Places) {
 }
 
 // Returns the coordinates to write for each site. It fails if they would double or crowd an atom.
-pub fn round_sites(expansion: Expansion, places: Places) -> List<[Rounded; 3]> fails Problem {
-  var all = List<[Rounded; 3]>()
+pub fn round_sites(expansion: Expansion, places: Places) -> List<[RoundedCoordinate; 3]>
+    fails Problem {
+  var all = List<[RoundedCoordinate; 3]>()
   for sites in expansion.sites.chunks_by(site => site.origin.row) {
     atom = sites[0].look_up(expansion.atoms)
 

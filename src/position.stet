@@ -2,9 +2,12 @@
 
 import ./fraction { Fraction }
 
-// A coordinate is rounded to 15 decimal places, which is the most that a double always keeps.
-pub const places = 15
+// A site's coordinate is rounded to 15 decimal places, which is the most that a double always
+// keeps. A step is one unit of the last of them.
+pub const step_places = 15
 pub const steps_per_edge = 1_000_000_000_000_000
+
+claim steps_per_edge == 10.power(step_places)
 
 // **One cell.** A count of steps along one of the cell's edges.
 pub type Coordinate = Int where 0 <= it < steps_per_edge

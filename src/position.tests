@@ -22,7 +22,7 @@ expect gap(0, steps_per_edge / 2) == gap(steps_per_edge / 2, 0)
 
 test "a coordinate's double is in the cell, and is what its digits read as" (steps: Coordinate) {
   expect 0.0 <= in_edges(steps) < 1.0
-  expect in_edges(steps) == "0.{steps.zero_pad(places)}".to_float()
+  expect in_edges(steps) == "0.{steps.zero_pad(step_places)}".to_float()
   expect in_steps(in_edges(steps)) == steps
 }
 

@@ -1,8 +1,8 @@
 // Writes a complete or ordered cell as a CIF data block.
 
 import ./expansion { Expansion, Site }
-import ./places { Rounded }
-import ./position
+import ./places { RoundedCoordinate }
+import ./position { step_places }
 import ./tokens { Value }
 
 // The group is P 1, so that a reader doesn't apply the symmetry a second time.
@@ -20,7 +20,7 @@ const no_symmetry = """
 
 // `rounded` has each site's coordinates. Without it, they have 15 places, less their trailing
 // zeros.
-pub fn write_block(expansion: Expansion, rounded: [[Rounded; 3]]?) -> Text {
+pub fn write_block(expansion: Expansion, rounded: [[RoundedCoordinate; 3]]?) -> Text {
   var out = "data_{expansion.name}\n"
   for (tag, value) in expansion.cell.written { out.add("{tag} {value}\n") }
   out.add(no_symmetry)
@@ -69,7 +69,12 @@ fn Field.is_needed_by(self, site: Site, expansion: Expansion) -> Bool {
 }
 
 // Returns none if the site has no such value.
-fn Field.text_for(self, site: Site, expansion: Expansion, rounded: [Rounded; 3]?) -> Text? {
+fn Field.text_for(
+  self,
+  site: Site,
+  expansion: Expansion,
+  rounded: [RoundedCoordinate; 3]?,
+) -> Text? {
   atom = site.look_up(expansion.atoms)
   match self {
     :label => quote(site.label)
@@ -94,9 +99,9 @@ fn Field.text_for(self, site: Site, expansion: Expansion, rounded: [Rounded; 3]?
 
 type Axis = Int where 0 <= it < 3
 
-fn coordinate_text(site: Site, axis: Axis, rounded: [Rounded; 3]?) -> Text {
+fn coordinate_text(site: Site, axis: Axis, rounded: [RoundedCoordinate; 3]?) -> Text {
   if rounded is some(coordinates) { return coordinates[axis].text() }
-  site.position[axis].value.to_fixed(position.places).without_trailing_zeros()
+  site.position[axis].value.to_fixed(step_places).without_trailing_zeros()
 }
 
 fn spell(value: Value) -> Text {
