@@ -7,11 +7,11 @@ import ./images { exact_place, place }
 import ./lattice { Lattice, rounding }
 import ./position { Position }
 
-// Copies that are at most this many ångströms apart overlap. Exactly 1.5 doesn't.
-const too_near = 1.5 * (1.0 - rounding)
+// Copies that are at most this many ångströms apart clash. Exactly 1.5 doesn't.
+const clash_limit = 1.5 * (1.0 - rounding)
 
 // The other claims use this limit, so they'd hold of any other.
-claim 1.499_999_999_99 < too_near < 1.5
+claim 1.499_999_999_99 < clash_limit < 1.5
 
 spec fn is_in_copy(position: Position, points: [Point], formula: Formula) -> Bool {
   opaque
@@ -19,15 +19,15 @@ spec fn is_in_copy(position: Position, points: [Point], formula: Formula) -> Boo
   any point in points { exact_place(point, formula) == position }
 }
 
-// Says whether any position of one formula's copy is too near any position of the other's.
-spec fn overlap(points: [Point], one: Formula, other: Formula, lattice: Lattice) -> Bool {
+// Says whether any position of one formula's copy is within the limit of one of the other's.
+spec fn copies_clash(points: [Point], one: Formula, other: Formula, lattice: Lattice) -> Bool {
   opaque
 
   any first: Position {
     any second: Position {
       is_in_copy(first, points, one)
         and is_in_copy(second, points, other)
-        and are_near(lattice, too_near, first, second)
+        and are_near(lattice, clash_limit, first, second)
     }
   }
 }
@@ -47,17 +47,17 @@ pub fn kept_copies(group: Group, formulas: [Formula], lattice: Lattice) -> List<
 }
 
 fn copies_apart(points: [Point], formulas: [Formula], lattice: Lattice) -> List<Bool> {
-  // **Whole copies.** A copy is left out just when it overlaps an earlier one that's kept.
+  // **Whole copies.** A copy is left out just when it clashes with an earlier one that's kept.
   claim result.size == formulas.size
   claim every later in 0..formulas.size {
     result[later] == not any earlier in 0..later {
-      result[earlier] and overlap(points, formulas[earlier], formulas[later], lattice)
+      result[earlier] and copies_clash(points, formulas[earlier], formulas[later], lattice)
     }
   }
 
-  var kept = List<Bool>(), taken = Grid(lattice, too_near)
+  var kept = List<Bool>(), taken = Grid(lattice, clash_limit)
   for index, formula in formulas {
-    invariant identical(taken.lattice, lattice) and identical(taken.angstroms, too_near)
+    invariant identical(taken.lattice, lattice) and identical(taken.angstroms, clash_limit)
     invariant every position: Position {
       taken.holds(position)
         == any done in 0..index { kept[done] and is_in_copy(position, points, formulas[done]) }
@@ -70,7 +70,7 @@ fn copies_apart(points: [Point], formulas: [Formula], lattice: Lattice) -> List<
 
     is_clear = not positions.any(position => taken.has_near(position))
     prove is_clear == not any earlier in 0..index {
-      kept[earlier] and overlap(points, formulas[earlier], formula, lattice)
+      kept[earlier] and copies_clash(points, formulas[earlier], formula, lattice)
     }
 
     if is_clear { taken.add_all(positions) }

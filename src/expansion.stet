@@ -13,7 +13,7 @@ import ./lattice { Lattice, Tolerance }
 import ./number { Measurement, read_measurement }
 import ./position { Position, in_edges }
 import ./problem { Problem }
-import ./spacing { check_spacing, may_be_disordered, too_close }
+import ./spacing { check_spacing, crowding_limit, is_listed_as_at_most_half }
 import ./symmetry { ListedFormula, read_symmetry }
 import ./tokens { given_text }
 
@@ -329,9 +329,9 @@ spec fn none_is_crowded(
 ) -> Bool {
   opaque
 
-  may_be_disordered(atom)
-    or (none_is_doubled(sites, atom, symmetry, lattice, too_close)
-      and not lattice.shortest_repeat() <= too_close)
+  is_listed_as_at_most_half(atom)
+    or (none_is_doubled(sites, atom, symmetry, lattice, crowding_limit)
+      and not lattice.shortest_repeat() <= crowding_limit)
 }
 
 // Where the formula that the site names puts the atom.

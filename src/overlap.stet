@@ -1,19 +1,19 @@
 // Checks that ordering doesn't put fully occupied atoms on top of each other.
 
 import ./atoms { Atom }
-import ./disorder { group_of }
+import ./disorder { group_of, has_group }
 import ./expansion { Site }
 import ./grid { Grid, are_near }
 import ./lattice { Lattice, in_angstroms, rounding }
 import ./position { Position, in_steps, steps_of }
 import ./problem { Problem }
-import ./spacing { is_at_most_half_occupied, may_be_disordered, too_near_its_copy }
+import ./spacing { is_at_most_half_occupied, is_listed_as_at_most_half, short_repeat_problem }
 
 // Sites that are at most this many ångströms apart overlap. Exactly 0.5 doesn't.
-const too_near = 0.5 * (1.0 - rounding)
+const overlap_limit = 0.5 * (1.0 - rounding)
 
 // The other claims use this limit, so they'd hold of any other.
-claim 0.499_999_999_999 < too_near < 0.5
+claim 0.499_999_999_999 < overlap_limit < 0.5
 
 spec fn place_of(site: Site) -> Position {
   opaque
@@ -29,7 +29,7 @@ spec fn is_in_group(site: Site, atoms: [Atom]) -> Bool {
 spec fn is_exempt(site: Site, atoms: [Atom]) -> Bool {
   atoms.get(site.origin.row - 1) is some(atom)
     and group_of(atom) is none
-    and may_be_disordered(atom)
+    and is_listed_as_at_most_half(atom)
 }
 
 // **No full atoms overlap.** A pair that's all from groups is measured once, from the earlier site.
@@ -38,10 +38,10 @@ pub spec fn none_overlaps(sites: [Site], atoms: [Atom], lattice: Lattice) -> Boo
 
   every index, one in sites {
     if is_in_group(one, atoms) {
-      not lattice.shortest_repeat() <= too_near and every other_index, other in sites {
+      not lattice.shortest_repeat() <= overlap_limit and every other_index, other in sites {
         is_exempt(other, atoms)
           or (is_in_group(other, atoms) and other_index <= index)
-          or not are_near(lattice, too_near, place_of(one), place_of(other))
+          or not are_near(lattice, overlap_limit, place_of(one), place_of(other))
       }
     }
   }
@@ -52,9 +52,9 @@ type Role = in_group | over_half | at_most_half
 
 fn role_of(atom: Atom) -> Role fails Problem {
   claim if succeeds { (result is :in_group) == (group_of(atom) is not none) }
-  claim if succeeds and result is :at_most_half { may_be_disordered(atom) }
+  claim if succeeds and result is :at_most_half { is_listed_as_at_most_half(atom) }
 
-  if group_of(atom) is not none { return :in_group }
+  if has_group(atom) { return :in_group }
   if is_at_most_half_occupied(atom) { :at_most_half } else { :over_half }
 }
 
@@ -65,18 +65,18 @@ pub fn check_overlap(sites: [Site], atoms: [Atom], lattice: Lattice) fails Probl
   roles = atoms.map(atom => role_of(atom))
   prove every index, atom in atoms {
     (roles[index] is :in_group) == (group_of(atom) is not none)
-      and if roles[index] is :at_most_half { may_be_disordered(atom) }
+      and if roles[index] is :at_most_half { is_listed_as_at_most_half(atom) }
   }
 
   first = sites.first_where(site => site.look_up(roles) is :in_group) else return
-  if lattice.shortest_repeat() <= too_near {
-    fail too_near_its_copy(first.look_up(atoms), :overlapping_sites, lattice)
+  if lattice.shortest_repeat() <= overlap_limit {
+    fail short_repeat_problem(first.look_up(atoms), :overlapping_sites, lattice)
   }
 
   // Only sites from groups go in the grid. They're all apart, so no box gets many.
-  var grid = Grid(lattice, too_near)
+  var grid = Grid(lattice, overlap_limit)
   for index, site in sites {
-    invariant identical(grid.lattice, lattice) and identical(grid.angstroms, too_near)
+    invariant identical(grid.lattice, lattice) and identical(grid.angstroms, overlap_limit)
     invariant every done in 0..index {
       if is_in_group(sites[done], atoms) { grid.holds(place_of(sites[done])) }
     }
@@ -84,13 +84,16 @@ pub fn check_overlap(sites: [Site], atoms: [Atom], lattice: Lattice) fails Probl
     invariant every later in 0..index {
       every earlier in 0..later {
         if is_in_group(sites[earlier], atoms) and is_in_group(sites[later], atoms) {
-          not are_near(lattice, too_near, place_of(sites[earlier]), place_of(sites[later]))
+          not are_near(lattice, overlap_limit, place_of(sites[earlier]), place_of(sites[later]))
         }
       }
     }
 
     if site.look_up(roles) is not :in_group { continue }
-    if grid.has_near(position_of(site)) { fail overlap(site, sites[..index], atoms, roles, grid) }
+    if grid.has_near(position_of(site)) {
+      fail overlap_problem(site, sites[..index], atoms, roles, grid)
+    }
+
     grid.add(position_of(site))
   }
 
@@ -98,13 +101,13 @@ pub fn check_overlap(sites: [Site], atoms: [Atom], lattice: Lattice) fails Probl
     invariant every done in 0..index {
       is_in_group(sites[done], atoms) or is_exempt(sites[done], atoms) or every one in sites {
         if is_in_group(one, atoms) {
-          not are_near(lattice, too_near, place_of(one), place_of(sites[done]))
+          not are_near(lattice, overlap_limit, place_of(one), place_of(sites[done]))
         }
       }
     }
 
     if site.look_up(roles) is :over_half and grid.has_near(position_of(site)) {
-      fail overlap(site, sites, atoms, roles, grid)
+      fail overlap_problem(site, sites, atoms, roles, grid)
     }
   }
 }
@@ -117,7 +120,13 @@ fn position_of(site: Site) -> Position {
 }
 
 // The problem with a site that the grid found near one of `others`.
-fn overlap(site: Site, others: [Site], atoms: [Atom], roles: [Role], grid: Grid) -> Problem {
+fn overlap_problem(
+  site: Site,
+  others: [Site],
+  atoms: [Atom],
+  roles: [Role],
+  grid: Grid,
+) -> Problem {
   other = others.first_where(each => {
     each.look_up(roles) is :in_group and grid.is_near(position_of(each), position_of(site))
   }) else panic("the grid holds the positions of sites from groups")

@@ -7,7 +7,7 @@ import ./fraction { Fraction }
 import ./lattice { in_angstroms }
 import ./position { Coordinate, Position, is_nearest, step_places, wrap_to }
 import ./problem { Problem }
-import ./spacing { is_at_most_half_occupied, may_be_disordered, too_close }
+import ./spacing { crowding_limit, is_at_most_half_occupied, is_listed_as_at_most_half }
 
 export const min_places = 3
 
@@ -74,9 +74,9 @@ spec fn are_distinct(atom: Atom, one: Position, other: Position, expansion: Expa
   opaque
 
   tolerance = expansion.tolerance
-  is_exempt = may_be_disordered(atom) and not expansion.has_filled(atom)
+  is_exempt = is_listed_as_at_most_half(atom) and not expansion.has_filled(atom)
   not tolerance.lattice.are_within(tolerance.angstroms, one, other)
-    and (is_exempt or not tolerance.lattice.are_within(too_close, one, other))
+    and (is_exempt or not tolerance.lattice.are_within(crowding_limit, one, other))
 }
 
 // Returns the distance within which two of the atom's sites would double or crowd it.
@@ -92,7 +92,7 @@ fn limit_for(atom: Atom, expansion: Expansion) -> F64 fails Problem {
 
   tolerance = expansion.tolerance.angstroms
   is_exempt = not expansion.has_filled(atom) and is_at_most_half_occupied(atom)
-  if is_exempt or tolerance >= too_close { tolerance } else { too_close }
+  if is_exempt or tolerance >= crowding_limit { tolerance } else { crowding_limit }
 }
 
 // `positions` are where the atom's sites would be written.

@@ -6,14 +6,14 @@ import ./lattice { Lattice, in_angstroms, rounding }
 import ./number { parse_number, read_number }
 import ./problem { Problem, ProblemKind }
 
-// Copies that are at most this many ångströms apart are too close. Exactly 0.1 isn't.
-pub const too_close = 0.1 * (1.0 - rounding)
+// An atom's sites are crowded if they're at most this many ångströms apart. Exactly 0.1 isn't.
+pub const crowding_limit = 0.1 * (1.0 - rounding)
 
 // The other claims use this limit, so they'd hold of any other.
-claim 0.099_999_999_999 < too_close < 0.1
+claim 0.099_999_999_999 < crowding_limit < 0.1
 
 // Says whether the atom's occupancy is given as 0.5 or less.
-pub spec fn may_be_disordered(atom: Atom) -> Bool {
+pub spec fn is_listed_as_at_most_half(atom: Atom) -> Bool {
   opaque
 
   atom.occupancy is some(value)
@@ -23,9 +23,9 @@ pub spec fn may_be_disordered(atom: Atom) -> Bool {
 }
 
 pub spec fn are_apart(images: [Image], lattice: Lattice) -> Bool {
-  not lattice.shortest_repeat() <= too_close and every later in 0..images.size {
+  not lattice.shortest_repeat() <= crowding_limit and every later in 0..images.size {
     every earlier in 0..later {
-      not lattice.are_within(too_close, images[earlier].position, images[later].position)
+      not lattice.are_within(crowding_limit, images[earlier].position, images[later].position)
     }
   }
 }
@@ -33,14 +33,14 @@ pub spec fn are_apart(images: [Image], lattice: Lattice) -> Bool {
 // `images` are the atom's positions after merging.
 pub fn check_spacing(atom: Atom, images: [Image], lattice: Lattice) fails Problem {
   // **No atom is crowded.**
-  claim if succeeds and not may_be_disordered(atom) { are_apart(images, lattice) }
+  claim if succeeds and not is_listed_as_at_most_half(atom) { are_apart(images, lattice) }
 
   // Disorder is modeled by sites that are close together, and are never filled at once.
   if not is_at_most_half_occupied(atom) { check_apart(atom, images, lattice) }
 }
 
 pub fn is_at_most_half_occupied(atom: Atom) -> Bool fails Problem {
-  claim if succeeds { result == may_be_disordered(atom) }
+  claim if succeeds { result == is_listed_as_at_most_half(atom) }
 
   value = atom.occupancy else return false
   if value.kind is not :given { return false }
@@ -53,10 +53,12 @@ pub fn check_apart(atom: Atom, images: [Image], lattice: Lattice) fails Problem 
   claim if succeeds { are_apart(images, lattice) }
 
   // No tolerance could merge these.
-  if lattice.shortest_repeat() <= too_close { fail too_near_its_copy(atom, :crowded_atom, lattice) }
+  if lattice.shortest_repeat() <= crowding_limit {
+    fail short_repeat_problem(atom, :crowded_atom, lattice)
+  }
 
   positions = images.map(image => image.position)
-  if lattice.close_pair_distance(too_close, positions) is some(distance) {
+  if lattice.close_pair_distance(crowding_limit, positions) is some(distance) {
     fail Problem.at(
       atom.location,
       :crowded_atom,
@@ -67,7 +69,7 @@ pub fn check_apart(atom: Atom, images: [Image], lattice: Lattice) fails Problem 
 }
 
 // The problem with an atom in a cell that repeats too soon.
-pub fn too_near_its_copy(atom: Atom, kind: ProblemKind, lattice: Lattice) -> Problem {
+pub fn short_repeat_problem(atom: Atom, kind: ProblemKind, lattice: Lattice) -> Problem {
   Problem.at(
     atom.location,
     kind,
