@@ -1,12 +1,10 @@
 """Checks that looking for overlaps doesn't try every pair of a million sites."""
 
 import itertools
-import time
 import unittest
 
-from test_expand_cell import run
-from test_model import CUBIC
-from test_ordering_model import disordered_file
+from caller import seconds
+from structures import CUBIC, disordered_file
 
 ATOM_COUNT = 5250
 
@@ -14,15 +12,10 @@ ATOM_COUNT = 5250
 class Million(unittest.TestCase):
     def expect_to_order_quickly(self, edge, atoms):
         text = disordered_file([edge] * 3, [90] * 3, CUBIC, atoms)
-
-        def seconds(*options):
-            start = time.monotonic()
-            status, output, errors = run(*options, "/dev/stdin", text=text)
-            self.assertEqual((status, errors, output.count("\nA")), (0, "", len(atoms) * 192))
-            return time.monotonic() - start
+        site_count = len(atoms) * 192
 
         # It takes two or three times as long at most, where every pair would take hours.
-        self.assertLess(seconds("--ordered"), 15 * seconds())
+        self.assertLess(seconds(text, site_count, "--ordered"), 15 * seconds(text, site_count))
 
     def test_sites_of_one_group_that_are_just_apart(self):
         axes = ([f"{start + 0.003 * step:.3f}" for step in range(18)] for start in (0.01, 0.08, 0.16))

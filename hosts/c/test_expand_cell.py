@@ -1,25 +1,9 @@
-"""Runs the C caller, whose path is in EXPAND_CELL, from the top of the project."""
+"""Tests the C caller's options, output and exit codes."""
 
-import os
 import random
-import subprocess
 import unittest
 
-
-def run(*arguments, text="", stdout=subprocess.PIPE):
-    command = [os.environ["EXPAND_CELL"], *arguments]
-    done = subprocess.run(command, input=text, stdout=stdout, stderr=subprocess.PIPE, encoding="utf-8")
-    return done.returncode, done.stdout, done.stderr
-
-
-def sample(name):
-    with open(f"samples/{name}.cif") as file:
-        return file.read()
-
-
-def rows(output):
-    """Returns the words of each atom's row in the last block."""
-    return [line.split() for line in output.split("_origin_formula_row\n")[-1].splitlines()]
+from caller import rows, run, sample
 
 
 class Caller(unittest.TestCase):

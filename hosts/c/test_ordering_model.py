@@ -2,25 +2,19 @@
 
 import itertools
 import random
-import time
 import unittest
 from decimal import Decimal
 from fractions import Fraction
 
-from test_expand_cell import rows, run
-from test_model import CUBIC, FIRST_FORMULA_LINE, apply, cif_file, coordinate, crystal, distance, faults, model
+from caller import records, run, seconds
+from model import distance, faults, model
+from structures import CUBIC, FIRST_FORMULA_LINE, apply, coordinate, crystal, disordered_file
 
 NO_GROUP = ("?", ".", "0")
 
 
 class Refused(Exception):
     """Its arguments are the ways that the report may begin."""
-
-
-def disordered_file(lengths, angles, formulas, atoms):
-    """Each atom has three coordinates, an occupancy, an assembly and a group."""
-    tags = "_occupancy _atom_site_disorder_assembly _atom_site_disorder_group"
-    return cif_file(lengths, angles, formulas, atoms).replace("_occupancy", tags)
 
 
 def share(atoms):
@@ -88,12 +82,6 @@ def ordered_model(lengths, angles, formulas, atoms, tolerance, keep):
     return set(kept)
 
 
-def records(output):
-    """Returns each site's values by their tags, without those that are `?` or `.`."""
-    tags = [line.removeprefix("_atom_site_") for line in output.splitlines() if line.startswith("_atom_site_")]
-    return [{tag: word for tag, word in zip(tags, row) if word not in ("?", ".")} for row in rows(output)]
-
-
 def made_up_atom(rng):
     place = [rng.choice([coordinate(rng), f"{rng.uniform(-0.2, 0.2):.4f}"]) for _ in range(3)]
     occupancy = rng.choice(["0.1", "0.2", "0.15", "0.35", "0.35", "0.5", "0.5", "0.55", "?"])
@@ -152,11 +140,5 @@ class OrderingModel(unittest.TestCase):
         places = list(itertools.product(*axes))[:500]
         text = disordered_file([100] * 3, [90] * 3, CUBIC, [(*place, "0.5", "A", "-1") for place in places])
 
-        def seconds(*options):
-            start = time.monotonic()
-            status, output, _ = run(*options, "/dev/stdin", text=text)
-            self.assertEqual((status, len(rows(output))), (0, 500 * 192))
-            return time.monotonic() - start
-
         # It takes a few times as long, and this rules out trying the 4.6 billion pairs of positions.
-        self.assertLess(seconds("--ordered"), 15 * seconds())
+        self.assertLess(seconds(text, 500 * 192, "--ordered"), 15 * seconds(text, 500 * 192))

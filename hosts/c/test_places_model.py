@@ -5,9 +5,9 @@ import random
 import unittest
 from fractions import Fraction
 
-from test_expand_cell import rows, run
-from test_model import CUBIC, FIRST_FORMULA_LINE, apply, cif_file, crystal, distance, faults
-from test_ordering_model import disordered_file
+from caller import rows, run
+from model import distance, faults
+from structures import CUBIC, FIRST_FORMULA_LINE, apply, cif_file, crystal, disordered_file, large_cell_atoms
 
 
 def spelled(exact, places):
@@ -86,8 +86,7 @@ class PlacesModel(unittest.TestCase):
         self.assertGreater(written.count(False), 10)
 
     def test_a_large_cell(self):
-        rng = random.Random(0)
-        atoms = [(*(str(n / 1000) for n in sorted(rng.sample(range(1, 250), 3))), "1") for _ in range(500)]
+        atoms = large_cell_atoms()
         text = cif_file([100] * 3, [90] * 3, CUBIC, atoms)
         status, output, _ = run("--places", "15", "/dev/stdin", text=text)
         self.assertEqual((status, len(rows(output))), (0, 500 * 192))
