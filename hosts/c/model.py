@@ -4,33 +4,58 @@ import collections
 import functools
 import itertools
 import math
+from dataclasses import dataclass
 from fractions import Fraction
 
 from structures import AXES, FIRST_FORMULA_LINE, ORIGIN, apply, turn
 
 
-def shortest(lengths, angles, vectors):
+@dataclass(frozen=True)
+class Site:
+    """`row` is its listed atom's, and `formula_row` is its formula's. Both count from 1."""
+
+    place: tuple[Fraction, Fraction, Fraction]
+    row: int
+    formula_row: int
+
+
+def shortest(crystal, vectors):
     """Returns the least length of these vectors, in ångströms."""
-    alpha, beta, gamma = (math.cos(math.radians(angle)) for angle in angles)
-    scaled = ((x * lengths[0], y * lengths[1], z * lengths[2]) for x, y, z in vectors)
+    alpha, beta, gamma = (math.cos(math.radians(angle)) for angle in crystal.angles)
+    along_x, along_y, along_z = crystal.lengths
+    scaled = ((x * along_x, y * along_y, z * along_z) for x, y, z in vectors)
     return math.sqrt(min(
         a * a + b * b + c * c + 2 * (b * c * alpha + a * c * beta + a * b * gamma) for a, b, c in scaled
     ))
 
 
-def distance(lengths, angles, one, other):
+def distance(crystal, one, other):
     offset = [float(p - q) for p, q in zip(one, other)]
-    return shortest(lengths, angles, itertools.product(*([d - 1, d, d + 1] for d in offset)))
+    return shortest(crystal, itertools.product(*([d - 1, d, d + 1] for d in offset)))
 
 
-def model(lengths, angles, formulas, atoms, tolerance):
+def place_under(formula, atom):
+    return tuple(round(part, 15) % 1 for part in apply(formula, atom.place))
+
+
+def occupancy_of(atom):
+    return Fraction(1 if atom.occupancy in ("?", ".") else atom.occupancy)
+
+
+def is_over_half(atom):
+    return occupancy_of(atom) > Fraction(1, 2)
+
+
+def complete_sites(crystal, atoms, tolerance):
+    sites = []
     for row, atom in enumerate(atoms, 1):
         kept = []
-        for formula_row, formula in enumerate(formulas, 1):
-            place = [round(part, 15) % 1 for part in apply(formula, atom[:3])]
-            if all(distance(lengths, angles, place, other) > tolerance for other in kept):
-                kept.append(place)
-                yield place, f"A{row}", row, formula_row
+        for formula_row, formula in enumerate(crystal.formulas, 1):
+            place = place_under(formula, atom)
+            if all(distance(crystal, place, site.place) > tolerance for site in kept):
+                kept.append(Site(place, row, formula_row))
+        sites += kept
+    return sites
 
 
 @functools.cache
@@ -53,27 +78,38 @@ def is_complete(formulas):
     return True
 
 
-def fits(lengths, angles, formula):
+def fits(crystal, formula):
     return all(
-        abs(shortest(lengths, angles, [turn(formula, vector)]) / shortest(lengths, angles, [vector]) - 1) <= 0.01
+        abs(shortest(crystal, [turn(formula, vector)]) / shortest(crystal, [vector]) - 1) <= 0.01
         for vector in [*AXES, (1, 1, 0), (1, 0, 1), (0, 1, 1)]
     )
 
 
-def faults(lengths, angles, formulas, atoms, tolerance):
+def is_crowded(crystal, sites, row):
+    pairs = itertools.combinations([site.place for site in sites if site.row == row], 2)
+    return any(distance(crystal, one, other) < 0.1 for one, other in pairs)
+
+
+def at_atom(crystal, row):
+    return f"/dev/stdin:{crystal.line_of_atom(row)}:1:"
+
+
+def crowding_report(crystal, row):
+    return f"{at_atom(crystal, row)} two sites of A{row} "
+
+
+def faults(crystal, atoms, tolerance):
     """Yields how each report that the structure deserves would begin."""
-    if not is_complete(tuple(formulas)):
+    if not is_complete(tuple(crystal.formulas)):
         yield f"/dev/stdin:{FIRST_FORMULA_LINE}:1: the list of formulas is incomplete"
 
-    for line, formula in enumerate(formulas, FIRST_FORMULA_LINE):
-        if not fits(lengths, angles, formula):
+    for line, formula in enumerate(crystal.formulas, FIRST_FORMULA_LINE):
+        if not fits(crystal, formula):
             yield f"/dev/stdin:{line}:1: '{formula}' doesn't fit the cell"
             break
 
-    sites = list(model(lengths, angles, formulas, atoms, tolerance))
-    for row, (*_, occupancy) in enumerate(atoms, 1):
-        if occupancy in ("?", ".") or Fraction(occupancy) > Fraction(1, 2):
-            pairs = itertools.combinations([site[0] for site in sites if site[2] == row], 2)
-            if any(distance(lengths, angles, one, other) < 0.1 for one, other in pairs):
-                yield f"/dev/stdin:{FIRST_FORMULA_LINE + len(formulas) + row}:1: two sites of A{row} "
-                break
+    sites = complete_sites(crystal, atoms, tolerance)
+    for row, atom in enumerate(atoms, 1):
+        if is_over_half(atom) and is_crowded(crystal, sites, row):
+            yield crowding_report(crystal, row)
+            break

@@ -4,6 +4,7 @@ import functools
 import math
 import random
 import re
+from dataclasses import dataclass
 from fractions import Fraction
 
 from caller import sample
@@ -12,23 +13,50 @@ CUBIC = sample("salt").split("_as_xyz\n")[1].split()
 TRIGONAL = [formula.replace(" ", "") for formula in re.findall(r"'(.*,.*)'", sample("quartz"))]
 TRICLINIC = [formula for formula in CUBIC if formula.replace("+1/2", "") in ("x,y,z", "-x,-y,-z")]
 COLUMNS = "loop_ _atom_site_label _atom_site_fract_x _atom_site_fract_y _atom_site_fract_z"
+DISORDER_COLUMNS = "_atom_site_disorder_assembly _atom_site_disorder_group"
 FIRST_FORMULA_LINE = 9
 ORIGIN, AXES = (0, 0, 0), [(1, 0, 0), (0, 1, 0), (0, 0, 1)]
 
 
-def cif_file(lengths, angles, formulas, atoms):
+@dataclass(frozen=True)
+class Crystal:
+    """A cell, and the formulas that are listed for it."""
+
+    lengths: list[float]
+    angles: list[float]
+    formulas: list[str]
+
+    def line_of_atom(self, row):
+        return FIRST_FORMULA_LINE + len(self.formulas) + row
+
+
+@dataclass(frozen=True)
+class Atom:
+    """A listed atom, as its file spells it. It has no assembly or group if the file has no such columns."""
+
+    place: tuple[str, str, str]
+    occupancy: str
+    assembly: str | None = None
+    group: str | None = None
+
+
+def cube(edge):
+    return Crystal([edge] * 3, [90] * 3, CUBIC)
+
+
+def cif_file(crystal, atoms):
+    """The atom in row N has the label AN."""
+    has_groups = any(atom.group for atom in atoms)
+    tags = f"{COLUMNS} _atom_site_occupancy" + (f" {DISORDER_COLUMNS}" if has_groups else "")
+
     lines = ["data_made_up"]
-    lines += [f"_cell_length_{name} {n}" for name, n in zip("abc", lengths)]
-    lines += [f"_cell_angle_{name} {n}" for name, n in zip(["alpha", "beta", "gamma"], angles)]
-    lines += ["loop_ _space_group_symop_operation_xyz", *formulas, f"{COLUMNS} _atom_site_occupancy"]
-    lines += [f"A{row} {' '.join(atom)}" for row, atom in enumerate(atoms, 1)]
+    lines += [f"_cell_length_{name} {n}" for name, n in zip("abc", crystal.lengths)]
+    lines += [f"_cell_angle_{name} {n}" for name, n in zip(["alpha", "beta", "gamma"], crystal.angles)]
+    lines += ["loop_ _space_group_symop_operation_xyz", *crystal.formulas, tags]
+    for row, atom in enumerate(atoms, 1):
+        disorder = [atom.assembly, atom.group] if has_groups else []
+        lines.append(" ".join([f"A{row}", *atom.place, atom.occupancy, *disorder]))
     return "\n".join(lines)
-
-
-def disordered_file(lengths, angles, formulas, atoms):
-    """Each atom has three coordinates, an occupancy, an assembly and a group."""
-    tags = "_occupancy _atom_site_disorder_assembly _atom_site_disorder_group"
-    return cif_file(lengths, angles, formulas, atoms).replace("_occupancy", tags)
 
 
 @functools.cache
@@ -79,14 +107,15 @@ def fitting_cell(rng, formulas):
 
 
 @functools.cache
-def crystal(seed):
-    """Returns a complete list of formulas, after the lengths and angles of a cell that it fits."""
+def made_up_crystal(seed):
+    """Returns a complete list of formulas, in a cell that it fits."""
     rng = random.Random(f"crystal {seed}")
     formulas = rng.choice([TRIGONAL, TRICLINIC, subgroup(rng, CUBIC), subgroup(rng, CUBIC)])
-    return *fitting_cell(rng, formulas), formulas
+    return Crystal(*fitting_cell(rng, formulas), formulas)
 
 
 def large_cell_atoms():
     """Returns 500 atoms. With 0 < x < y < z < 1/4, no formula of CUBIC leaves one in place."""
     rng = random.Random(0)
-    return [(*(str(n / 1000) for n in sorted(rng.sample(range(1, 250), 3))), "1") for _ in range(500)]
+    thousandths = (sorted(rng.sample(range(1, 250), 3)) for _ in range(500))
+    return [Atom(tuple(str(n / 1000) for n in place), "1") for place in thousandths]

@@ -65,7 +65,7 @@ class Caller(unittest.TestCase):
         def labels(*options, text=sample("disordered")):
             status, output, errors = run(*options, "/dev/stdin", "0.01", text=text)
             self.assertEqual((status, errors), (0, ""))
-            return " ".join(row[0] for row in rows(output))
+            return " ".join(label for label, *_ in rows(output))
 
         kept = "Cl1_1 Cl1_2 Cl1_3 Cl1_4 O1B_1 O1B_2 O1B_3 O1B_4 C1_1 C1_2 N1_1 N1_2 O9_1 O9_2 O9_3 O9_4"
         self.assertEqual(len(labels().split()), 24)
