@@ -3,77 +3,10 @@
 import itertools
 import random
 import unittest
-from decimal import Decimal
-from fractions import Fraction
 
 from caller import records, run, seconds
-from model import at_atom, complete_sites, crowding_report, distance, faults, is_crowded, is_over_half, occupancy_of, place_under
+from ordering_model import Refused, kept_sites
 from structures import Atom, cif_file, coordinate, cube, made_up_crystal
-
-NO_GROUP = ("?", ".", "0")
-
-
-class Refused(Exception):
-    """Its arguments are the ways that the report may begin."""
-
-
-def share(atoms):
-    return sum(occupancy_of(atom) for atom in atoms) / len(atoms)
-
-
-def ordered_model(crystal, atoms, tolerance, keep):
-    """Returns the atom's row and the formula's row of each site that's kept from a group."""
-    sites = complete_sites(crystal, atoms, tolerance)
-    reports = list(faults(crystal, atoms, tolerance))
-
-    def apart(one, other):
-        return distance(crystal, one, other)
-
-    def sites_of_copies(members):
-        taken = []
-        for formula in crystal.formulas:
-            copy = [place_under(formula, atoms[row - 1]) for row in members]
-            if all(apart(one, other) >= 1.5 for one in copy for other in taken):
-                taken += copy
-                for row, place in zip(members, copy):
-                    yield next(site for site in sites if site.row == row and apart(site.place, place) <= tolerance)
-
-    assemblies = {}
-    for row, atom in enumerate(atoms, 1):
-        if atom.group not in NO_GROUP:
-            assemblies.setdefault(atom.assembly.replace("?", "."), {}).setdefault(atom.group, []).append(row)
-    reports += [f"/dev/stdin: can't keep {a}={g}," for a, g in keep if g not in assemblies.get(a, {})]
-
-    kept = set()
-    for assembly, groups in assemblies.items():
-        chosen = [group for group in groups if (assembly, group) in keep]
-        if not chosen:
-            shares = {group: share([atoms[row - 1] for row in members]) for group, members in groups.items()}
-            may_be_unrelated = assembly == "." and len(groups) > 1 and any(group[0] == "-" for group in groups)
-            if may_be_unrelated or sum(shares.values()) > Fraction("1.05"):
-                first = min(min(members) for members in groups.values())
-                reports.append(f"{at_atom(crystal, first)} the groups of assembly {assembly} ({', '.join(groups)})")
-                continue
-            chosen = [max(shares, key=shares.get)]
-
-        for group in chosen:
-            every_site = (site for site in sites if site.row in groups[group])
-            kept.update(sites_of_copies(groups[group]) if group[0] == "-" else every_site)
-
-    reports += [crowding_report(crystal, row) for row in {site.row for site in kept} if is_crowded(crystal, kept, row)]
-
-    if not reports:
-        loose = {row for row, atom in enumerate(atoms, 1) if atom.group in NO_GROUP and is_over_half(atom)}
-        full = kept | {site for site in sites if site.row in loose}
-        for one, other in itertools.product(kept, full):
-            if one != other and (length := apart(one.place, other.place)) < 0.5:
-                earlier, later = sorted([one.row, other.row])
-                figures = Decimal(f"{length:.4g}")
-                reports.append(f"{at_atom(crystal, later)} ordering would leave a site of A{later} only {figures:f} Å from one of A{earlier},")
-
-    if reports:
-        raise Refused(*reports)
-    return {(site.row, site.formula_row) for site in kept}
 
 
 def made_up_atom(rng):
@@ -90,7 +23,7 @@ class OrderingModel(unittest.TestCase):
         status, output, errors = run("--ordered", *options, "/dev/stdin", str(tolerance), text=text)
         context = f"{options} {tolerance}\n{text}\n{errors}"
         try:
-            kept = ordered_model(crystal, atoms, tolerance, keep)
+            kept = {(site.row, site.formula_row) for site in kept_sites(crystal, atoms, tolerance, keep)}
         except Refused as refused:
             self.assertEqual((status, output), (1, ""), context)
             self.assertTrue(errors.startswith(refused.args), context)
