@@ -51,14 +51,6 @@ Many files list alternative positions for part of a molecule, and tell them apar
 - **Copies.** A group whose name begins with `-` overlaps its own copies, which are where each formula puts all its atoms. The listed copy comes first, and then the rest in the formulas' order. Each is kept unless it comes less than 1.5 Å from one that's already kept. So C1_3, which is 0.67 Å from C1_1 across an edge, is left out, and N1_3 goes with it. Where a kept copy's position had merged, the first site within the tolerance is kept.
 - **Occupancy.** Each site kept from a group gets an occupancy of `1`, as in `O1B_1 0.38 0.19 0.3 1 A 2 O1B 3 x,y,z 1`. Nothing else changes, so the labels' numbers may have gaps.
 
-An ordered cell has these limits:
-- Partly occupied atoms in no group stay as they are, such as O9 here, or Mg and Fe on one site.
-- 1.5 Å is a rule of thumb, and is only for copies of one group.
-- 0.5 Å, below which an ordered cell is refused for overlapping sites, is a rule of thumb too. Sites that are further apart can still be too close for a real crystal.
-- Separate disorders that share an assembly get one choice. So two that both use groups 1 and 2 with no assembly keep the same number, even if it's the lesser part of one.
-- One arrangement needn't have the crystal's average composition.
-- Order the original file. A complete cell that's been written out is in P 1, so all of a `-` group's copies then count as one, and stay.
-
 ## What's refused
 Expanding a block fails if it would give a wrong crystal in one of these ways:
 
@@ -69,11 +61,6 @@ Expanding a block fails if it would give a wrong crystal in one of these ways:
 | `missing_centering` | A Hermann-Mauguin name under `_space_group_name_H-M_alt`, `_space_group_name_H-M_full` or `_symmetry_space_group_name_H-M`, with a dot or without, begins with A, B, C, F or I, in either case, and the list lacks one of that letter's formulas. A needs `x, y+1/2, z+1/2`, B `x+1/2, y, z+1/2`, C `x+1/2, y+1/2, z`, F all three, and I `x+1/2, y+1/2, z+1/2` | The name |
 | `bad_atoms` | An atom has neither a label nor a type symbol | Its label, or its type symbol in a table with no labels |
 | `crowded_atom` | After merging, an atom is less than 0.1 Å from a copy of itself, as when `0.333 0.667 0` is meant to be on a threefold axis. A larger tolerance merges such sites | The atom's label |
-
-These checks have three limits:
-- Only those five first letters of a name are checked, and R isn't one. So a list that is a complete but smaller group passes, if it has that centering.
-- `_space_group_name_H-M_ref` has no effect, since it names the group's reference setting, which needn't be the file's. So a list that lacks its centering passes if the reference name is the block's only one.
-- An atom whose occupancy is 0.5 or less can still come out several times. It's exempt, since disorder is modeled that way.
 
 An ordered cell is refused whenever the complete one is, and in these cases too:
 
@@ -131,9 +118,9 @@ cif_UnitCellOrProblem cell = cif_Document_expand_ordered(&document.ok, 0, 0.01, 
 
 Text that comes back has no zero byte after it. A bad file gives a `cif_Problem`. Running out of memory, or passing a tag that isn't UTF-8, aborts the process unless the call is inside `cif_TRY`. Leave a call a little over 1 MiB of stack.
 
-5,000 atoms under 192 formulas make 960,000 sites in about 5 seconds and 420 MB. Writing them to chosen places takes about 40% longer. Checking that a list of 192 is complete takes about 3 ms. The time grows with the square of the number of formulas, or with its cube if they're all pure translations, of which 1,000 take under a second. Reading takes about 160 bytes for each value in the file.
+5,000 atoms under 192 formulas make 960,000 sites in about 5 seconds and 420 MB. Writing them to chosen places takes about 40% longer. Checking that a list of 192 is complete takes about 3 ms. That time grows with the square of the number of formulas, apart from the long lists under "Limits". Reading takes about 160 bytes for each value in the file.
 
-Ordering a `-` group of 100 atoms under 192 formulas adds about 0.1 s, and ordering all of those 5,000 atoms takes two to three times as long as their complete cell, and about 600 MB. It's much slower in a long cell that's nearly flat, with opposite faces under 3 Å apart.
+Ordering a `-` group of 100 atoms under 192 formulas adds about 0.1 s, and ordering all of those 5,000 atoms takes two to three times as long as their complete cell, and about 600 MB.
 
 ## What's proved
 These hold for the sites that `cif_UnitCell_sites` returns, whenever `cif_Document_expand` gives a complete cell:
@@ -187,3 +174,22 @@ Every index and sum in src/ is proved to be in range too, apart from counters of
 - The C caller.
 
 test/hosts.sh runs the C programs under the address sanitizer, and compares the output with plain models in Python. test/million.sh orders a million sites. The samples were written by hand, and no other crystallography program has checked the output.
+
+## Limits
+A file can be accepted and still give a wrong crystal, in these ways:
+- A misspelled or absent angle is taken as 90 degrees, and a file that's cut off inside its last number passes.
+- A list of formulas that is a complete but smaller group passes, if it has the centering of its name. Only the first letters A, B, C, F and I are checked, and R isn't. A name under `_space_group_name_H-M_ref` is never checked, since it names a reference setting that needn't be the file's.
+- A full atom's sites all stay if they're at least 0.1 Å apart and don't merge, so a slightly larger tolerance can leave two of four where one is right. An atom that's at most half occupied is never refused as crowded, since disorder is modeled that way.
+- The range of an occupancy isn't checked.
+- Uncertainties under separate tags are read only from the coordinates' `_su` columns. A coordinate that mixes axes, such as `x-y`, gets their uncertainties added in quadrature, as if they were independent.
+
+Ordering has limits of its own:
+- It never compares what it keeps with the occupancies, so one arrangement needn't have the crystal's composition. An assembly's only group is made full even if it's listed as empty, and a molecule that lies across a mirror can lose its other half.
+- Only the two disorder columns mark alternatives. Partly occupied atoms in no group stay as they are, such as Mg and Fe on one site. Where ordering adds the occupancy column, atoms in no group get `?`.
+- Separate disorders that share an assembly, or have none, get one choice between them, even if it's the lesser part of one.
+- The distances of 1.5 Å and 0.5 Å are rules of thumb. Sites that are further apart can still be too close for a real crystal.
+- It needs the original file. A complete cell that's been written out is in P 1, so all of a `-` group's copies then count as one, and stay.
+
+Two kinds of input are slow:
+- A supercell's long list of formulas, or a list of pure translations, takes nearer the cube of their number than the square. A supercell's 1,536 formulas take under a second, 5,184 take several seconds, and 24,000 take minutes.
+- Ordering is much slower in a long cell that's nearly flat, with opposite faces under 3 Å apart.
