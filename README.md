@@ -78,7 +78,7 @@ Whenever `cif_Document_expand` gives a cell, these are true of its sites:
 - **No atom is doubled.** No site is within the tolerance of an earlier one from the same atom, even across the cell's edge.
 - **No atom is crowded.** If an atom is more than half occupied, none of its sites is less than 0.1 Å from an earlier one.
 - **The formulas make sense.** Any two give one that's listed, or `x, y, z`, with shifts that match within 0.002, and no such list is called incomplete. Each has passed the test of whether it fits the cell.
-- **Names and tags are the file's own.** An origin's label is its row's label or else its type symbol, and never a bare `?` or `.`. No value is lost when a tag is there both with a dot and without.
+- **Names and tags are the file's own.** An origin's label is its row's label or else its type symbol, and never a bare `?` or `.`. No value is lost when a tag that's used is there both with a dot and without.
 
 Once the text has been split into tags and values, a table whose values don't fill its last row is always refused. A refusal for a short row gives the place where the first one begins.
 
@@ -110,7 +110,7 @@ Every index and sum in src/ is proved to be in range, apart from counters of lin
 
 It writes the cell of each structure in FILE, and every option applies to all of them. If one is refused, or two have the same name in any case, it writes nothing, reports `FILE:LINE:COLUMN: message` and exits with 1. A malformed option exits with 2.
 
-Each cell is in the group P 1. Its sites carry the listed atom's type, occupancy, disorder assembly and disorder group, where the file gives them. An atom whose label is absent, or a bare `?` or `.`, goes by its type symbol. The origin is in the columns `_atom_site_origin_label`, `_atom_site_origin_row`, `_atom_site_origin_formula` and `_atom_site_origin_formula_row`.
+Each cell is in the group P 1. Its sites carry the listed atom's type, occupancy, disorder assembly and disorder group, where the file gives them. Each has a label of its own, and its uncertainties are in columns such as `_atom_site_fract_x_su`. An atom whose label is absent, or a bare `?` or `.`, goes by its type symbol. The origin is in the columns `_atom_site_origin_label`, `_atom_site_origin_row`, `_atom_site_origin_formula` and `_atom_site_origin_formula_row`.
 
 ### Coordinates to a chosen number of places
 A coordinate is written to 15 places, less its trailing zeros. `--places N` gives each one exactly N, from 3 to 15, and the last such option counts. So `out/expand_cell --places 5 samples/quartz.cif` has this row:
